@@ -1,0 +1,31 @@
+// What a caller asks of the rig. Currents are whole milliamps and times are whole milliseconds, so
+// that every sum is exact.
+import json { Json }
+import unicode
+
+pub const max_milliamps = 1_000_000_000
+pub const max_length_ms = 30 * 24 * 60 * 60 * 1000
+
+pub type Milliamps = Int where 0 <= it <= max_milliamps
+pub type SpikeLength = Int where 0 <= it <= max_length_ms
+pub type RunLength = Int where 1 <= it <= max_length_ms
+pub type AxisName = Text where is_axis_name(it), "must be 1 to 64 printable characters"
+
+fn is_axis_name(name: Str) -> Bool {
+  not unicode.trim(name).is_empty()
+    and name.char_count() <= 64
+    and name.chars.all(c => not c.is_unsafe_to_print())
+}
+
+pub data Command {
+  axis: AxisName,
+  spike_ma: Milliamps,
+  spike_ms: SpikeLength,
+  running_ma: Milliamps,
+  duration_ms: RunLength,
+}
+
+pub Command is Json
+
+// How long the command occupies its axis. A spike is never cut short by a shorter duration.
+pub fn Command.length_ms(self) -> RunLength { max(@spike_ms, @duration_ms) }

@@ -1,0 +1,27 @@
+// The JSON routes for commands.
+import json { Json }
+import server/http { Created, Reply, Request, Response, SignedIn }
+import server/verbs { Verbs }
+import ./command { Command }
+import ./plan { Run }
+import ./state { database }
+
+pub fn add_routes(edit router: http.Router<Text>) { router.write("POST /commands", submit) }
+
+data CommandView is Json { id: Int, command: Command, starts_at: Moment, ends_at: Moment }
+
+fn view(id: Int, run: Run) -> CommandView {
+  CommandView {
+    id,
+    command: run.command,
+    starts_at: Moment.from_ms(run.start),
+    ends_at: Moment.from_ms(run.end()),
+  }
+}
+
+fn submit(caller: SignedIn<Text>, request: Request, command: Command) -> Response {
+  database.write(request, caller, (state, tx) => {
+    (id, run) = state.submit(command, tx.now)
+    Created(view(id, run)).respond()
+  })
+}

@@ -1,0 +1,38 @@
+// Helpers for the tests that run the real server on a simulated network, disk and clock.
+import json
+import time
+import server/scenarios { Reply, TestClient, anonymous, as_user }
+import ./main
+
+pub fn with_server(scene: fn()) {
+  scenarios.run(main.main, settings: ["ADMIN_NAME=admin", "ADMIN_PASSWORD=admin password"], scene)
+}
+
+pub fn log_in(name: Str) -> TestClient {
+  as_user(name)
+    .with_login(anonymous().post("/login", "name={name}&password={name}+password", :form))
+}
+
+// A command's JSON. `spike` and `running` are each a current in milliamps and a time in ms.
+pub fn command_json(axis: Str, spike: (Int, Int), running: (Int, Int)) -> Text {
+  json.object()
+    .put("axis", axis)
+    .put("spike_ma", spike.0)
+    .put("spike_ms", spike.1)
+    .put("running_ma", running.0)
+    .put("duration_ms", running.1)
+    .finish()
+}
+
+pub fn post_command(
+  client: TestClient,
+  axis: Str,
+  spike: (Int, Int),
+  running: (Int, Int),
+) -> Reply {
+  client.post("/commands", command_json(axis, spike, running))
+}
+
+pub fn time_at(reply: Reply, path: Str) -> Moment {
+  time.parse(reply.text_at(path)) else panic("that isn't a time")
+}
