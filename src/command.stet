@@ -17,6 +17,8 @@ fn is_axis_name(name: Str) -> Bool {
     and name.chars.all(c => not c.is_unsafe_to_print())
 }
 
+// The spike and the duration are both counted from the start, and `spike_ma` is all that the motor
+// draws during its spike.
 pub data Command {
   axis: AxisName,
   spike_ma: Milliamps,
@@ -29,3 +31,14 @@ pub Command is Json
 
 // How long the command occupies its axis. A spike is never cut short by a shorter duration.
 pub fn Command.length_ms(self) -> RunLength { max(@spike_ms, @duration_ms) }
+
+// The most that the command draws, which it does as it starts.
+pub fn Command.peak_ma(self) -> Milliamps {
+  if @spike_ms > 0 { max(@spike_ma, @running_ma) } else { @running_ma }
+}
+
+// A command with its place in the plan. It runs from `start` up to, but not including, `end()`.
+// Both are milliseconds since 1970.
+pub data Run { command: Command, start: Int }
+
+pub fn Run.end(self) -> Int { @start + @command.length_ms() }

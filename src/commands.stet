@@ -2,8 +2,7 @@
 import json { Json }
 import server/http { Created, Reply, Request, Response, SignedIn }
 import server/verbs { Verbs }
-import ./command { Command }
-import ./plan { Run }
+import ./command { Command, Run }
 import ./state { database }
 
 pub fn add_routes(edit router: http.Router<Text>) { router.write("POST /commands", submit) }

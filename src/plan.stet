@@ -1,10 +1,5 @@
 // Decides when each command starts. Times are milliseconds since 1970.
-import ./command { Command }
-
-// A command with its place in the plan. It runs from `start` up to, but not including, `end()`.
-pub data Run { command: Command, start: Int }
-
-pub fn Run.end(self) -> Int { @start + @command.length_ms() }
+import ./command { Command, Run }
 
 // Commands run one after another for now.
 pub fn place(runs: [Run], command: Command, now: Int) -> Run {

@@ -1,8 +1,8 @@
 // The stored data. Each change is synced to disk before its response is sent.
 import server/saved_state { Tx }
 import server/store
-import ./command { Command }
-import ./plan { Run }
+import ./command { Command, Run }
+import ./plan
 
 // Commands are numbered from 1 in the order they were submitted, and that number is their key.
 pub type State {

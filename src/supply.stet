@@ -1,0 +1,133 @@
+// The current that a set of runs draws from the supply over time.
+import ./command { Command, Run }
+
+// What a command that starts at `start` draws at the instant `at`. The claims about current all
+// rest on this definition, so it shares nothing with the code.
+pub spec fn drawn(command: Command, start: Int, at: Int) -> Int {
+  spike = if start <= at < start + command.spike_ms { Int(command.spike_ma) } else { 0 }
+  running = if start <= at < start + command.duration_ms { Int(command.running_ma) } else { 0 }
+  max(spike, running)
+}
+
+pub spec fn total_drawn(runs: [Run], at: Int) -> Int {
+  runs.sum(run => drawn(run.command, run.start, at))
+}
+
+// A stretch of time over which the total current is steady. It doesn't include `to`.
+pub data Span { from: Int, to: Int, total_ma: Int }
+
+// The time at which `spans`, which begin at `from`, are over.
+spec fn end_of(spans: [Span], from: Int) -> Int {
+  if spans.size == 0 { from } else { spans[spans.size - 1].to }
+}
+
+// Whether `spans` follow each other from `from` on, and each has the total that `runs` draw.
+spec fn traces(spans: [Span], runs: [Run], from: Int) -> Bool {
+  every i in 0..spans.size {
+    spans[i].from == (if i == 0 { from } else { spans[i - 1].to })
+      and from <= spans[i].from < spans[i].to
+      and every at in spans[i].from..spans[i].to { total_drawn(runs, at) == spans[i].total_ma }
+  }
+}
+
+// A rise or a fall in the total current.
+data Step { at: Int, change_ma: Int }
+
+spec fn total_after(steps: [Step], at: Int) -> Int {
+  steps.sum(step => if step.at <= at { step.change_ma } else { 0 })
+}
+
+fn steps_of(runs: [Run]) -> List<Step> {
+  claim every at: Int { total_after(result, at) == total_drawn(runs, at) }
+  claim result.sum(step => step.change_ma) == 0
+
+  var steps = List<Step>()
+  for done, run in runs {
+    invariant every at: Int { total_after(steps, at) == total_drawn(runs[..done], at) }
+    invariant steps.sum(step => step.change_ma) == 0
+
+    command = run.command
+    peak = command.peak_ma()
+    tail = if command.spike_ms > command.duration_ms {
+      command.spike_ma
+    } else {
+      command.running_ma
+    }
+
+    steps.push(Step { at: run.start, change_ma: peak })
+    steps.push(Step {
+      at: run.start + min(command.spike_ms, command.duration_ms),
+      change_ma: tail - peak,
+    })
+
+    steps.push(Step { at: run.end(), change_ma: -tail })
+  }
+
+  steps
+}
+
+// The total current from `from` until the last run ends.
+pub fn profile(runs: [Run], from: Int) -> List<Span> {
+  claim traces(result, runs, from)
+  claim every at: Int {
+    if at >= end_of(result, from) { total_drawn(runs, at) == 0 }
+  }
+
+  var steps = steps_of(runs)
+  spec unsorted = steps
+  steps.sort_by_int(step => step.at)
+  prove every at: Int { total_after(steps, at) == total_drawn(runs, at) } by {
+    permutation_sum(steps, unsorted, step => if step.at <= at { step.change_ma } else { 0 })
+  }
+
+  var spans = List<Span>(), reached = from, total_ma = 0
+  for done, step in steps {
+    invariant total_ma == steps[..done].sum(earlier => earlier.change_ma)
+    invariant every i in 0..done { steps[i].at <= reached }
+    invariant reached == end_of(spans, from) and from <= reached
+    invariant traces(spans, runs, from)
+
+    if step.at > reached {
+      prove every at in reached..step.at { total_after(steps, at) == total_ma } by {
+        only_steps_so_far_count(steps, done, at)
+      }
+
+      spans.push(Span { from: reached, to: step.at, total_ma })
+      reached = step.at
+    }
+
+    total_ma += step.change_ma
+  }
+
+  prove every at: Int {
+    if at >= reached { total_after(steps, at) == 0 }
+  } by {
+    if at >= reached { only_steps_so_far_count(steps, steps.size, at) }
+  }
+
+  spans
+}
+
+proof fn only_steps_so_far_count(steps: [Step], done: Int, at: Int) {
+  require 0 <= done <= steps.size
+  require every i in 0..steps.size { (steps[i].at <= at) == (i < done) }
+  claim total_after(steps, at) == steps[..done].sum(step => step.change_ma)
+}
+
+// The highest total current from `from` on.
+pub fn peak_ma(runs: [Run], from: Int) -> Int {
+  claim every at: Int {
+    if at >= from { total_drawn(runs, at) <= result }
+  }
+
+  spans = profile(runs, from)
+  var peak = 0
+  for done, span in spans {
+    invariant peak >= 0
+    invariant every at in from..end_of(spans[..done], from) { total_drawn(runs, at) <= peak }
+
+    peak = max(peak, span.total_ma)
+  }
+
+  peak
+}
