@@ -32,10 +32,18 @@ pub Command is Json
 // How long the command occupies its axis. A spike is never cut short by a shorter duration.
 pub fn Command.length_ms(self) -> RunLength { max(@spike_ms, @duration_ms) }
 
-// The most that the command draws, which it does as it starts.
-pub fn Command.peak_ma(self) -> Milliamps {
-  if @spike_ms > 0 { max(@spike_ma, @running_ma) } else { @running_ma }
+// What the command draws once it has been going for `elapsed_ms`.
+pub fn Command.draw_after(self, elapsed_ms: Int) -> Milliamps {
+  spike = if elapsed_ms < @spike_ms { @spike_ma } else { 0 }
+  running = if elapsed_ms < @duration_ms { @running_ma } else { 0 }
+  max(spike, running)
 }
+
+// The most that the command draws, which it does as it starts.
+pub fn Command.peak_ma(self) -> Milliamps { @draw_after(0) }
+
+// "X" and "x " are one motor, so a slip in the spelling can't run two of its commands at once.
+pub fn Command.axis_key(self) -> Text { unicode.name_key(@axis) }
 
 // A command with its place in the plan. It runs from `start` up to, but not including, `end()`.
 // Both are milliseconds since 1970.

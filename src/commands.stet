@@ -1,4 +1,5 @@
 // The JSON routes for commands.
+import error
 import json { Json }
 import server/http { Created, Reply, Request, Response, SignedIn }
 import server/verbs { Verbs }
@@ -20,7 +21,14 @@ fn view(id: Int, run: Run) -> CommandView {
 
 fn submit(caller: SignedIn<Text>, request: Request, command: Command) -> Response {
   database.write(request, caller, (state, tx) => {
-    (id, run) = state.submit(command, tx.now)
+    (id, run) = state.submit(command, tx.now) catch e {
+      fail error.new(
+        422,
+        "the command draws {e.needs_ma} mA on its own, and the limit is {e.limit_ma} mA",
+        code: "over_limit",
+      )
+    }
+
     Created(view(id, run)).respond()
   })
 }

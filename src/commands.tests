@@ -44,3 +44,25 @@ test "a stranger can't queue a command" {
     expect post_command(anonymous(), "x", (1, 1), (1, 1)).status() == 401
   })
 }
+
+test "a start is put off until another motor's spike is over" {
+  with_server(() => {
+    admin = log_in("admin")
+    x = post_command(admin, "x", (8000, 5000), (2000, 60_000))
+    y = post_command(admin, "y", (8000, 5000), (2000, 60_000))
+    expect time_at(y, "starts_at") == time_at(x, "starts_at") + 5s
+  })
+}
+
+test "a command that's over the limit on its own is refused, and isn't queued" {
+  with_server(() => {
+    admin = log_in("admin")
+    for (spike_ma, running_ma) in [(10_001, 1), (1, 10_001)] {
+      reply = post_command(admin, "x", (spike_ma, 1), (running_ma, 1000))
+      expect reply.status() == 422 and reply.text_at("error") == "over_limit"
+      expect reply.text_at("message").contains("10001 mA")
+    }
+
+    expect post_command(admin, "x", (10_000, 1), (10_000, 1000)).int_at("id") == 1
+  })
+}

@@ -8,10 +8,12 @@ import server/auth
 import server/config
 import server/http
 import server/members
+import server/rules
 import server/saved_state
 import ./accounts
+import ./command { Milliamps, max_milliamps }
 import ./commands
-import ./state { database }
+import ./state { LimitTooLow, database }
 
 fn add_routes(edit router: http.Router<Text>) {
   accounts.add_routes(edit router)
@@ -23,10 +25,29 @@ fn sign_in(request: http.SignInRequest) -> auth.SignIn<Text> {
   members.identify_caller(request, database.members())
 }
 
+// There's no default, since a guess could be more than the supply can give.
+fn supply_limit() -> Milliamps {
+  settings.int("SUPPLY_LIMIT_MA", 1, max_milliamps)
+    else fail settings.invalid("SUPPLY_LIMIT_MA", "set it to the supply's limit, in milliamps")
+}
+
+fn save_limit(limit_ma: Milliamps) {
+  database.change(
+    rules.no_caller(),
+    (state, tx) => state.set_limit(limit_ma, tx.now),
+  ) catch LimitTooLow(e) {
+    fail settings.invalid(
+      "SUPPLY_LIMIT_MA",
+      "commands that are already planned need {e.needs_ma} mA, so lower it once they've finished",
+    )
+  }
+}
+
 fn main() {
   system.private_file_modes()  // so that this machine's other users can't read what it saves
   host = settings.host("HOST") else "127.0.0.1"
   port = settings.port("PORT") else 8080
+  limit_ma = supply_limit()
   http_config = http.Config { max_body: 65_536, logged_params: ["id"] }
 
   // Check the settings first, since opening the data may upgrade it, and that can't be undone.
@@ -35,6 +56,7 @@ fn main() {
   // Operators use a browser, so their sessions are cookies.
   options = saved_state.Options { members: members.Options { token_transport: :cookie } }
   with saved_state.Store = database.open(options) {
+    save_limit(limit_ma)
     members.add_admin_from_env("ADMIN_NAME", "ADMIN_PASSWORD", database)
     cores.each(config.core_count(port), _ => {
       http.serve(

@@ -1,10 +1,104 @@
-// Decides when each command starts. Times are milliseconds since 1970.
-import ./command { Command, Run }
+// Decides when each command starts. A new command takes the earliest start that the rules allow,
+// and commands that are already planned never move. Times are milliseconds since 1970.
+import ./command { Command, Milliamps, Run }
+import ./supply { drawn, end_of, total_drawn }
 
-// Commands run one after another for now.
-pub fn place(runs: [Run], command: Command, now: Int) -> Run {
-  var start = now
-  for run in runs { start = max(start, run.end()) }
+// The command would overload the supply with nothing else running.
+pub data OverLimit { needs_ma: Int, limit_ma: Int }
 
-  Run { command, start }
+// Whether the supply can carry `command` from `start`, on top of `runs`.
+spec fn fits(runs: [Run], command: Command, start: Int, limit_ma: Int) -> Bool {
+  every at in start..start + max(command.spike_ms, command.duration_ms) {
+    total_drawn(runs, at) + drawn(command, start, at) <= limit_ma
+  }
+}
+
+spec fn is_within_limit(runs: [Run], from: Int, limit_ma: Int) -> Bool {
+  every at: Int {
+    if at >= from { total_drawn(runs, at) <= limit_ma }
+  }
+}
+
+// Whether `run` has to end before `command` starts, or has to start no later than it.
+spec fn keeps_its_turn(run: Run, command: Command, start: Int) -> Bool {
+  if run.command.axis_key() == command.axis_key() {
+    start >= run.start + max(run.command.spike_ms, run.command.duration_ms)
+  }
+}
+
+// Plans `command` among `runs`, which are all the unfinished commands submitted before it.
+pub fn place(runs: [Run], command: Command, now: Int, limit_ma: Milliamps) -> Run {
+  // A command is refused just when it's over the limit on its own.
+  claim fails == any at: Int { drawn(command, 0, at) > limit_ma }
+  claim if succeeds { result.command == command and result.start >= now }
+
+  // A plan that's within the limit stays so, at every instant.
+  claim if succeeds and is_within_limit(runs, now, limit_ma) {
+    is_within_limit(runs + [result], now, limit_ma)
+  }
+
+  claim if succeeds {
+    every run in runs { keeps_its_turn(run, command, result.start) }
+  }
+
+  // It waits no longer than it has to.
+  claim if succeeds {
+    every earlier in now..result.start {
+      not fits(runs, command, earlier, limit_ma)
+        or any run in runs { not keeps_its_turn(run, command, earlier) }
+    }
+  }
+
+  prove drawn(command, 0, 0) == command.peak_ma()
+  if command.peak_ma() > limit_ma { fail OverLimit { needs_ma: command.peak_ma(), limit_ma } }
+
+  Run { command, start: earliest_fit(runs, command, first_turn(runs, command, now), limit_ma) }
+}
+
+// The earliest start that's fair to `runs`, whatever the current.
+fn first_turn(runs: [Run], command: Command, now: Int) -> Int {
+  claim result >= now
+  claim every run in runs { keeps_its_turn(run, command, result) }
+  claim result == now or any run in runs { not keeps_its_turn(run, command, result - 1) }
+
+  axis = command.axis_key()
+  var turn = now
+  for run in runs {
+    if run.command.axis_key() == axis { turn = max(turn, run.end()) }
+  }
+
+  turn
+}
+
+// A command never draws more than it did earlier on. So if it overloads a span, any later start
+// before that span's end would too, and one pass over the spans is enough.
+fn earliest_fit(runs: [Run], command: Command, from: Int, limit_ma: Milliamps) -> Int {
+  proved require command.peak_ma() <= limit_ma
+  claim result >= from and fits(runs, command, result, limit_ma)
+  claim every earlier in from..result { not fits(runs, command, earlier, limit_ma) }
+
+  spans = supply.profile(runs, from)
+  var start = from
+  for done, span in spans {
+    invariant from <= start <= end_of(spans[..done], from)
+    invariant every at in start..end_of(spans[..done], from) {
+      if at < start + command.length_ms() {
+        total_drawn(runs, at) + drawn(command, start, at) <= limit_ma
+      }
+    }
+
+    invariant every earlier in from..start { not fits(runs, command, earlier, limit_ma) }
+
+    elapsed = span.from - start
+    if elapsed < command.length_ms() and span.total_ma + command.draw_after(elapsed) > limit_ma {
+      prove every earlier in start..span.to { not fits(runs, command, earlier, limit_ma) } by {
+        spec at = max(earlier, span.from)
+        prove total_drawn(runs, at) + drawn(command, earlier, at) > limit_ma
+      }
+
+      start = span.to
+    }
+  }
+
+  start
 }

@@ -5,7 +5,8 @@ import server/scenarios { Reply, TestClient, anonymous, as_user }
 import ./main
 
 pub fn with_server(scene: fn()) {
-  scenarios.run(main.main, settings: ["ADMIN_NAME=admin", "ADMIN_PASSWORD=admin password"], scene)
+  settings = ["SUPPLY_LIMIT_MA=10000", "ADMIN_NAME=admin", "ADMIN_PASSWORD=admin password"]
+  scenarios.run(main.main, settings: settings, scene)
 }
 
 pub fn log_in(name: Str) -> TestClient {

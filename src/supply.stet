@@ -17,12 +17,12 @@ pub spec fn total_drawn(runs: [Run], at: Int) -> Int {
 pub data Span { from: Int, to: Int, total_ma: Int }
 
 // The time at which `spans`, which begin at `from`, are over.
-spec fn end_of(spans: [Span], from: Int) -> Int {
+pub spec fn end_of(spans: [Span], from: Int) -> Int {
   if spans.size == 0 { from } else { spans[spans.size - 1].to }
 }
 
 // Whether `spans` follow each other from `from` on, and each has the total that `runs` draw.
-spec fn traces(spans: [Span], runs: [Run], from: Int) -> Bool {
+pub spec fn traces(spans: [Span], runs: [Run], from: Int) -> Bool {
   every i in 0..spans.size {
     spans[i].from == (if i == 0 { from } else { spans[i - 1].to })
       and from <= spans[i].from < spans[i].to
@@ -47,19 +47,10 @@ fn steps_of(runs: [Run]) -> List<Step> {
     invariant steps.sum(step => step.change_ma) == 0
 
     command = run.command
-    peak = command.peak_ma()
-    tail = if command.spike_ms > command.duration_ms {
-      command.spike_ma
-    } else {
-      command.running_ma
-    }
-
+    first_phase_ms = min(command.spike_ms, command.duration_ms)
+    (peak, tail) = (command.peak_ma(), command.draw_after(first_phase_ms))
     steps.push(Step { at: run.start, change_ma: peak })
-    steps.push(Step {
-      at: run.start + min(command.spike_ms, command.duration_ms),
-      change_ma: tail - peak,
-    })
-
+    steps.push(Step { at: run.start + first_phase_ms, change_ma: tail - peak })
     steps.push(Step { at: run.end(), change_ma: -tail })
   }
 

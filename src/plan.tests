@@ -1,0 +1,40 @@
+fn motor(axis: Str, spike: (Int, Int), running: (Int, Int)) -> Command {
+  Command {
+    axis,
+    spike_ma: spike.0,
+    spike_ms: spike.1,
+    running_ma: running.0,
+    duration_ms: running.1,
+  }
+}
+
+// The starts of `commands`, all submitted at time 0 under a limit of 10.
+fn starts(commands: [Command]) -> List<Int> {
+  var runs = List<Run>()
+  for command in commands { runs.push(place(runs, command, 0, 10)) }
+  runs.map(run => run.start)
+}
+
+test "commands that exactly reach the limit run together" {
+  expect starts([motor("x", (6, 5), (1, 20)), motor("y", (4, 5), (1, 20))]) == [0, 0]
+}
+
+test "spikes are staggered" {
+  expect starts(["x", "y", "z", "w"].map(axis => motor(axis, (6, 5), (2, 20)))) == [0, 5, 10, 20]
+}
+
+test "a command fills a gap only if it won't meet a spike that's planned later" {
+  planned = [motor("x", (0, 0), (1, 10)), motor("x", (9, 5), (1, 10))]
+  expect starts(planned + [motor("y", (0, 0), (2, 10))]) == [0, 10, 0]
+  expect starts(planned + [motor("y", (0, 0), (2, 11))]) == [0, 10, 15]
+}
+
+test "a small command doesn't pass a large one on its own axis, however that's spelled" {
+  expect starts([
+    motor("x", (0, 0), (6, 10)),
+    motor("y", (0, 0), (6, 10)),
+    motor(" Y", (0, 0), (1, 1)),
+  ]) == [0, 10, 20]
+}
+
+test "a spike of no length draws nothing" { expect starts([motor("x", (99, 0), (10, 5))]) == [0] }
