@@ -45,8 +45,14 @@ pub fn Command.peak_ma(self) -> Milliamps { @draw_after(0) }
 // "X" and "x " are one motor, so a slip in the spelling can't run two of its commands at once.
 pub fn Command.axis_key(self) -> Text { unicode.name_key(@axis) }
 
+// How many commands that were submitted later may start before a command.
+pub const max_passes = 10
+
+pub type PassCount = Int where 0 <= it <= max_passes
+
 // A command with its place in the plan. It runs from `start` up to, but not including, `end()`.
-// Both are milliseconds since 1970.
-pub data Run { command: Command, start: Int }
+// Both are milliseconds since 1970. `passed_over` counts the later commands that start before it,
+// including any that have since finished.
+pub data Run { command: Command, start: Int, passed_over: PassCount = 0 }
 
 pub fn Run.end(self) -> Int { @start + @command.length_ms() }

@@ -8,7 +8,13 @@ import ./state { database }
 
 pub fn add_routes(edit router: http.Router<Text>) { router.write("POST /commands", submit) }
 
-data CommandView is Json { id: Int, command: Command, starts_at: Moment, ends_at: Moment }
+data CommandView is Json {
+  id: Int,
+  command: Command,
+  starts_at: Moment,
+  ends_at: Moment,
+  passed_over: Int,
+}
 
 fn view(id: Int, run: Run) -> CommandView {
   CommandView {
@@ -16,6 +22,7 @@ fn view(id: Int, run: Run) -> CommandView {
     command: run.command,
     starts_at: Moment.from_ms(run.start),
     ends_at: Moment.from_ms(run.end()),
+    passed_over: run.passed_over,
   }
 }
 

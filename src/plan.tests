@@ -11,7 +11,7 @@ fn motor(axis: Str, spike: (Int, Int), running: (Int, Int)) -> Command {
 // The starts of `commands`, all submitted at time 0 under a limit of 10.
 fn starts(commands: [Command]) -> List<Int> {
   var runs = List<Run>()
-  for command in commands { runs.push(place(runs, command, 0, 10)) }
+  for command in commands { add(edit runs, command, 0, 10) }
   runs.map(run => run.start)
 }
 
@@ -38,3 +38,15 @@ test "a small command doesn't pass a large one on its own axis, however that's s
 }
 
 test "a spike of no length draws nothing" { expect starts([motor("x", (99, 0), (10, 5))]) == [0] }
+
+test "a stream of small commands passes a large one only ten times" {
+  var commands: List<Command> = [motor("x", (0, 0), (1, 100)), motor("large", (0, 0), (10, 5))]
+  for _ in 0..12 { commands.push(motor("small", (0, 0), (1, 1))) }
+  expect starts(commands) == [0, 100, 0, 1, 2, 3, 4, 5, 6, 7, 8, 9, 105, 106]
+}
+
+test "starting at the same instant isn't passing" {
+  var commands: List<Command> = [motor("x", (0, 0), (10, 5))]
+  for i in 0..20 { commands.push(motor("axis {i}", (0, 0), (0, 1))) }
+  expect starts(commands).all(start => start == 0)
+}

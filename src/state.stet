@@ -18,7 +18,15 @@ pub const database = saved_state.Database<State>.new()
 
 // Plans and queues a command, and returns it with its number.
 pub fn State.submit(edit self, command: Command, now: Moment) -> (Int, Run) {
-  run = plan.place(@queue.all().values(), command, now.ms(), @limit_ma)
+  var runs = @queue.all().values()
+  plan.add(edit runs, command, now.ms(), @limit_ma)
+  run = runs.pop() else panic("the new run is the last")
+
+  // Only those that it passes have changed.
+  for i, id in @queue.all().keys() {
+    if run.start < runs[i].start { @queue.put(id, runs[i]) }
+  }
+
   @submitted += 1
   @queue.insert(@submitted, run)
   (@submitted, run)
@@ -38,7 +46,10 @@ pub State is saved_state.Stored {
   keeps_members = true
 
   fn rules(before: State, after: State, edit tx: Tx) {
-    is_unchanged = after.queue.all_old_rows(before.queue, _ => false)
+    is_unchanged = after.queue.all_changes(
+      before.queue,
+      (_, was, is_now) => was is none or was?.start == is_now?.start,
+    )
     tx.guard_rule("a planned command keeps its start", is_unchanged)
   }
 }
