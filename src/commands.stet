@@ -1,34 +1,50 @@
-// The JSON routes for commands.
+// The JSON routes for commands, and the task that moves the simulated rig along.
 import error
 import json { Json }
 import server/http { Created, Reply, Request, Response, SignedIn }
+import server/jobs
 import server/verbs { Verbs }
-import ./command { Command, Run }
-import ./state { database }
+import ./command { Command }
+import ./state { Entry, Status, database }
 
-pub fn add_routes(edit router: http.Router<Text>) { router.write("POST /commands", submit) }
+pub fn add_routes(edit router: http.Router<Text>) {
+  router.write("POST /commands", submit)
+  router.read("GET /commands", list)
+  router.read("GET /commands/:id", show)
+  router.background(
+    () => jobs.when_due(
+      database,
+      state => state.queue.times(it => it.next_status),
+      (state, tx, _) => state.advance(tx.now),
+    )
+  )
+}
 
 data CommandView is Json {
   id: Int,
+  status: Status,
   command: Command,
   starts_at: Moment,
   ends_at: Moment,
   passed_over: Int,
+  submitted_at: Moment,
 }
 
-fn view(id: Int, run: Run) -> CommandView {
+fn view(id: Int, entry: Entry) -> CommandView {
   CommandView {
     id,
-    command: run.command,
-    starts_at: Moment.from_ms(run.start),
-    ends_at: Moment.from_ms(run.end()),
-    passed_over: run.passed_over,
+    status: entry.status,
+    command: entry.run.command,
+    starts_at: Moment.from_ms(entry.run.start),
+    ends_at: Moment.from_ms(entry.run.end()),
+    passed_over: entry.run.passed_over,
+    submitted_at: entry.submitted_at,
   }
 }
 
 fn submit(caller: SignedIn<Text>, request: Request, command: Command) -> Response {
   database.write(request, caller, (state, tx) => {
-    (id, run) = state.submit(command, tx.now) catch e {
+    (id, entry) = state.submit(command, tx.now) catch e {
       fail error.new(
         422,
         "the command draws {e.needs_ma} mA on its own, and the limit is {e.limit_ma} mA",
@@ -36,6 +52,24 @@ fn submit(caller: SignedIn<Text>, request: Request, command: Command) -> Respons
       )
     }
 
-    Created(view(id, run)).respond()
+    Created(view(id, entry)).respond()
   })
+}
+
+type PageSize = Int where 1 <= it <= 1000
+data Wanted is http.Query { finished: Bool = false, from: Text = "", limit: PageSize = 100 }
+
+data CommandList { limit_ma: Int, commands: List<CommandView>, next: Text? }
+CommandList is Json { writes_null = true }
+
+fn list(_: SignedIn<Text>, request: Request, wanted: Wanted) -> CommandList {
+  database.read(request, state => {
+    rows = if wanted.finished { state.finished.all().reversed() } else { state.queue.all() }
+    page = rows.page(wanted.from, wanted.limit, (id, entry) => view(id, entry))
+    CommandList { limit_ma: state.limit_ma, commands: page.items, next: page.next }
+  })
+}
+
+fn show(_: SignedIn<Text>, id: Int) -> CommandView {
+  view(id, error.found(database.state().find(id)))
 }

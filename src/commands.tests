@@ -1,4 +1,4 @@
-import server/scenarios { anonymous, kill, start }
+import server/scenarios { TestClient, anonymous, kill, move_clock, start, wait }
 import ./scenes { command_json, log_in, post_command, time_at, with_server }
 
 with scenarios
@@ -64,5 +64,62 @@ test "a command that's over the limit on its own is refused, and isn't queued" {
     }
 
     expect post_command(admin, "x", (10_000, 1), (10_000, 1000)).int_at("id") == 1
+  })
+}
+
+fn statuses(client: TestClient, count: Int) -> List<Text> {
+  List.filled_by(count, i => client.get("/commands/{i + 1}").text_at("status"))
+}
+
+test "commands start and finish on time" {
+  with_server(() => {
+    admin = log_in("admin")
+    for _ in 0..2 { _ = post_command(admin, "x", (0, 0), (1000, 2000)) }
+    expect statuses(admin, 2) == ["running", "queued"]
+    wait(1900ms)
+    expect statuses(admin, 2) == ["running", "queued"]
+    wait(200ms)
+    expect statuses(admin, 2) == ["finished", "running"]
+    wait(2s)
+    expect statuses(admin, 2) == ["finished", "finished"]
+    expect admin.get("/commands/3").status() == 404
+  })
+}
+
+test "the rig keeps to its plan while the server is down" {
+  with_server(() => {
+    admin = log_in("admin")
+    for _ in 0..3 { _ = post_command(admin, "x", (0, 0), (1000, 20_000)) }
+    kill()
+    wait(30s)
+    start([])
+    expect statuses(admin, 3) == ["finished", "running", "queued"]
+  })
+}
+
+test "a clock that's set back doesn't plan a command on top of a finished one" {
+  with_server(() => {
+    admin = log_in("admin")
+    first = post_command(admin, "x", (0, 0), (10_000, 300_000))
+    wait(301s)
+    move_clock(-4m)
+    second = post_command(admin, "y", (0, 0), (10_000, 1000))
+    expect time_at(second, "starts_at") >= time_at(first, "ends_at")
+  })
+}
+
+test "unfinished commands are listed in pages, and finished ones newest first" {
+  with_server(() => {
+    admin = log_in("admin")
+    for _ in 0..5 { _ = post_command(admin, "x", (0, 0), (1000, 2000)) }
+    wait(5s)
+    page = admin.get("/commands?limit=2")
+    expect page.int_at("limit_ma") == 10_000
+    expect page.int_at("commands.size") == 2 and page.int_at("commands.0.id") == 3
+    last = admin.get("/commands?from={page.text_at("next")}")
+    expect last.int_at("commands.0.id") == 5 and last.json_at("next") == "null"
+
+    finished = admin.get("/commands?finished=true")
+    expect finished.int_at("commands.size") == 2 and finished.int_at("commands.0.id") == 2
   })
 }

@@ -1,35 +1,95 @@
-// The stored data. Each change is synced to disk before its response is sent.
+// The stored data, which is the simulated rig. Each change is synced to disk before its response is
+// sent.
 import server/saved_state { Tx }
 import server/store
 import ./command { Command, Milliamps, Run }
 import ./plan
 import ./supply
 
+pub const max_finished = 100_000
+
+pub type Status = queued | running | finished
+
+// A command that was accepted.
+pub data Entry { run: Run, status: Status, submitted_at: Moment }
+
+fn status_at(run: Run, time: Int) -> Status {
+  if time < run.start { :queued } else if time < run.end() { :running } else { :finished }
+}
+
+pub data QueueIndexes { next_status: store.Due }
+
+pub QueueIndexes is store.Indexes<Int, Entry> {
+  fn add_keys(edit self, _id: Int, entry: Entry) {
+    time = if entry.status is :queued { entry.run.start } else { entry.run.end() }
+    @next_status.add(Moment.from_ms(time))
+  }
+}
+
+pub data FinishedIndexes { end: store.Index<Int> }
+
+pub FinishedIndexes is store.Indexes<Int, Entry> {
+  fn add_keys(edit self, _id: Int, entry: Entry) { @end.add(entry.run.end()) }
+}
+
 // Commands are numbered from 1 in the order they were submitted, and that number is their key.
 pub type State {
-  pub readonly queue: store.Table<Int, Run> = store.Table(),
+  // The commands that are queued or running.
+  pub readonly queue: store.Table<Int, Entry, store.InMemory, QueueIndexes> = store.Table(),
+  pub readonly finished: store.Table<Int, Entry, store.InMemory, FinishedIndexes> = store.Table(),
   pub readonly submitted: Int = 0,
   pub readonly limit_ma: Milliamps = 0,
+
+  // The time that the statuses are true of, in milliseconds since 1970. It doesn't follow a clock
+  // that's set back, or a new command could be planned on top of finished ones.
+  pub readonly rig_time: Int = 0,
 }
 
 pub State is store.Tables
 
 pub const database = saved_state.Database<State>.new()
 
+pub fn State.find(self, id: Int) -> Entry? { @queue.get(id) else @finished.get(id) }
+
+pub fn State.unfinished_runs(self) -> List<Run> { @queue.all().map(row => row.value().run) }
+
+// Starts and finishes every command whose time has come. They all change together, so that nobody
+// sees a command running beside the one that it waited for.
+pub fn State.advance(edit self, now: Moment, keep_finished: Size = max_finished) {
+  @rig_time = max(@rig_time, now.ms())
+  due = @queue.all_by(it => it.next_status.index).through(Moment.from_ms(@rig_time)).to_list()
+  for (id, earlier) in due {
+    entry = Entry { ..earlier, status: status_at(earlier.run, @rig_time) }
+    if entry.status is :finished {
+      @queue.remove(id)
+      @finished.insert(id, entry)
+    } else {
+      @queue.put(id, entry)
+    }
+  }
+
+  excess = @finished.size() - keep_finished
+  if excess > 0 { _ = @finished.remove_range_by(it => it.end, :all, excess) }
+}
+
 // Plans and queues a command, and returns it with its number.
-pub fn State.submit(edit self, command: Command, now: Moment) -> (Int, Run) {
-  var runs = @queue.all().values()
-  plan.add(edit runs, command, now.ms(), @limit_ma)
+pub fn State.submit(edit self, command: Command, now: Moment) -> (Int, Entry) {
+  @advance(now)
+  var runs = @unfinished_runs()
+  plan.add(edit runs, command, @rig_time, @limit_ma)
   run = runs.pop() else panic("the new run is the last")
 
   // Only those that it passes have changed.
   for i, id in @queue.all().keys() {
-    if run.start < runs[i].start { @queue.put(id, runs[i]) }
+    if run.start < runs[i].start {
+      _ = @queue.update(id, passed => { passed.run = runs[i] })
+    }
   }
 
+  entry = Entry { run, status: status_at(run, @rig_time), submitted_at: now }
   @submitted += 1
-  @queue.insert(@submitted, run)
-  (@submitted, run)
+  @queue.insert(@submitted, entry)
+  (@submitted, entry)
 }
 
 // The commands that were already accepted need this much current.
@@ -37,7 +97,8 @@ pub data LimitTooLow { needs_ma: Int }
 
 // Starts have been promised, so a limit that the plan would exceed is refused.
 pub fn State.set_limit(edit self, limit_ma: Milliamps, now: Moment) {
-  needs_ma = supply.peak_ma(@queue.all().values(), now.ms())
+  @advance(now)
+  needs_ma = supply.peak_ma(@unfinished_runs(), @rig_time)
   if needs_ma > limit_ma { fail LimitTooLow { needs_ma } }
   @limit_ma = limit_ma
 }
@@ -48,7 +109,7 @@ pub State is saved_state.Stored {
   fn rules(before: State, after: State, edit tx: Tx) {
     is_unchanged = after.queue.all_changes(
       before.queue,
-      (_, was, is_now) => was is none or was?.start == is_now?.start,
+      (id, was, _) => was is none or was?.run.start == after.find(id)?.run.start,
     )
     tx.guard_rule("a planned command keeps its start", is_unchanged)
   }
