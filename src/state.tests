@@ -23,3 +23,89 @@ test "a pass still counts once the command that passed has finished" {
   starts = List.filled_by(11, i => state.submit(steady("small", 1, 1), at(i * 2)).1.run.start)
   expect starts == [0, 2, 4, 6, 8, 10, 12, 14, 16, 18, 105]
 }
+
+// A slow model of the spec, which steps through time a millisecond at a time. It calls none of the
+// code, and forgets no command.
+data Planned { axis: Int, draws: List<Int>, start: Int }
+
+fn is_legal(history: [Planned], limit_ma: Int) -> Bool {
+  last = history.last() else return true
+  for time in last.start..last.start + last.draws.size {
+    if history.sum(one => one.draws.get(time - one.start) else 0) > limit_ma { return false }
+  }
+
+  for i, one in history {
+    later = history[i + 1..]
+    if later.count(other => other.start < one.start) > 10 { return false }
+    end = one.start + one.draws.size
+    if later.any(other => other.axis == one.axis and other.start < end) { return false }
+  }
+
+  true
+}
+
+type Axis = Int where 0 <= it <= 3
+type Current = Int where 0 <= it <= 11
+type Length = Int where 1 <= it <= 24
+type Pause = Int where -3 <= it <= 12   // A negative one sets the clock back.
+type Repeats = Int where 1 <= it <= 12  // Enough to reach the bound on passing.
+
+data Burst {
+  pause: Pause,
+  repeats: Repeats,
+  axis: Axis,
+  spike_ma: Current,
+  spike_ms: Length?,
+  running_ma: Current,
+  duration_ms: Length,
+}
+
+fn Burst.draws(self) -> List<Int> {
+  var draws = List.filled(@duration_ms, Int(@running_ma))
+  for i in 0..(@spike_ms else 0) {
+    if i == draws.size { draws.push(0) }
+    draws[i] = max(draws[i], @spike_ma)
+  }
+
+  draws
+}
+
+fn Burst.command(self) -> Command {
+  Command {
+    axis: "axis {@axis}",
+    spike_ma: @spike_ma,
+    spike_ms: @spike_ms else 0,
+    running_ma: @running_ma,
+    duration_ms: @duration_ms,
+  }
+}
+
+test "each command gets the first start at which a slow model finds every rule kept" (
+  bursts: [Burst; 6],
+) {
+  set_time_limit(120s)
+  var state = rig(), history = List<Planned>(), clock = 0, now = 0
+  for burst in bursts {
+    clock += burst.pause
+    now = max(now, clock)
+    state.advance(at(clock))
+    if burst.draws().any(draw => draw > 10) {
+      expect state.submit(burst.command(), at(clock)) fails plan.OverLimit { .. }
+      continue
+    }
+
+    for _ in 0..burst.repeats {
+      history.push(Planned { axis: burst.axis, draws: burst.draws(), start: now })
+      while not is_legal(history, 10) { history[history.size - 1].start += 1 }
+      expect state.submit(burst.command(), at(clock)).0 == history.size
+    }
+
+    for i, planned in history {
+      entry = state.find(i + 1) else panic("a command is lost")
+      expect entry.run.start == planned.start
+      expect entry.run.passed_over == history[i + 1..].count(later => later.start < planned.start)
+      expect (entry.status is :queued) == (now < planned.start)
+      expect (entry.status is :finished) == (now >= planned.start + planned.draws.size)
+    }
+  }
+}
