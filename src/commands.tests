@@ -1,4 +1,5 @@
-import server/scenarios { TestClient, anonymous, kill, move_clock, start, wait }
+import tasks
+import server/scenarios { TestClient, anonymous, checkpoint, kill, move_clock, start, wait }
 import ./scenes { command_json, log_in, post_command, time_at, with_server }
 
 with scenarios
@@ -121,5 +122,52 @@ test "unfinished commands are listed in pages, and finished ones newest first" {
 
     finished = admin.get("/commands?finished=true")
     expect finished.int_at("commands.size") == 2 and finished.int_at("commands.0.id") == 2
+  })
+}
+
+// Each of these needs most of the supply, so no two may overlap.
+fn post_large(client: TestClient, i: Int) -> scenarios.Reply {
+  keyed = client.with_header("idempotency-key", "key-{i}")
+  post_command(keyed, "axis {i}", (0, 0), (6000, 3_600_000))
+}
+
+fn run_back_to_back(replies: [scenarios.Reply]) -> Bool {
+  starts = replies.map(reply => time_at(reply, "starts_at")).sorted()
+  every i in 1..starts.size { starts[i] == starts[i - 1] + 1h }
+}
+
+test "callers who submit at the same time aren't given the same current" {
+  with_server(() => {
+    admin = log_in("admin")
+    expect run_back_to_back(simulate(only: [], () => tasks.map_index(4, i => post_large(admin, i))))
+  })
+}
+
+// This runs many times, with a crash, a power loss or a bad disk at each write and sync in turn.
+test "whatever fails, an accepted command keeps its start and a retry doesn't queue it twice" {
+  set_time_limit(120s)
+  with_server(() => {
+    admin = log_in("admin")
+    replies = simulate(() => tasks.map_index(3, i => post_large(admin, i)))
+    for reply in replies {
+      if reply.end is not :status(201) { continue }
+      saved = admin.get("/commands/{reply.int_at("id")}")
+      expect saved.text_at("starts_at") == reply.text_at("starts_at")
+    }
+
+    expect run_back_to_back(tasks.map_index(3, i => post_large(admin, i)))
+    expect admin.get("/commands").int_at("commands.size") == 3
+  })
+}
+
+test "commands that fall due together all change, and the log has no complaint" {
+  with_server(() => {
+    admin = log_in("admin")
+    _ = post_command(admin, "large", (0, 0), (10_000, 5000))
+    for axis in ["x", "y", "z"] { _ = post_command(admin, axis, (0, 0), (1000, 1000)) }
+    since = checkpoint()
+    wait(7s)
+    expect since.log_lines().filter(line => not line.starts_with("audit:")) == []
+    expect statuses(admin, 4).all(status => status == "finished")
   })
 }

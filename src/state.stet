@@ -4,6 +4,7 @@ import server/saved_state { Tx }
 import server/store
 import ./command { Command, Milliamps, Run }
 import ./plan
+import ./safeguards
 import ./supply
 
 pub const max_finished = 100_000
@@ -17,12 +18,13 @@ fn status_at(run: Run, time: Int) -> Status {
   if time < run.start { :queued } else if time < run.end() { :running } else { :finished }
 }
 
-pub data QueueIndexes { next_status: store.Due }
+pub data QueueIndexes { next_status: store.Due, axis: store.Index<Text> }
 
 pub QueueIndexes is store.Indexes<Int, Entry> {
   fn add_keys(edit self, _id: Int, entry: Entry) {
     time = if entry.status is :queued { entry.run.start } else { entry.run.end() }
     @next_status.add(Moment.from_ms(time))
+    @axis.add(entry.run.command.axis_key())
   }
 }
 
@@ -106,11 +108,5 @@ pub fn State.set_limit(edit self, limit_ma: Milliamps, now: Moment) {
 pub State is saved_state.Stored {
   keeps_members = true
 
-  fn rules(before: State, after: State, edit tx: Tx) {
-    is_unchanged = after.queue.all_changes(
-      before.queue,
-      (id, was, _) => was is none or was?.run.start == after.find(id)?.run.start,
-    )
-    tx.guard_rule("a planned command keeps its start", is_unchanged)
-  }
+  fn rules(before: State, after: State, edit tx: Tx) { safeguards.enforce(before, after, edit tx) }
 }

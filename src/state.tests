@@ -24,6 +24,60 @@ test "a pass still counts once the command that passed has finished" {
   expect starts == [0, 2, 4, 6, 8, 10, 12, 14, 16, 18, 105]
 }
 
+// The routes never break a safeguard, so these do it on purpose. At time 50, command 1 is running
+// on x until 100, and command 2 waits for it. Returns the rule that `make_edit` then breaks.
+fn broken_rule(make_edit: fn(edit State)) -> Text? {
+  var before = rig()
+  for _ in 0..2 { _ = before.submit(steady("x", 6, 100), at(0)) }
+  before.advance(at(50))
+  var after = copy before, tx = saved_state.fake_tx("ann", at(50))
+  make_edit(edit after)
+  saved_state.run_rules(before, after, edit tx)
+  tx.broken_rule.map(e => "{e.text()}")
+}
+
+fn State.force(edit self, command: Command, start: Int) {
+  @submitted += 1
+  @queue.insert(@submitted, Entry {
+    run: Run { command, start },
+    status: :queued,
+    submitted_at: at(50),
+  })
+}
+
+test "the safeguards allow what the rig does" {
+  expect broken_rule(state => { _ = state.submit(steady("y", 4, 500), at(60)) }) is none
+  expect broken_rule(state => state.advance(at(200))) is none
+  expect broken_rule(state => state.set_limit(6, at(60))) is none
+}
+
+test "the safeguards refuse an unsafe or unfair start" {
+  for (command, start, rule) in [
+    (steady("y", 5, 1), 199, "the supply is never overloaded"),
+    (steady("y", 1, 1), 49, "no command starts in the past"),
+    (steady("X", 1, 1), 199, "an axis runs its commands in order"),
+    (steady("y", 1, 1), 99, "each pass is counted"),
+  ] {
+    expect broken_rule(state => state.force(command, start)) == rule
+  }
+
+  expect broken_rule(state => { state.limit_ma = 5 }) == "the supply is never overloaded"
+  expect broken_rule(state => { state.rig_time = 49 }) == "the rig's time never goes back"
+}
+
+test "the safeguards refuse to drop, move or cut short a command" {
+  rule = "a command keeps its start until it has finished"
+  expect broken_rule(state => state.queue.remove(2)) == rule
+  expect broken_rule(state => {
+    _ = state.queue.update(2, entry => { entry.run.start += 1 })
+  }) == rule
+
+  expect broken_rule(state => {
+    state.finished.insert(1, state.queue.get(1) else panic("it's running"))
+    state.queue.remove(1)
+  }) == rule
+}
+
 // A slow model of the spec, which steps through time a millisecond at a time. It calls none of the
 // code, and forgets no command.
 data Planned { axis: Int, draws: List<Int>, start: Int }
