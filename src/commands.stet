@@ -3,9 +3,11 @@ import error
 import json { Json }
 import server/http { Created, Reply, Request, Response, SignedIn }
 import server/jobs
+import server/saved_state { Tx }
 import server/verbs { Verbs }
 import ./command { Command }
-import ./state { Entry, Status, database }
+import ./plan { OverLimit }
+import ./state { Entry, NoRoom, State, Status, database }
 
 pub fn add_routes(edit router: http.Router<Text>) {
   router.write("POST /commands", submit)
@@ -44,16 +46,25 @@ fn view(id: Int, entry: Entry) -> CommandView {
 
 fn submit(caller: SignedIn<Text>, request: Request, command: Command) -> Response {
   database.write(request, caller, (state, tx) => {
-    (id, entry) = state.submit(command, tx.now) catch e {
-      fail error.new(
-        422,
-        "the command draws {e.needs_ma} mA on its own, and the limit is {e.limit_ma} mA",
-        code: "over_limit",
-      )
-    }
-
+    (id, entry) = accept(edit state, tx, command)
     Created(view(id, entry)).respond()
   })
+}
+
+// Queues a command, or fails with a refusal that's worded for the caller.
+pub fn accept(edit state: State, tx: Tx, command: Command) -> (Int, Entry) {
+  state.submit(command, tx.now) catch e {
+    fail match e {
+      OverLimit(over) => error.new(
+        422,
+        "the command draws {over.needs_ma} mA on its own, and the limit is {over.limit_ma} mA",
+        code: "over_limit",
+      )
+      NoRoom(:queue_full) => error.conflict("the queue is full", code: "queue_full")
+      NoRoom(:axis_full) =>
+        error.conflict("that axis has too many commands waiting", code: "axis_full")
+    }
+  }
 }
 
 type PageSize = Int where 1 <= it <= 1000

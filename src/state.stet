@@ -7,6 +7,9 @@ import ./plan
 import ./safeguards
 import ./supply
 
+// Each axis may have only a share of the queue, so that one long backlog doesn't shut out the rest.
+pub const max_unfinished = 10_000
+pub const max_unfinished_per_axis = 2_000
 pub const max_finished = 100_000
 
 pub type Status = queued | running | finished
@@ -74,9 +77,19 @@ pub fn State.advance(edit self, now: Moment, keep_finished: Size = max_finished)
   if excess > 0 { _ = @finished.remove_range_by(it => it.end, :all, excess) }
 }
 
+pub type NoRoom = queue_full | axis_full
+
+fn State.no_room_for(self, command: Command) -> NoRoom? {
+  if @queue.size() >= max_unfinished { return :queue_full }
+  on_axis = @queue.count_by(it => it.axis, command.axis_key())
+  if on_axis >= max_unfinished_per_axis { :axis_full } else { none }
+}
+
 // Plans and queues a command, and returns it with its number.
 pub fn State.submit(edit self, command: Command, now: Moment) -> (Int, Entry) {
   @advance(now)
+  if @no_room_for(command) is some(reason) { fail reason }
+
   var runs = @unfinished_runs()
   plan.add(edit runs, command, @rig_time, @limit_ma)
   run = runs.pop() else panic("the new run is the last")

@@ -45,6 +45,19 @@ fn State.force(edit self, command: Command, start: Int) {
   })
 }
 
+test "a full axis leaves room for the others, until the whole queue is full" {
+  set_time_limit(120s)
+  var state = rig()
+  for i in 0..1_999 { state.force(steady("x", 1, 1), i) }
+  _ = state.submit(steady("x", 1, 1), at(0))
+  expect state.submit(steady("X", 1, 1), at(0)) fails NoRoom.axis_full
+
+  for i in 0..7_999 { state.force(steady("axis {i}", 1, 1), i + 1) }
+  _ = state.submit(steady("y", 1, 1), at(0))
+  expect state.submit(steady("y", 1, 1), at(0)) fails NoRoom.queue_full
+  expect state.submit(steady("x", 1, 1), at(1)).0 == 10_001
+}
+
 test "the safeguards allow what the rig does" {
   expect broken_rule(state => { _ = state.submit(steady("y", 4, 500), at(60)) }) is none
   expect broken_rule(state => state.advance(at(200))) is none
