@@ -1,14 +1,25 @@
-// Operators' accounts. Nobody can sign up, since an account can move the rig.
-import server/http { Anyone, NoLimit, Request, Response, SignedIn }
+// Operators' accounts. Nobody can sign up, since an account can move the rig. The admin adds and
+// removes the others.
+import json { Json }
+import server/account
+import server/http { Anyone, NoLimit, Request, Response, SignedIn, Staff }
 import server/members
 import server/verbs { Verbs }
 import ./state { database }
 
+pub const admin_role = 1
+
 pub fn add_routes(edit router: http.Router<Text>) {
   router.write("POST /logout", log_out)
+  router.read("GET /operators", list_operators)
+  router.write("DELETE /operators/:id", remove_operator)
 
   // These hash a password, so they get a longer time limit.
-  router.with(members.slow, group => { group.write("POST /login", log_in) })
+  router.with(members.slow, group => {
+    group.write("POST /login", log_in)
+    group.write("POST /password", change_password)
+    group.write("POST /operators", add_operator)
+  })
 }
 
 // server/members limits guessing itself.
@@ -18,4 +29,45 @@ fn log_in(_: Anyone<NoLimit>, request: Request) -> Response {
 
 fn log_out(caller: SignedIn<Text>, request: Request) -> Response {
   members.log_out(request, caller, database)
+}
+
+data PasswordChange is Json { password: account.Password, new_password: account.Password }
+
+fn change_password(caller: SignedIn<Text>, request: Request, change: PasswordChange) -> Response {
+  members.new_password(
+    request,
+    caller,
+    change.password,
+    change.new_password,
+    database,
+    (_, _) => http.empty(204),
+  )
+}
+
+data OperatorView is Json { id: Text, name: Text, is_admin: Bool }
+data OperatorList is Json { operators: List<OperatorView> }
+
+fn view(member: members.Member) -> OperatorView {
+  OperatorView { id: member.id, name: member.name, is_admin: member.role >= admin_role }
+}
+
+fn list_operators(_: Staff<Text>) -> OperatorList {
+  OperatorList { operators: database.members().list().items.map(view) }
+}
+
+data NewOperator is Json { name: Text, password: Text }
+
+fn add_operator(admin: Staff<Text>, request: Request, new: NewOperator) -> Response {
+  hash = members.hash_password(new.password, database)
+  database.write(request, admin, (_, tx) => {
+    http.json_of(201, view(members.add_account(edit tx, new.name, hash, database).to_member()))
+  })
+}
+
+// Commands that they've already queued still run.
+fn remove_operator(admin: Staff<Text>, request: Request, id: Str) -> Response {
+  database.write(request, admin, (_, tx) => {
+    members.remove_account(edit tx, id, members.as_staff(admin), database)
+    http.empty(204)
+  })
 }

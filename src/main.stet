@@ -48,7 +48,11 @@ fn main() {
   host = settings.host("HOST") else "127.0.0.1"
   port = settings.port("PORT") else 8080
   limit_ma = supply_limit()
-  http_config = http.Config { max_body: 65_536, logged_params: ["id"] }
+  http_config = http.Config {
+    max_body: 65_536,
+    logged_params: ["id"],
+    staff_role: accounts.admin_role,
+  }
 
   // Check the settings first, since opening the data may upgrade it, and that can't be undone.
   http_config.validate(host)
@@ -57,7 +61,7 @@ fn main() {
   options = saved_state.Options { members: members.Options { token_transport: :cookie } }
   with saved_state.Store = database.open(options) {
     save_limit(limit_ma)
-    members.add_admin_from_env("ADMIN_NAME", "ADMIN_PASSWORD", database)
+    members.add_admin_from_env("ADMIN_NAME", "ADMIN_PASSWORD", database, accounts.admin_role)
     cores.each(config.core_count(port), _ => {
       http.serve(
         host,

@@ -37,3 +37,9 @@ pub fn post_command(
 pub fn time_at(reply: Reply, path: Str) -> Moment {
   time.parse(reply.text_at(path)) else panic("that isn't a time")
 }
+
+// Has the admin add an operator, and returns their id.
+pub fn add_operator(name: Str) -> Text {
+  body = json.object().put("name", name).put("password", "{name} password").finish()
+  log_in("admin").post("/operators", body).text_at("id")
+}

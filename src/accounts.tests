@@ -1,0 +1,44 @@
+import server/scenarios { anonymous, as_user }
+import ./scenes { post_command, with_server }
+
+with scenarios
+
+test "an operator can queue commands until they're removed, and those commands stay" {
+  with_server(() => {
+    id = scenes.add_operator("ann")
+    (admin, ann) = (scenes.log_in("admin"), scenes.log_in("ann"))
+    expect admin.get("/operators").text_at("operators.1.name") == "ann"
+    expect post_command(ann, "x", (0, 0), (1, 60_000)).status() == 201
+
+    expect admin.delete("/operators/{id}").status() == 204
+    expect post_command(ann, "x", (0, 0), (1, 1)).status() == 401
+    expect ann.get("/commands").status() == 401
+    expect admin.get("/commands").int_at("commands.size") == 1
+  })
+}
+
+test "only the admin manages operators, and the admin can't be removed" {
+  with_server(() => {
+    id = scenes.add_operator("ann")
+    (admin, ann) = (scenes.log_in("admin"), scenes.log_in("ann"))
+    expect ann.post("/operators", `{"name":"bo","password":"bo password"}`).status() == 403
+    expect ann.get("/operators").status() == 403
+    expect ann.delete("/operators/{id}").status() == 403
+    expect admin.delete("/operators/{admin.get("/operators").text_at("operators.0.id")}").status()
+      == 403
+  })
+}
+
+test "an operator can replace the password that the admin chose" {
+  with_server(() => {
+    _ = scenes.add_operator("ann")
+    ann = scenes.log_in("ann")
+    expect ann.post("/password", `{"password":"a wrong guess","new_password":"only ann knows"}`)
+        .status()
+      == 403
+    changed = ann.post("/password", `{"password":"ann password","new_password":"only ann knows"}`)
+    expect as_user("ann").with_login(changed).get("/commands").status() == 200
+    expect anonymous().post("/login", `{"name":"ann","password":"ann password"}`).status() == 401
+    expect anonymous().post("/login", `{"name":"ann","password":"only ann knows"}`).status() == 200
+  })
+}
