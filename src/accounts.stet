@@ -2,6 +2,7 @@
 // removes the others.
 import json { Json }
 import server/account
+import server/api_keys
 import server/http { Anyone, NoLimit, Request, Response, SignedIn, Staff }
 import server/members
 import server/verbs { Verbs }
@@ -64,10 +65,11 @@ fn add_operator(admin: Staff<Text>, request: Request, new: NewOperator) -> Respo
   })
 }
 
-// Commands that they've already queued still run.
+// Their scripts' keys end too, but commands that were already queued still run.
 fn remove_operator(admin: Staff<Text>, request: Request, id: Str) -> Response {
   database.write(request, admin, (_, tx) => {
     members.remove_account(edit tx, id, members.as_staff(admin), database)
+    api_keys.revoke_team_keys(edit tx, id)
     http.empty(204)
   })
 }

@@ -6,13 +6,17 @@ import server/jobs
 import server/saved_state { Tx }
 import server/verbs { Verbs }
 import ./command { Command }
+import ./keys
 import ./plan { OverLimit }
-import ./state { Entry, NoRoom, State, Status, database }
+import ./state { Entry, NoRoom, State, Status, Submitter, database }
 
 pub fn add_routes(edit router: http.Router<Text>) {
-  router.write("POST /commands", submit)
-  router.read("GET /commands", list)
-  router.read("GET /commands/:id", show)
+  router.with(keys.open_to_scripts, group => {
+    group.write("POST /commands", submit)
+    group.read("GET /commands", list)
+    group.read("GET /commands/:id", show)
+  })
+
   router.background(
     () => jobs.when_due(
       database,
@@ -30,6 +34,7 @@ data CommandView is Json {
   ends_at: Moment,
   passed_over: Int,
   submitted_at: Moment,
+  submitted_by: Submitter,
 }
 
 fn view(id: Int, entry: Entry) -> CommandView {
@@ -41,19 +46,20 @@ fn view(id: Int, entry: Entry) -> CommandView {
     ends_at: Moment.from_ms(entry.run.end()),
     passed_over: entry.run.passed_over,
     submitted_at: entry.submitted_at,
+    submitted_by: entry.submitted_by,
   }
 }
 
 fn submit(caller: SignedIn<Text>, request: Request, command: Command) -> Response {
   database.write(request, caller, (state, tx) => {
-    (id, entry) = accept(edit state, tx, command)
+    (id, entry) = accept(edit state, tx, caller, command)
     Created(view(id, entry)).respond()
   })
 }
 
 // Queues a command, or fails with a refusal that's worded for the caller.
-pub fn accept(edit state: State, tx: Tx, command: Command) -> (Int, Entry) {
-  state.submit(command, tx.now) catch e {
+pub fn accept(edit state: State, tx: Tx, caller: SignedIn<Text>, command: Command) -> (Int, Entry) {
+  state.submit(command, keys.submitter(tx.members, caller), tx.now) catch e {
     fail match e {
       OverLimit(over) => error.new(
         422,

@@ -13,11 +13,13 @@ import server/saved_state
 import ./accounts
 import ./command { Milliamps, max_milliamps }
 import ./commands
+import ./keys
 import ./state { LimitTooLow, database }
 
 fn add_routes(edit router: http.Router<Text>) {
   accounts.add_routes(edit router)
   commands.add_routes(edit router)
+  keys.add_routes(edit router)
   router.health("/healthz", () => true)
 }
 

@@ -43,3 +43,13 @@ pub fn add_operator(name: Str) -> Text {
   body = json.object().put("name", name).put("password", "{name} password").finish()
   log_in("admin").post("/operators", body).text_at("id")
 }
+
+pub fn create_key(operator: TestClient, label: Str) -> Reply {
+  body = json.object().put("label", label).put("password", "{operator.name} password").finish()
+  operator.post("/keys", body)
+}
+
+// A script that signs in with the key in a reply from `create_key`.
+pub fn script_with(key: Reply) -> TestClient {
+  as_user(key.text_at("label")).with_header("authorization", "Bearer {key.text_at("key")}")
+}

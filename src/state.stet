@@ -14,8 +14,11 @@ pub const max_finished = 100_000
 
 pub type Status = queued | running | finished
 
+// An operator's name, and the label of their key if a script sent the command.
+pub data Submitter { operator: Text, script: Text? }
+
 // A command that was accepted.
-pub data Entry { run: Run, status: Status, submitted_at: Moment }
+pub data Entry { run: Run, status: Status, submitted_at: Moment, submitted_by: Submitter }
 
 fn status_at(run: Run, time: Int) -> Status {
   if time < run.start { :queued } else if time < run.end() { :running } else { :finished }
@@ -86,7 +89,7 @@ fn State.no_room_for(self, command: Command) -> NoRoom? {
 }
 
 // Plans and queues a command, and returns it with its number.
-pub fn State.submit(edit self, command: Command, now: Moment) -> (Int, Entry) {
+pub fn State.submit(edit self, command: Command, by: Submitter, now: Moment) -> (Int, Entry) {
   @advance(now)
   if @no_room_for(command) is some(reason) { fail reason }
 
@@ -101,7 +104,7 @@ pub fn State.submit(edit self, command: Command, now: Moment) -> (Int, Entry) {
     }
   }
 
-  entry = Entry { run, status: status_at(run, @rig_time), submitted_at: now }
+  entry = Entry { run, status: status_at(run, @rig_time), submitted_at: now, submitted_by: by }
   @submitted += 1
   @queue.insert(@submitted, entry)
   (@submitted, entry)

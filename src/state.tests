@@ -4,12 +4,14 @@ fn steady(axis: Str, running_ma: Int, duration_ms: Int) -> Command {
 
 fn at(ms: Int) -> Moment { Moment.from_ms(ms) }
 
+const ann = Submitter { operator: "ann", script: none }
+
 fn rig() -> State { State { limit_ma: 10 } }
 
 test "only the commands that finished last are kept" {
   var state = rig()
   for (axis, duration_ms) in [("x", 30), ("y", 10), ("z", 20), ("w", 99)] {
-    _ = state.submit(steady(axis, 1, duration_ms), at(0))
+    _ = state.submit(steady(axis, 1, duration_ms), ann, at(0))
   }
 
   state.advance(at(30), keep_finished: 2)
@@ -18,9 +20,9 @@ test "only the commands that finished last are kept" {
 
 test "a pass still counts once the command that passed has finished" {
   var state = rig()
-  _ = state.submit(steady("x", 1, 100), at(0))
-  _ = state.submit(steady("large", 10, 5), at(0))
-  starts = List.filled_by(11, i => state.submit(steady("small", 1, 1), at(i * 2)).1.run.start)
+  _ = state.submit(steady("x", 1, 100), ann, at(0))
+  _ = state.submit(steady("large", 10, 5), ann, at(0))
+  starts = List.filled_by(11, i => state.submit(steady("small", 1, 1), ann, at(i * 2)).1.run.start)
   expect starts == [0, 2, 4, 6, 8, 10, 12, 14, 16, 18, 105]
 }
 
@@ -28,7 +30,7 @@ test "a pass still counts once the command that passed has finished" {
 // on x until 100, and command 2 waits for it. Returns the rule that `make_edit` then breaks.
 fn broken_rule(make_edit: fn(edit State)) -> Text? {
   var before = rig()
-  for _ in 0..2 { _ = before.submit(steady("x", 6, 100), at(0)) }
+  for _ in 0..2 { _ = before.submit(steady("x", 6, 100), ann, at(0)) }
   before.advance(at(50))
   var after = copy before, tx = saved_state.fake_tx("ann", at(50))
   make_edit(edit after)
@@ -42,6 +44,7 @@ fn State.force(edit self, command: Command, start: Int) {
     run: Run { command, start },
     status: :queued,
     submitted_at: at(50),
+    submitted_by: ann,
   })
 }
 
@@ -49,17 +52,17 @@ test "a full axis leaves room for the others, until the whole queue is full" {
   set_time_limit(120s)
   var state = rig()
   for i in 0..1_999 { state.force(steady("x", 1, 1), i) }
-  _ = state.submit(steady("x", 1, 1), at(0))
-  expect state.submit(steady("X", 1, 1), at(0)) fails NoRoom.axis_full
+  _ = state.submit(steady("x", 1, 1), ann, at(0))
+  expect state.submit(steady("X", 1, 1), ann, at(0)) fails NoRoom.axis_full
 
   for i in 0..7_999 { state.force(steady("axis {i}", 1, 1), i + 1) }
-  _ = state.submit(steady("y", 1, 1), at(0))
-  expect state.submit(steady("y", 1, 1), at(0)) fails NoRoom.queue_full
-  expect state.submit(steady("x", 1, 1), at(1)).0 == 10_001
+  _ = state.submit(steady("y", 1, 1), ann, at(0))
+  expect state.submit(steady("y", 1, 1), ann, at(0)) fails NoRoom.queue_full
+  expect state.submit(steady("x", 1, 1), ann, at(1)).0 == 10_001
 }
 
 test "the safeguards allow what the rig does" {
-  expect broken_rule(state => { _ = state.submit(steady("y", 4, 500), at(60)) }) is none
+  expect broken_rule(state => { _ = state.submit(steady("y", 4, 500), ann, at(60)) }) is none
   expect broken_rule(state => state.advance(at(200))) is none
   expect broken_rule(state => state.set_limit(6, at(60))) is none
 }
@@ -157,14 +160,14 @@ test "each command gets the first start at which a slow model finds every rule k
     now = max(now, clock)
     state.advance(at(clock))
     if burst.draws().any(draw => draw > 10) {
-      expect state.submit(burst.command(), at(clock)) fails plan.OverLimit { .. }
+      expect state.submit(burst.command(), ann, at(clock)) fails plan.OverLimit { .. }
       continue
     }
 
     for _ in 0..burst.repeats {
       history.push(Planned { axis: burst.axis, draws: burst.draws(), start: now })
       while not is_legal(history, 10) { history[history.size - 1].start += 1 }
-      expect state.submit(burst.command(), at(clock)).0 == history.size
+      expect state.submit(burst.command(), ann, at(clock)).0 == history.size
     }
 
     for i, planned in history {
