@@ -14,12 +14,14 @@ import ./accounts
 import ./command { Milliamps, max_milliamps }
 import ./commands
 import ./keys
+import ./pages
 import ./state { LimitTooLow, database }
 
 fn add_routes(edit router: http.Router<Text>) {
   accounts.add_routes(edit router)
   commands.add_routes(edit router)
   keys.add_routes(edit router)
+  pages.add_routes(edit router)
   router.health("/healthz", () => true)
 }
 

@@ -1,0 +1,42 @@
+import server/scenarios { BrowserClient, anonymous, wait }
+import ./scenes { create_key, log_in, post_command, script_with, with_server }
+
+with scenarios
+
+fn signed_in_browser() -> BrowserClient {
+  var browser = anonymous().with_cookies()
+  expect browser.post("/sign-in", "name=admin&password=admin+password").status() == 200
+  browser
+}
+
+test "the plan is shown only between signing in and signing out" {
+  with_server(() => {
+    _ = post_command(log_in("admin"), "gantry", (0, 0), (1, 60_000))
+    refused = anonymous().post("/sign-in", "name=admin&password=a+wrong+guess", :form)
+    expect refused.status() == 401 and refused.contains("is wrong")
+    expect not refused.contains("gantry") and not anonymous().get("/").contains("gantry")
+
+    var browser = signed_in_browser()
+    expect browser.get("/").contains("gantry")
+    expect browser.post("/sign-out", "").contains("Sign in")
+    expect not browser.get("/").contains("gantry")
+  })
+}
+
+test "the page sums up the plan, and escapes what callers wrote" {
+  with_server(() => {
+    admin = log_in("admin")
+    script = script_with(create_key(admin, "<i>scan"))
+    for _ in 0..3 {
+      _ = post_command(script, "<i>x", (8000, 200), (2500, 10_000))
+    }
+
+    wait(15s)
+
+    body = admin.get("/").body
+    expect body.contains("Drawing <b>2.5 A</b> of 10 A")
+      and body.contains("8 A. 1 running, 1 queued")
+    expect ["finished", "running", "queued"].all(status => body.contains("<td>{status}</td>"))
+    expect body.contains("&lt;i&gt;scan (admin)") and not body.contains("<i>")
+  })
+}

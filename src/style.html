@@ -1,0 +1,19 @@
+<style>
+  :root { --ink: #1c2430; --faint: #5d6878; --rule: #dde2e9; --alarm: #c0262d;
+          --queued: #9dbbe4; --running: #2563c4; --finished: #c3c9d2; --spike: #e8830c; }
+  body { font: 15px/1.45 system-ui, sans-serif; color: var(--ink); background: #fff;
+         max-width: 1040px; margin: 0 auto; padding: 16px 20px 48px; }
+  header { display: flex; flex-wrap: wrap; align-items: baseline; justify-content: space-between; }
+  h1 { font-size: 22px; }
+  h2 { font-size: 16px; margin: 24px 0 6px; }
+  .note, label { color: var(--faint); font-size: 13px; }
+  .problem { color: var(--alarm); font-weight: 600; }
+  .fields { display: flex; flex-wrap: wrap; align-items: end; gap: 10px; }
+  label { display: grid; gap: 2px; }
+  input, button { font: 15px system-ui, sans-serif; padding: 5px 10px; }
+  input { width: 8em; }
+  table { width: 100%; border-collapse: collapse; font-variant-numeric: tabular-nums; }
+  th, td { padding: 3px 10px 3px 0; border-bottom: 1px solid var(--rule); text-align: left; }
+  th { color: var(--faint); font-size: 13px; font-weight: 500; }
+  tr.running { color: var(--running); font-weight: 600; }
+</style>
