@@ -15,8 +15,12 @@ pub fn add_routes(edit router: http.Router<Text>) {
   router.write("POST /sign-out", sign_out)
 }
 
-fn home(visitor: IfSignedIn<Text>, request: Request) -> Response {
-  page.html(200, if visitor.caller is none { sign_in_page(none) } else { plan_page(request) })
+// How many seconds ahead the pictures look. Without it, they show the whole plan.
+type Seconds = Int where 1 <= it <= 1_000_000_000
+data Zoom is http.Query { ahead: Seconds? }
+
+fn home(visitor: IfSignedIn<Text>, request: Request, zoom: Zoom) -> Response {
+  page.html(200, if visitor.caller is none { sign_in_page(none) } else { plan_page(request, zoom) })
 }
 
 // server/members limits guessing itself.
@@ -61,17 +65,20 @@ fn sign_in_page(problem: Str?) -> Html {
     """)
 }
 
-fn current_plan(request: Request) -> Html {
+fn current_plan(request: Request, zoom: Zoom) -> Html {
   now = Clock.now().ms()
-  database.read(request, state => plan_view.render(state, max(now, state.rig_time)))
+  ahead_ms = zoom.ahead.map(seconds => seconds * 1000)
+  database.read(request, state => plan_view.render(state, max(now, state.rig_time), ahead_ms))
 }
 
-fn plan_page(request: Request) -> Html {
+fn plan_page(request: Request, zoom: Zoom) -> Html {
   document("""
     <header>
     <h1>Motor current plan</h1>
     <form method="post" action="/sign-out"><button>Sign out</button></form>
     </header>
-    <main id="plan">{current_plan(request)}</main>
+    <nav class="note">Show the next <a href="/?ahead=2">2 s</a> · <a href="/?ahead=10">10 s</a> ·
+    <a href="/?ahead=60">minute</a> · <a href="/?ahead=3600">hour</a>, or <a href="/">the whole plan</a></nav>
+    <main id="plan">{current_plan(request, zoom)}</main>
     """)
 }

@@ -1,24 +1,56 @@
 // The part of the plan page that shows the rig's state.
 import markup
+import ./charts { Window }
 import ./state { Entry, State }
 import ./supply
 import ./units { amps, instant, length }
 
 const max_unfinished_rows = 100
 const max_finished_rows = 20
+const max_unfinished_bars = 500
+const max_finished_bars = 200
+const min_ahead_ms = 30_000
 
-// `now` is in milliseconds since 1970.
-pub fn render(state: State, now: Int) -> Html {
+// `now` is in milliseconds since 1970. The pictures look `ahead_ms` into the future, or else to the
+// end of the plan.
+pub fn render(state: State, now: Int, ahead_ms: Int?) -> Html {
   unfinished = state.queue.all().to_list().sorted_by(((_, entry)) => entry.run.start)
-  finished = state.finished.all_by(it => it.end).reversed().limit(max_finished_rows).to_list()
+  finished = state.finished.all_by(it => it.end).reversed().limit(max_finished_bars).to_list()
+  window = window_for(unfinished, finished, now, ahead_ms)
+  in_view = unfinished.filter(((_, entry)) => entry.run.start < window.to)
+  runs = (finished + in_view).map(((_, entry)) => entry.run)
   """
     {summary(state, now)}
+    <h2>Timeline</h2>
+    <p class="note"><span class="key spike">start spike</span> <span class="key running">running</span>
+    <span class="key queued">queued</span> <span class="key finished">finished</span></p>
+    {charts.timeline(finished + in_view[..min(in_view.size, max_unfinished_bars)], window)}
+    {left_out(in_view.size - max_unfinished_bars)}
+    <h2>Total current</h2>
+    {charts.current(runs, state.limit_ma, window)}
     <h2>Running and queued</h2>
     {command_table(unfinished.first_items(max_unfinished_rows))}
     {left_out(unfinished.size - max_unfinished_rows)}
     <h2>Recently finished</h2>
-    {command_table(finished)}
+    {command_table(finished.first_items(max_finished_rows))}
     """
+}
+
+// `finished` is newest first.
+fn window_for(
+  unfinished: [(Int, Entry)],
+  finished: [(Int, Entry)],
+  now: Int,
+  ahead_ms: Int?,
+) -> Window {
+  plan_end = unfinished.map(((_, entry)) => entry.run.end()).max() else now
+  ahead = ahead_ms else max(min_ahead_ms, (plan_end - now) * 21 / 20)
+  var from = now - ahead / 4
+
+  // Look back no further than the commands that were read, or the chart would show too little.
+  if finished.get(max_finished_bars - 1) is some((_, oldest)) { from = max(from, oldest.run.end()) }
+
+  Window { from, now, to: now + ahead }
 }
 
 fn summary(state: State, now: Int) -> Html {

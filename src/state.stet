@@ -57,6 +57,9 @@ pub State is store.Tables
 
 pub const database = saved_state.Database<State>.new()
 
+// A rig with no commands.
+pub fn State.new(limit_ma: Milliamps) -> State { State { limit_ma } }
+
 pub fn State.find(self, id: Int) -> Entry? { @queue.get(id) else @finished.get(id) }
 
 pub fn State.unfinished_runs(self) -> List<Run> { @queue.all().map(row => row.value().run) }

@@ -16,4 +16,19 @@
   th, td { padding: 3px 10px 3px 0; border-bottom: 1px solid var(--rule); text-align: left; }
   th { color: var(--faint); font-size: 13px; font-weight: 500; }
   tr.running { color: var(--running); font-weight: 600; }
+  svg { display: block; width: 100%; }
+  svg text { font-size: 12px; fill: var(--faint); }
+  line.grid { stroke: var(--rule); }
+  line.now { stroke: var(--ink); }
+  line.limit { stroke: var(--alarm); stroke-dasharray: 6 4; }
+  path.current { fill: var(--queued); fill-opacity: .6; stroke: var(--running); }
+  rect.queued { fill: var(--queued); }
+  rect.running { fill: var(--running); }
+  rect.finished { fill: var(--finished); }
+  rect.spike { fill: var(--spike); }
+  .key { margin-right: 14px; padding-left: 5px; border-left: 14px solid; }
+  .key.queued { border-color: var(--queued); }
+  .key.running { border-color: var(--running); }
+  .key.finished { border-color: var(--finished); }
+  .key.spike { border-color: var(--spike); }
 </style>
