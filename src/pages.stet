@@ -1,9 +1,14 @@
 // The routes that a browser uses.
+import error
 import markup
 import server/http { Anyone, IfSignedIn, NoLimit, Request, Response, SignedIn }
 import server/members
 import server/page
 import server/verbs { Verbs }
+import ./command {
+  AxisName, Command, Milliamps, RunLength, SpikeLength, max_length_ms, max_milliamps,
+}
+import ./commands
 import ./plan_view
 import ./state { database }
 
@@ -11,6 +16,7 @@ const style: Html = embed "style.html"
 
 pub fn add_routes(edit router: http.Router<Text>) {
   router.read("GET /", home)
+  router.write("POST /", queue_command)
   router.with(members.slow, group => group.write("POST /sign-in", sign_in))
   router.write("POST /sign-out", sign_out)
 }
@@ -20,7 +26,54 @@ type Seconds = Int where 1 <= it <= 1_000_000_000
 data Zoom is http.Query { ahead: Seconds? }
 
 fn home(visitor: IfSignedIn<Text>, request: Request, zoom: Zoom) -> Response {
-  page.html(200, if visitor.caller is none { sign_in_page(none) } else { plan_page(request, zoom) })
+  page.html(
+    200,
+    if visitor.caller is none {
+      sign_in_page(none)
+    } else {
+      plan_page(request, zoom, command_form(none, none))
+    },
+  )
+}
+
+// A type can be read as JSON or as a form, but not as both.
+data CommandForm is http.Form {
+  axis: AxisName,
+  spike_ma: Milliamps,
+  spike_ms: SpikeLength,
+  running_ma: Milliamps,
+  duration_ms: RunLength,
+}
+
+fn CommandForm.command(self) -> Command {
+  CommandForm { axis, spike_ma, spike_ms, running_ma, duration_ms } = self
+  Command { axis, spike_ma, spike_ms, running_ma, duration_ms }
+}
+
+// A refusal shows the page again, with the reason beside the form.
+fn queue_command(
+  caller: SignedIn<Text>,
+  request: Request,
+  zoom: Zoom,
+  sent: http.Later<CommandForm>,
+) -> Response {
+  command = sent.read().command() catch e { return refusal(request, zoom, none, e) }
+  database.write(request, caller, (state, tx) => {
+    _ = commands.accept(edit state, tx, caller, command)
+    if zoom.ahead is some(seconds) {
+      http.redirect("/?ahead={seconds}")
+    } else {
+      http.redirect("/")
+    }
+  }) catch e {
+    refusal(request, zoom, command, e)
+  }
+}
+
+fn refusal(request: Request, zoom: Zoom, typed: Command?, failure: error.Error) -> Response {
+  if failure.status is not 400 | 409 | 422 { fail failure }
+  form = command_form(typed, "Not queued: {failure.public_message()}.")
+  page.html(failure.status, plan_page(request, zoom, form))
 }
 
 // server/members limits guessing itself.
@@ -65,18 +118,40 @@ fn sign_in_page(problem: Str?) -> Html {
     """)
 }
 
+// With no action, it's sent to the page's own address, which keeps the zoom.
+fn command_form(typed: Command?, problem: Str?) -> Html {
+  """
+    <form class="fields" method="post">
+    <label>Axis <input name="axis" value="{typed?.axis}" maxlength="64" required></label>
+    {number_field("Spike (mA)", "spike_ma", typed?.spike_ma, 0, max_milliamps)}
+    {number_field("Spike length (ms)", "spike_ms", typed?.spike_ms, 0, max_length_ms)}
+    {number_field("Running (mA)", "running_ma", typed?.running_ma, 0, max_milliamps)}
+    {number_field("Duration (ms)", "duration_ms", typed?.duration_ms, 1, max_length_ms)}
+    <button>Queue command</button>
+    </form>
+    {problem_line(problem)}
+    """
+}
+
+fn number_field(label: Str, name: Literal, value: Int?, low: Int, high: Int) -> Html {
+  """
+    <label>{label} <input name="{name}" type="number" value="{value}" min="{low}" max="{high}" required></label>
+    """
+}
+
 fn current_plan(request: Request, zoom: Zoom) -> Html {
   now = Clock.now().ms()
   ahead_ms = zoom.ahead.map(seconds => seconds * 1000)
   database.read(request, state => plan_view.render(state, max(now, state.rig_time), ahead_ms))
 }
 
-fn plan_page(request: Request, zoom: Zoom) -> Html {
+fn plan_page(request: Request, zoom: Zoom, form: Html) -> Html {
   document("""
     <header>
     <h1>Motor current plan</h1>
     <form method="post" action="/sign-out"><button>Sign out</button></form>
     </header>
+    {form}
     <nav class="note">Show the next <a href="/?ahead=2">2 s</a> · <a href="/?ahead=10">10 s</a> ·
     <a href="/?ahead=60">minute</a> · <a href="/?ahead=3600">hour</a>, or <a href="/">the whole plan</a></nav>
     <main id="plan">{current_plan(request, zoom)}</main>

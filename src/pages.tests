@@ -40,3 +40,29 @@ test "the page sums up the plan, and escapes what callers wrote" {
     expect body.contains("&lt;i&gt;scan (admin)") and not body.contains("<i>")
   })
 }
+
+fn form(spike_ma: Int) -> Text {
+  "axis=gantry&spike_ma={spike_ma}&spike_ms=200&running_ma=2500&duration_ms=10000"
+}
+
+test "an operator queues a command from the page, which keeps its zoom" {
+  with_server(() => {
+    var browser = signed_in_browser()
+    expect browser.post("/?ahead=10", form(8000)).contains("8 A for 200 ms")
+    expect browser.path == "/?ahead=10"
+  })
+}
+
+test "the page says why a command was refused, and another site's form can't queue one" {
+  with_server(() => {
+    var browser = signed_in_browser()
+    over = browser.post("/", form(10_001))
+    expect over.status() == 422 and over.contains("Not queued: the command draws 10001 mA")
+    expect over.body.contains(`value="gantry"`) and over.body.contains(`value="10001"`)
+
+    malformed = browser.post("/", form(-1))
+    expect malformed.status() == 400 and malformed.contains("Not queued: spike_ma")
+    expect browser.post_cross_site("/", form(8000)).status() == 403
+    expect browser.get("/commands").int_at("commands.size") == 0
+  })
+}

@@ -8,6 +8,7 @@
   h2 { font-size: 16px; margin: 24px 0 6px; }
   .note, label { color: var(--faint); font-size: 13px; }
   .problem { color: var(--alarm); font-weight: 600; }
+  nav { margin-top: 16px; }
   .fields { display: flex; flex-wrap: wrap; align-items: end; gap: 10px; }
   label { display: grid; gap: 2px; }
   input, button { font: 15px system-ui, sans-serif; padding: 5px 10px; }
