@@ -4,6 +4,7 @@ import markup
 import server/http { Anyone, IfSignedIn, NoLimit, Request, Response, SignedIn }
 import server/members
 import server/page
+import server/updates
 import server/verbs { Verbs }
 import ./command {
   AxisName, Command, Milliamps, RunLength, SpikeLength, max_length_ms, max_milliamps,
@@ -13,10 +14,14 @@ import ./plan_view
 import ./state { database }
 
 const style: Html = embed "style.html"
+const script: Literal = embed "plan.js"
 
 pub fn add_routes(edit router: http.Router<Text>) {
   router.read("GET /", home)
   router.write("POST /", queue_command)
+  router.read("GET /plan", plan_alone)
+  router.stream("GET /plan/events", watch)
+  router.read("GET /plan.js", (_: Anyone) => http.asset("text/javascript; charset=utf-8", script))
   router.with(members.slow, group => group.write("POST /sign-in", sign_in))
   router.write("POST /sign-out", sign_out)
 }
@@ -34,6 +39,19 @@ fn home(visitor: IfSignedIn<Text>, request: Request, zoom: Zoom) -> Response {
       plan_page(request, zoom, command_form(none, none))
     },
   )
+}
+
+// The part of the page that plan.js replaces.
+fn plan_alone(_: SignedIn<Text>, request: Request, zoom: Zoom) -> Response {
+  page.html(200, current_plan(request, zoom))
+}
+
+// A new command raises `submitted`, and a start or a finish raises `rig_time`.
+fn watch(caller: SignedIn<Text>, edit out: http.Stream, request: Request) {
+  updates.notify_on_change(request, caller.id, edit out, () => {
+    state = database.state()
+    some((state.submitted, state.rig_time))
+  })
 }
 
 // A type can be read as JSON or as a form, but not as both.
@@ -127,7 +145,7 @@ fn command_form(typed: Command?, problem: Str?) -> Html {
     {number_field("Spike length (ms)", "spike_ms", typed?.spike_ms, 0, max_length_ms)}
     {number_field("Running (mA)", "running_ma", typed?.running_ma, 0, max_milliamps)}
     {number_field("Duration (ms)", "duration_ms", typed?.duration_ms, 1, max_length_ms)}
-    <button>Queue command</button>
+    <button id="queue">Queue command</button>
     </form>
     {problem_line(problem)}
     """
@@ -154,6 +172,8 @@ fn plan_page(request: Request, zoom: Zoom, form: Html) -> Html {
     {form}
     <nav class="note">Show the next <a href="/?ahead=2">2 s</a> · <a href="/?ahead=10">10 s</a> ·
     <a href="/?ahead=60">minute</a> · <a href="/?ahead=3600">hour</a>, or <a href="/">the whole plan</a></nav>
+    <p id="offline" class="problem" role="alert" hidden>The server isn't answering, so this plan may be out of date.</p>
     <main id="plan">{current_plan(request, zoom)}</main>
+    <script type="module" src="/plan.js"></script>
     """)
 }

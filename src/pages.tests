@@ -66,3 +66,27 @@ test "the page says why a command was refused, and another site's form can't que
     expect browser.get("/commands").int_at("commands.size") == 0
   })
 }
+
+test "the page is told when a command is queued, starts and finishes" {
+  with_server(() => {
+    admin = log_in("admin")
+    _ = post_command(admin, "x", (0, 0), (1, 5000))
+    live = admin.stream("/plan/events")
+    expect live.read_for(1s).size == 1
+
+    _ = post_command(admin, "x", (0, 0), (1, 5000))
+    expect live.read_for(1s).size == 1 and admin.get("/plan").contains("1 running, 1 queued")
+    expect live.read_for(2s).is_empty()
+    expect live.read_for(2s).size == 1 and admin.get("/plan").contains("1 running, 0 queued")
+    expect live.read_for(5s).size == 1 and admin.get("/plan").contains("0 running, 0 queued")
+  })
+}
+
+test "a stranger gets the script, but not the plan or its events" {
+  with_server(() => {
+    expect log_in("admin").get("/").body.contains(`src="/plan.js"`)
+    expect anonymous().get("/plan.js").contains("EventSource")
+    expect anonymous().get("/plan").status() == 401
+    expect anonymous().get("/plan/events").status() == 401
+  })
+}
