@@ -1,5 +1,7 @@
+import server/access_test { Customer }
+import server/request_search
 import server/scenarios { run_command, send_sigterm, start, wait }
-import ./scenes { log_in, post_command, with_server }
+import ./scenes { add_operator, create_key, log_in, post_command, script_with, with_server }
 
 with scenarios
 
@@ -25,4 +27,27 @@ test "the limit can't be lowered under what's already planned" {
     start(["SUPPLY_LIMIT_MA=5999"])
     expect post_command(admin, "y", (0, 0), (6000, 1)).status() == 422
   })
+}
+
+// One operator, with a script. The two tests below find each route by themselves.
+fn set_up_operator(name: Str) -> Customer {
+  _ = add_operator(name)
+  operator = log_in(name)
+  script = script_with(create_key(operator, "{name} scan"))
+  _ = post_command(script, "{name} axis", (8000, 200), (6000, 60_000))
+  _ = post_command(operator, "{name} axis", (8000, 200), (6000, 60_000))
+  Customer { people: [operator, script], staff: [log_in("admin")], staff_only: ["/operators/*"] }
+}
+
+test "strangers get nothing, and operators share the rig but not their keys" {
+  set_time_limit(5m)
+  access_test.run(with_server, set_up_operator, [
+    :shared("/commands/*"),
+    :shared("/plan/*"),
+    :shared("/"),
+  ])
+}
+
+test "no sequence of requests breaks a rule or panics" (seed: request_search.Seed) {
+  request_search.run(with_server, seed, set_up_operator)
 }
