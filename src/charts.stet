@@ -65,7 +65,7 @@ pub fn timeline(entries: [(Int, Entry)], window: Window) -> Html {
   var lanes = Map<Text, List<(Int, Entry)>>()
   for (id, entry) in entries {
     if window.overlaps(entry.run.start, entry.run.end()) {
-      lanes.get_or_insert(entry.run.command.axis_key(), []).push((id, entry))
+      lanes.get_or_insert(entry.run.axis_key, []).push((id, entry))
     }
   }
 

@@ -10,7 +10,7 @@ fn run_at(axis: Str, start: Int, spike: (Int, Int), running: (Int, Int)) -> Run 
     duration_ms: running.1,
   }
 
-  Run { command, start }
+  Run(command, start)
 }
 
 fn queued(run: Run) -> (Int, Entry) {

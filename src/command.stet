@@ -53,6 +53,15 @@ pub type PassCount = Int where 0 <= it <= max_passes
 // A command with its place in the plan. It runs from `start` up to, but not including, `end()`.
 // Both are milliseconds since 1970. `passed_over` counts the later commands that start before it,
 // including any that have since finished.
-pub data Run { command: Command, start: Int, passed_over: PassCount = 0 }
+pub data Run {
+  command: Command,
+  axis_key: Text,  // The command's, which is too slow to work out again for a whole queue.
+  start: Int,
+  passed_over: PassCount = 0,
+}
+
+pub fn Run.new(command: Command, start: Int) -> Run {
+  Run { command, axis_key: command.axis_key(), start }
+}
 
 pub fn Run.end(self) -> Int { @start + @command.length_ms() }

@@ -30,7 +30,7 @@ pub QueueIndexes is store.Indexes<Int, Entry> {
   fn add_keys(edit self, _id: Int, entry: Entry) {
     time = if entry.status is :queued { entry.run.start } else { entry.run.end() }
     @next_status.add(Moment.from_ms(time))
-    @axis.add(entry.run.command.axis_key())
+    @axis.add(entry.run.axis_key)
   }
 }
 

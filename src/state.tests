@@ -41,7 +41,7 @@ fn broken_rule(make_edit: fn(edit State)) -> Text? {
 fn State.force(edit self, command: Command, start: Int) {
   @submitted += 1
   @queue.insert(@submitted, Entry {
-    run: Run { command, start },
+    run: Run(command, start),
     status: :queued,
     submitted_at: at(50),
     submitted_by: ann,

@@ -7,7 +7,7 @@ fn run_at(start: Int, spike: (Int, Int), running: (Int, Int)) -> Run {
     duration_ms: running.1,
   }
 
-  Run { command, start }
+  Run(command, start)
 }
 
 fn totals(runs: [Run], from: Int) -> List<(Int, Int, Int)> {
