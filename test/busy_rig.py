@@ -1,0 +1,128 @@
+#!/usr/bin/env python3
+"""Runs the built server in real time, and then with a long queue, which has to survive a kill.
+
+The plan that it reports is checked against the spec here, with none of the server's code.
+An argument sets the number of commands.
+"""
+import http.client
+import json
+import os
+import random
+import subprocess
+import sys
+import time
+from collections import Counter
+from concurrent.futures import ThreadPoolExecutor
+from datetime import datetime
+
+LIMIT_MA = 50_000
+MAX_PASSES = 10
+MAX_QUEUE_SIZE = 10_000
+QUEUE_SIZE = int(sys.argv[1]) if len(sys.argv) > 1 else 2_000
+PASSWORD = "a long password"
+
+
+def start():
+    settings = {"SUPPLY_LIMIT_MA": str(LIMIT_MA), "ADMIN_NAME": "admin", "ADMIN_PASSWORD": PASSWORD}
+    server = subprocess.Popen([os.environ["PROGRAM"]], env=os.environ | settings,
+                              stdout=subprocess.PIPE, stderr=open("server.log", "a"))
+    assert server.stdout.readline().startswith(b"ready"), open("server.log").read()
+    return server
+
+
+def call(headers, path, body=None, status=200):
+    """Returns the response's body, parsed if it's JSON, and its headers."""
+    connection = http.client.HTTPConnection("127.0.0.1", int(os.environ["PORT"]), timeout=60)
+    if body is None:
+        connection.request("GET", path, headers=headers)
+    else:
+        connection.request("POST", path, json.dumps(body), headers | {"content-type": "application/json"})
+    response = connection.getresponse()
+    text = response.read().decode()
+    connection.close()
+    assert response.status == status, (path, response.status, text)
+    return json.loads(text) if "json" in response.headers["content-type"] else text, response.headers
+
+
+def command(axis, spike_ma, spike_ms, running_ma, duration_ms):
+    return dict(axis=axis, spike_ma=spike_ma, spike_ms=spike_ms, running_ma=running_ma, duration_ms=duration_ms)
+
+
+def start_ms(entry):
+    return round(datetime.fromisoformat(entry["starts_at"].replace("Z", "+00:00")).timestamp() * 1000)
+
+
+def whole_queue(headers):
+    entries, cursor = [], ""
+    while cursor is not None:
+        page, _ = call(headers, f"/commands?limit=1000&from={cursor}")
+        entries += page["commands"]
+        cursor = page["next"]
+    return entries
+
+
+def check_plan(entries):
+    starts = [start_ms(entry) for entry in entries]
+    changes, axis_free = Counter(), {}
+    for i, (entry, at) in enumerate(zip(entries, starts)):
+        asked = entry["command"]
+        assert at >= axis_free.get(asked["axis"], 0), ("out of order", entry)
+        axis_free[asked["axis"]] = at + asked["duration_ms"]
+        passes = sum(map(at.__gt__, starts[i + 1:]))
+        assert passes == entry["passed_over"] <= MAX_PASSES, ("passed over", passes, entry)
+
+        # Here every spike is shorter than its command, and higher than its running current.
+        changes[at] += asked["spike_ma"]
+        changes[at + asked["spike_ms"]] += asked["running_ma"] - asked["spike_ma"]
+        changes[at + asked["duration_ms"]] -= asked["running_ma"]
+
+    total = 0
+    for at in sorted(changes):
+        total += changes[at]
+        assert total <= LIMIT_MA, ("overloaded", at, total)
+
+
+def check_real_time(script):
+    entry, _ = call(script, "/commands", command("x", 9000, 50, 2000, 300), 201)
+    assert entry["status"] == "running"
+    while call(script, f"/commands/{entry['id']}")[0]["status"] != "finished":
+        assert time.time() * 1000 < start_ms(entry) + 20_000, "the command never finished"
+        time.sleep(0.01)
+    assert time.time() * 1000 >= start_ms(entry) + 300, "the command finished early"
+
+
+def fill_queue(script):
+    rng = random.Random(1)
+    asked = []
+    for _ in range(QUEUE_SIZE):
+        running_ma = rng.randint(500, 9000)
+        asked.append(command(f"{rng.randrange(40):02} " + "ü" * 61, running_ma * rng.randint(1, 5),
+                             rng.randint(1, 5000), running_ma, rng.randint(3_600_000, 36_000_000)))
+    with ThreadPoolExecutor(8) as pool:
+        accepted = list(pool.map(lambda one: call(script, "/commands", one, 201)[0], asked))
+    if QUEUE_SIZE == MAX_QUEUE_SIZE:
+        assert call(script, "/commands", command("x", 1, 1, 1, 1), 409)[0]["error"] == "queue_full"
+    return {entry["id"]: entry["starts_at"] for entry in accepted}
+
+
+server = start()
+try:
+    _, headers = call({}, "/login", {"name": "admin", "password": PASSWORD})
+    operator = {"cookie": headers["set-cookie"].split(";")[0]}
+    key, _ = call(operator, "/keys", {"label": "scan", "password": PASSWORD}, 201)
+    script = {"authorization": "Bearer " + key["key"]}
+    check_real_time(script)
+    promised = fill_queue(script)
+
+    server.kill()
+    server.wait()
+    server = start()
+    entries = whole_queue(script)
+    assert {entry["id"]: entry["starts_at"] for entry in entries} == promised
+    check_plan(entries)
+    assert f"{QUEUE_SIZE - 500:,} later commands" in call(operator, "/")[0]
+
+    server.terminate()
+    assert server.wait(20) == 0
+finally:
+    server.kill()
