@@ -19,3 +19,24 @@
 4. No command is passed over by more than 10 commands that were submitted after it.
 5. A command that was accepted is never lost, and starts at the time that I was told.
 6. Only the lab's operators and their scripts can queue commands or see the plan.
+
+## Other rules
+- A spike that's longer than the duration keeps its axis busy until it ends. A spike below the
+  running current counts as the running current, and a spike of 0 ms draws nothing.
+- A command may start at the very millisecond that another ends. Two that start together don't pass
+  each other.
+- Axes needn't be declared. A name has 1 to 64 characters, and its case and outer spaces are ignored.
+- A current is 0 to 1,000,000,000 mA, a duration is 1 ms to 30 days, and a spike lasts up to 30 days.
+- The queue holds 10,000 unfinished commands, and 2,000 for one axis. Past that, a command gets 409
+  `queue_full` or `axis_full`.
+- The 100,000 commands that finished last are kept. An older one gets 404.
+- The rig keeps to its plan while the server is down. If the clock is set back, the rig waits for it
+  to catch up.
+- The server won't start with a limit that's lower than the unfinished commands need. A higher limit
+  doesn't bring planned commands forward.
+- Nobody can sign up. Every operator and script sees every command, and may use any axis.
+- A key outlasts its operator's change of password, and ends when it's revoked or they're removed.
+  Commands that were already queued still run.
+- The page's tables show the next 100 commands and the last 20 finished. Its timeline shows the next
+  500, and looks back over 200 at most. The current chart counts every command in view, and each of
+  its pixels shows the peak of that stretch of time.
