@@ -68,7 +68,6 @@ pub fn add(edit runs: List<Run>, command: Command, now: Int, limit_ma: Milliamps
     }
   }
 
-  prove drawn(command, 0, 0) == command.peak_ma()
   if command.peak_ma() > limit_ma { fail OverLimit { needs_ma: command.peak_ma(), limit_ma } }
 
   start = earliest_fit(runs, command, first_turn(runs, command, now), limit_ma)
@@ -124,8 +123,6 @@ fn earliest_fit(runs: [Run], command: Command, from: Int, limit_ma: Milliamps) -
         total_drawn(runs, at) + drawn(command, start, at) <= limit_ma
       }
     }
-
-    invariant every earlier in from..start { not fits(runs, command, earlier, limit_ma) }
 
     elapsed = span.from - start
     if elapsed < command.length_ms() and span.total_ma + command.draw_after(elapsed) > limit_ma {

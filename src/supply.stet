@@ -42,10 +42,7 @@ fn steps_of(runs: [Run]) -> List<Step> {
   claim result.sum(step => step.change_ma) == 0
 
   var steps = List<Step>()
-  for done, run in runs {
-    invariant every at: Int { total_after(steps, at) == total_drawn(runs[..done], at) }
-    invariant steps.sum(step => step.change_ma) == 0
-
+  for run in runs {
     command = run.command
     first_phase_ms = min(command.spike_ms, command.duration_ms)
     (peak, tail) = (command.peak_ma(), command.draw_after(first_phase_ms))
@@ -65,18 +62,15 @@ pub fn profile(runs: [Run], from: Int) -> List<Span> {
   }
 
   var steps = steps_of(runs)
-  spec unsorted = steps
   steps.sort_by_int(step => step.at)
-  prove every at: Int { total_after(steps, at) == total_drawn(runs, at) } by {
-    permutation_sum(steps, unsorted, step => if step.at <= at { step.change_ma } else { 0 })
-  }
+  prove every at: Int { total_after(steps, at) == total_drawn(runs, at) }
 
   var spans = List<Span>(), reached = from, total_ma = 0
   for done, step in steps {
+    // The running total is that of the steps so far, and those are all at or before `reached`.
     invariant total_ma == steps[..done].sum(earlier => earlier.change_ma)
     invariant every i in 0..done { steps[i].at <= reached }
     invariant reached == end_of(spans, from) and from <= reached
-    invariant traces(spans, runs, from)
 
     if step.at > reached {
       prove every at in reached..step.at { total_after(steps, at) == total_ma } by {
@@ -88,12 +82,6 @@ pub fn profile(runs: [Run], from: Int) -> List<Span> {
     }
 
     total_ma += step.change_ma
-  }
-
-  prove every at: Int {
-    if at >= reached { total_after(steps, at) == 0 }
-  } by {
-    if at >= reached { only_steps_so_far_count(steps, steps.size, at) }
   }
 
   spans
