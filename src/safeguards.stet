@@ -1,21 +1,38 @@
 // The rules that every saved change has to pass. The planner is proved to keep the ones about the
 // plan, but only for the runs that it's given. These look at what's really stored.
 import server/saved_state { Tx }
-import ./state { Entry, State }
+import ./state { Entry, State, max_finished }
 import ./supply
 
 pub fn enforce(before: State, after: State, edit tx: Tx) {
   tx.guard_rule("the rig's time never goes back", after.rig_time >= before.rig_time)
-  tx.guard_rule("a command keeps its start until it has finished", keeps_promises(before, after))
+  tx.guard_rule(
+    "the rig's time never runs ahead of the clock",
+    after.rig_time <= max(before.rig_time, tx.now.ms()),
+  )
 
+  tx.guard_rule("no number is used twice", after.submitted >= before.submitted)
+  tx.guard_rule(
+    "only a caller who is signed in queues a command",
+    after.submitted == before.submitted or tx.user_id != "",
+  )
+
+  tx.guard_rule("a command keeps its start until it has finished", keeps_promises(before, after))
+  tx.guard_rule("a finished command is kept as it was", keeps_history(before, after))
+  enforce_plan(before, after, edit tx)
+  tx.guard_rule("a command's status is what the rig is doing", has_true_statuses(before, after))
+}
+
+fn enforce_plan(before: State, after: State, edit tx: Tx) {
   added = after.queue.all().after(before.submitted).to_list()
   if added.is_empty() and after.limit_ma == before.limit_ma { return }
 
   peak_ma = supply.peak_ma(after.unfinished_runs(), after.rig_time)
   tx.guard_rule("the supply is never overloaded", peak_ma <= after.limit_ma)
 
+  now = max(after.rig_time, tx.now.ms())
   for (id, entry) in added {
-    tx.guard_rule("no command starts in the past", entry.run.start >= after.rig_time)
+    tx.guard_rule("no command starts in the past", entry.run.start >= now)
     tx.guard_rule("an axis runs its commands in order", waits_for_its_axis(after, id, entry))
   }
 
@@ -24,21 +41,47 @@ pub fn enforce(before: State, after: State, edit tx: Tx) {
 
 fn keeps_promises(before: State, after: State) -> Bool {
   after.queue.all_changes(before.queue, (id, old_entry, new_entry) => {
-    // A new command has to come after all the others, or `enforce` wouldn't see it.
+    // A new command has to come after all the others, or `enforce_plan` wouldn't see it.
     was = old_entry else return before.submitted < id <= after.submitted
     kept = after.find(id) else return false
     kept.run.command == was.run.command
-      and kept.run.axis_key == was.run.axis_key
       and kept.run.start == was.run.start
       and kept.run.passed_over >= was.run.passed_over
+      and kept.submitted_at == was.submitted_at
+      and kept.submitted_by == was.submitted_by
       and (new_entry is not none or was.run.end() <= after.rig_time)
   })
 }
 
+// A command gets there from the queue, and is dropped only once enough others have finished since.
+fn keeps_history(before: State, after: State) -> Bool {
+  after.finished.all_changes(before.finished, (id, old_entry, new_entry) => {
+    was = old_entry else return before.queue.has(id) and not after.queue.has(id)
+    oldest = after.finished.all_by(it => it.end).limit(1).values()
+    new_entry is none
+      and after.finished.size() >= max_finished
+      and oldest.all(kept => was.run.end() <= kept.run.end())
+  })
+}
+
+fn has_true_statuses(before: State, after: State) -> Bool {
+  now = after.rig_time
+  overdue = after.queue.all_by(it => it.next_status.index).through(Moment.from_ms(now))
+  overdue.count() == 0
+    and after.queue.all_changes(before.queue, (_, _, new_entry) => {
+      entry = new_entry else return true
+      entry.status == if entry.run.start <= now { :running } else { :queued }
+    })
+    and after.finished.all_new_values(
+      before.finished,
+      entry => entry.status,
+      status => status is :finished,
+    )
+}
+
 fn waits_for_its_axis(state: State, id: Int, entry: Entry) -> Bool {
   earlier = state.queue.all_with_key(it => it.axis, entry.run.axis_key).before(id)
-  entry.run.axis_key == entry.run.command.axis_key()
-    and earlier.all(row => row.value().run.end() <= entry.run.start)
+  earlier.all(row => row.value().run.end() <= entry.run.start)
 }
 
 // The count's type then bounds the passes.

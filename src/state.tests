@@ -26,16 +26,25 @@ test "a pass still counts once the command that passed has finished" {
   expect starts == [0, 2, 4, 6, 8, 10, 12, 14, 16, 18, 105]
 }
 
-// The routes never break a safeguard, so these do it on purpose. At time 50, command 1 is running
-// on x until 100, and command 2 waits for it. Returns the rule that `make_edit` then breaks.
-fn broken_rule(make_edit: fn(edit State)) -> Text? {
-  var before = rig()
-  for _ in 0..2 { _ = before.submit(steady("x", 6, 100), ann, at(0)) }
-  before.advance(at(50))
-  var after = copy before, tx = saved_state.fake_tx("ann", at(50))
+// The rule that a change from `before` breaks, if `caller` makes it when the clock says `now`.
+fn rule_broken_from(before: State, now: Int, caller: Str, make_edit: fn(edit State)) -> Text? {
+  var after = copy before, tx = saved_state.fake_tx(caller, at(now))
   make_edit(edit after)
   saved_state.run_rules(before, after, edit tx)
   tx.broken_rule.map(e => "{e.text()}")
+}
+
+// At time 50, command 1 is running on x until 100, and command 2 waits for it.
+fn busy_rig() -> State {
+  var state = rig()
+  for _ in 0..2 { _ = state.submit(steady("x", 6, 100), ann, at(0)) }
+  state.advance(at(50))
+  state
+}
+
+// The routes never break a safeguard, so these do it on purpose.
+fn broken_rule(make_edit: fn(edit State), now: Int = 50) -> Text? {
+  rule_broken_from(busy_rig(), now, "ann", make_edit)
 }
 
 fn State.force(edit self, command: Command, start: Int) {
@@ -62,9 +71,11 @@ test "a full axis leaves room for the others, until the whole queue is full" {
 }
 
 test "the safeguards allow what the rig does" {
-  expect broken_rule(state => { _ = state.submit(steady("y", 4, 500), ann, at(60)) }) is none
-  expect broken_rule(state => state.advance(at(200))) is none
-  expect broken_rule(state => state.set_limit(6, at(60))) is none
+  expect broken_rule(state => { _ = state.submit(steady("y", 4, 500), ann, at(60)) }, now: 60)
+    is none
+  expect broken_rule(state => state.set_limit(6, at(60)), now: 60) is none
+  now = each(0, 99, 100, 199, 200)
+  expect broken_rule(state => state.advance(at(now)), now: now) is none
 }
 
 test "the safeguards refuse an unsafe or unfair start" {
@@ -92,6 +103,76 @@ test "the safeguards refuse to drop, move or cut short a command" {
     state.finished.insert(1, state.queue.get(1) else panic("it's running"))
     state.queue.remove(1)
   }) == rule
+}
+
+test "the safeguards refuse to change who submitted a command, or to give its number again" {
+  expect broken_rule(state => {
+    _ = state.queue.update(2, entry => { entry.submitted_by.operator = "bo" })
+  }) == "a command keeps its start until it has finished"
+
+  expect broken_rule(state => { state.submitted = 1 }) == "no number is used twice"
+}
+
+test "the safeguards refuse a command from a public route or a job" {
+  expect rule_broken_from(busy_rig(), 50, "", state => {
+    _ = state.submit(steady("y", 1, 1), ann, at(50))
+  }) == "only a caller who is signed in queues a command"
+}
+
+test "the safeguards hold the rig to the clock" {
+  expect broken_rule(state => state.advance(at(51)))
+    == "the rig's time never runs ahead of the clock"
+  expect broken_rule(state => state.force(steady("y", 1, 1), 100), now: 101)
+    == "no command starts in the past"
+}
+
+fn State.set_status(edit self, id: Int, status: Status) {
+  _ = @queue.update(id, entry => { entry.status = status })
+  _ = @finished.update(id, entry => { entry.status = status })
+}
+
+test "the safeguards refuse a status that isn't what the rig is doing" {
+  rule = "a command's status is what the rig is doing"
+  for (id, status) in [(1, Status.queued), (1, :finished), (2, :running), (2, :finished)] {
+    expect broken_rule(state => state.set_status(id, status)) == rule
+  }
+
+  // The time moves on, and the commands don't.
+  expect broken_rule(state => { state.rig_time = 100 }, now: 100) == rule
+  expect broken_rule(now: 100, make_edit: state => {
+    state.advance(at(100))
+    state.set_status(1, :running)
+  }) == rule
+}
+
+test "the safeguards refuse to invent, edit or drop a finished command" {
+  var before = busy_rig()
+  before.advance(at(100))
+  done = before.find(1) else panic("it has finished")
+  rule = "a finished command is kept as it was"
+  expect rule_broken_from(before, 100, "", state => state.finished.insert(each(2, 3), done)) == rule
+  expect rule_broken_from(before, 100, "", state => state.set_status(1, :running)) == rule
+  expect rule_broken_from(before, 100, "", state => state.finished.remove(1)) == rule
+}
+
+test "a full history makes room by dropping the command that finished first, and no other" {
+  set_time_limit(120s)
+  var before = busy_rig()
+  var done = Entry { ..before.find(1) else panic("it's running"), status: :finished }
+  for age in 1..=100_000 {
+    done.run.start = -100 - age
+    before.finished.insert(-age, done)
+  }
+
+  expect rule_broken_from(before, 100, "", state => {
+    state.advance(at(100))
+    expect state.finished.size() == 100_000 and not state.finished.has(-100_000)
+  }) is none
+
+  expect rule_broken_from(before, 100, "", state => {
+    state.advance(at(100), keep_finished: 100_001)
+    state.finished.remove(-99_999)
+  }) == "a finished command is kept as it was"
 }
 
 // A slow model of the spec, which steps through time a millisecond at a time. It calls none of the
