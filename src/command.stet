@@ -2,7 +2,6 @@
 // that every sum is exact.
 import json { Json }
 import unicode
-import server/store
 
 pub const max_milliamps = 1_000_000_000
 pub const max_length_ms = 30 * 24 * 60 * 60 * 1000
@@ -54,15 +53,12 @@ pub type PassCount = Int where 0 <= it <= max_passes
 // A command with its place in the plan. It runs from `start` up to, but not including, `end()`.
 // Both are milliseconds since 1970. `passed_over` counts the later commands that start before it,
 // including any that have since finished.
-pub type Run {
-  pub readonly command: Command,
-  pub readonly axis_key: Text,  // This is too slow to work out again for a whole queue.
-  pub start: Int,
-  pub passed_over: PassCount = 0,
+pub data Run {
+  command: Command,
+  axis_key: Text,  // The command's, which is too slow to work out again for a whole queue.
+  start: Int,
+  passed_over: PassCount = 0,
 }
-  claim @axis_key == @command.axis_key()
-
-pub Run is store.Row
 
 pub fn Run.new(command: Command, start: Int) -> Run {
   Run { command, axis_key: command.axis_key(), start }

@@ -21,7 +21,7 @@ spec fn is_within_limit(runs: [Run], from: Int, limit_ma: Int) -> Bool {
 
 // Whether starting `command` at `start` is fair to `run`, which was submitted before it.
 spec fn keeps_its_turn(run: Run, command: Command, start: Int) -> Bool {
-  if run.command.axis_key() == command.axis_key() {
+  if run.axis_key == command.axis_key() {
     start >= run.start + max(run.command.spike_ms, run.command.duration_ms)
   } else {
     start >= run.start or run.passed_over < 10
@@ -39,6 +39,7 @@ pub fn add(edit runs: List<Run>, command: Command, now: Int, limit_ma: Milliamps
   claim if succeeds {
     runs.size == size + 1
       and runs[size].command == command
+      and runs[size].axis_key == command.axis_key()
       and runs[size].start >= now
       and runs[size].passed_over == 0
   }
@@ -50,6 +51,7 @@ pub fn add(edit runs: List<Run>, command: Command, now: Int, limit_ma: Milliamps
   claim if succeeds {
     every i, earlier in old runs {
       runs[i].command == earlier.command
+        and runs[i].axis_key == earlier.axis_key
         and runs[i].start == earlier.start
         and keeps_its_turn(earlier, command, runs[size].start)
         and runs[i].passed_over
@@ -79,6 +81,7 @@ fn count_passes(edit runs: List<Run>, start: Int) {
   claim runs.size == (old runs).size
   claim every i, run in old runs {
     runs[i].command == run.command
+      and runs[i].axis_key == run.axis_key
       and runs[i].start == run.start
       and runs[i].passed_over == run.passed_over + (if start < run.start { 1 } else { 0 })
   }

@@ -45,6 +45,7 @@ fn keeps_promises(before: State, after: State) -> Bool {
     was = old_entry else return before.submitted < id <= after.submitted
     kept = after.find(id) else return false
     kept.run.command == was.run.command
+      and kept.run.axis_key == was.run.axis_key
       and kept.run.start == was.run.start
       and kept.run.passed_over >= was.run.passed_over
       and kept.submitted_at == was.submitted_at
@@ -81,7 +82,8 @@ fn has_true_statuses(before: State, after: State) -> Bool {
 
 fn waits_for_its_axis(state: State, id: Int, entry: Entry) -> Bool {
   earlier = state.queue.all_with_key(it => it.axis, entry.run.axis_key).before(id)
-  earlier.all(row => row.value().run.end() <= entry.run.start)
+  entry.run.axis_key == entry.run.command.axis_key()
+    and earlier.all(row => row.value().run.end() <= entry.run.start)
 }
 
 // The count's type then bounds the passes.

@@ -113,6 +113,17 @@ test "the safeguards refuse to change who submitted a command, or to give its nu
   expect broken_rule(state => { state.submitted = 1 }) == "no number is used twice"
 }
 
+test "the safeguards refuse an axis key that isn't the command's" {
+  expect broken_rule(state => {
+    state.force(steady("x", 1, 1), 100)
+    _ = state.queue.update(3, entry => { entry.run.axis_key = "y" })
+  }) == "an axis runs its commands in order"
+
+  expect broken_rule(state => {
+    _ = state.queue.update(2, entry => { entry.run.axis_key = "y" })
+  }) == "a command keeps its start until it has finished"
+}
+
 test "the safeguards refuse a command from a public route or a job" {
   expect rule_broken_from(busy_rig(), 50, "", state => {
     _ = state.submit(steady("y", 1, 1), ann, at(50))
