@@ -3,6 +3,7 @@
 import server/saved_state { Tx }
 import server/store
 import ./command { Command, Milliamps, Run }
+import ./guarantees { has_true_statuses, is_doing, is_valid, over_at }
 import ./plan
 import ./safeguards
 import ./supply
@@ -57,20 +58,49 @@ pub State is store.Tables
 
 pub const database = saved_state.Database<State>.new()
 
+pub proof fn a_new_rig_is_valid() { claim is_valid(State {}) }
+
 // A rig with no commands.
 pub fn State.new(limit_ma: Milliamps) -> State { State { limit_ma } }
 
 pub fn State.find(self, id: Int) -> Entry? { @queue.get(id) else @finished.get(id) }
 
-pub fn State.unfinished_runs(self) -> List<Run> { @queue.all().map(row => row.value().run) }
+pub fn State.unfinished_runs(self) -> List<Run> {
+  claim result.size == @queue.entries().size
+  claim every i, (_, entry) in @queue.entries() { result[i] == entry.run }
+
+  @queue.all().values().map(entry => entry.run)
+}
 
 // Starts and finishes every command whose time has come. They all change together, so that nobody
 // sees a command running beside the one that it waited for.
 pub fn State.advance(edit self, now: Moment, keep_finished: Size = max_finished) {
+  claim @rig_time == max(old @rig_time, now.ms())
+  claim if has_true_statuses(old self) { has_true_statuses(self) }
+
   @rig_time = max(@rig_time, now.ms())
-  due = @queue.all_by(it => it.next_status.index).through(Moment.from_ms(@rig_time)).to_list()
-  for (id, earlier) in due {
-    entry = Entry { ..earlier, status: status_at(earlier.run, @rig_time) }
+  due = @queue.all_by(it => it.next_status.index).through(Moment.from_ms(@rig_time)).keys()
+  for done, id in due {
+    invariant @rig_time == max(old @rig_time, now.ms())
+    invariant if has_true_statuses(old self) {
+      every other: Int {
+        if @queue.row(other) is some(entry) {
+          entry.status is not :finished
+            and (is_doing(entry.run, entry.status, @rig_time) or due[done..].has(other))
+        }
+      }
+    }
+
+    invariant if has_true_statuses(old self) {
+      every other: Int {
+        if @finished.row(other) is some(entry) {
+          entry.status is :finished and is_doing(entry.run, entry.status, @rig_time)
+        }
+      }
+    }
+
+    var entry = @queue.get(id) else panic("a command is due at one time")
+    entry.status = status_at(entry.run, @rig_time)
     if entry.status is :finished {
       @queue.remove(id)
       @finished.insert(id, entry)
@@ -93,19 +123,21 @@ fn State.no_room_for(self, command: Command) -> NoRoom? {
 
 // Plans and queues a command, and returns it with its number.
 pub fn State.submit(edit self, command: Command, by: Submitter, now: Moment) -> (Int, Entry) {
+  claim if is_valid(old self) { is_valid(self) }
+
   @advance(now)
   if @no_room_for(command) is some(reason) { fail reason }
+
+  @enqueue(command, by, now)
+}
+
+fn State.enqueue(edit self, command: Command, by: Submitter, now: Moment) -> (Int, Entry) {
+  claim if is_valid(old self) { is_valid(self) }
 
   var runs = @unfinished_runs()
   plan.add(edit runs, command, @rig_time, @limit_ma)
   run = runs.pop() else panic("the new run is the last")
-
-  // Only those that it passes have changed.
-  for i, id in @queue.all().keys() {
-    if run.start < runs[i].start {
-      _ = @queue.update(id, passed => { passed.run = runs[i] })
-    }
-  }
+  @save_passes(runs, run.start)
 
   entry = Entry { run, status: status_at(run, @rig_time), submitted_at: now, submitted_by: by }
   @submitted += 1
@@ -113,11 +145,69 @@ pub fn State.submit(edit self, command: Command, by: Submitter, now: Moment) -> 
   (@submitted, entry)
 }
 
+// `runs` are the queue's, once a new command has been given `start`. Only those that it passes have
+// changed.
+fn State.save_passes(edit self, runs: [Run], start: Int) {
+  proved require runs.size == @queue.entries().size
+  proved require every i, (_, entry) in @queue.entries() {
+    is_after_pass(runs[i], entry.run, start)
+  }
+
+  claim identical(self, State { ..old self, queue: @queue })
+  claim every id: Int { has_pass(@queue.row(id), (old @queue).row(id), start) }
+
+  ids = @queue.all().keys()
+  prove ids.size == runs.size
+  prove every i, id in ids { id == (old @queue).entries()[i].0 }
+  prove every i, id in ids {
+    (old @queue).row(id) is some(was) and is_after_pass(runs[i], was.run, start)
+  }
+
+  prove every i in 0..ids.size {
+    every j in 0..i { ids[j] != ids[i] }
+  }
+
+  prove every id: Int { (old @queue).row(id) is none or ids.has(id) }
+  for i, id in ids {
+    invariant identical(self, State { ..old self, queue: @queue })
+    invariant every j in 0..i {
+      has_pass(@queue.row(ids[j]), (old @queue).row(ids[j]), start)
+    }
+
+    invariant every j in i..ids.size { @queue.row(ids[j]) == (old @queue).row(ids[j]) }
+    invariant every other: Int {
+      (@queue.row(other) is none) == ((old @queue).row(other) is none)
+    }
+
+    if start < runs[i].start {
+      _ = @queue.update(id, passed => { passed.run = runs[i] })
+    }
+  }
+}
+
+spec fn is_after_pass(run: Run, was: Run, start: Int) -> Bool {
+  run.command == was.command
+    and run.axis_key == was.axis_key
+    and run.start == was.start
+    and run.passed_over == was.passed_over + (if start < was.start { 1 } else { 0 })
+}
+
+spec fn has_pass(row: Entry?, old_row: Entry?, start: Int) -> Bool {
+  was = old_row else return row is none
+  row is some(entry)
+    and is_after_pass(entry.run, was.run, start)
+    and entry.status == was.status
+    and entry.submitted_at == was.submitted_at
+    and entry.submitted_by == was.submitted_by
+}
+
 // The commands that were already accepted need this much current.
 pub data LimitTooLow { needs_ma: Int }
 
 // Starts have been promised, so a limit that the plan would exceed is refused.
 pub fn State.set_limit(edit self, limit_ma: Milliamps, now: Moment) {
+  claim if is_valid(old self) { is_valid(self) }
+
   @advance(now)
   needs_ma = supply.peak_ma(@unfinished_runs(), @rig_time)
   if needs_ma > limit_ma { fail LimitTooLow { needs_ma } }
@@ -127,5 +217,10 @@ pub fn State.set_limit(edit self, limit_ma: Milliamps, now: Moment) {
 pub State is saved_state.Stored {
   keeps_members = true
 
-  fn rules(before: State, after: State, edit tx: Tx) { safeguards.enforce(before, after, edit tx) }
+  fn rules(before: State, after: State, edit tx: Tx) {
+    safeguards.enforce(before, after, edit tx)
+    if not tx.skips_proof {
+      proved require if is_valid(before) { is_valid(after) }
+    }
+  }
 }
