@@ -2,8 +2,9 @@
 // `State.rules` has every change prove that it stays so. None of this runs.
 import ./command { Run }
 import ./state { Entry, State, Status }
+import ./supply { drawn }
 
-pub spec fn is_valid(state: State) -> Bool { has_true_statuses(state) }
+pub spec fn is_valid(state: State) -> Bool { has_true_statuses(state) and is_within_limit(state) }
 
 // The instant at which a run's spike and its duration are both over.
 pub spec fn over_at(run: Run) -> Int {
@@ -30,4 +31,15 @@ pub spec fn has_true_statuses(state: State) -> Bool {
         is_doing(entry.run, entry.status, state.rig_time) and entry.status is :finished
       }
     }
+}
+
+// What the unfinished commands draw at an instant. The others are over by the rig's time.
+pub spec fn load(state: State, at: Int) -> Int {
+  state.queue.entries().sum(((_, entry)) => drawn(entry.run.command, entry.run.start, at))
+}
+
+pub spec fn is_within_limit(state: State) -> Bool {
+  every at: Int {
+    if at >= state.rig_time { load(state, at) <= state.limit_ma }
+  }
 }

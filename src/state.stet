@@ -3,10 +3,10 @@
 import server/saved_state { Tx }
 import server/store
 import ./command { Command, Milliamps, Run }
-import ./guarantees { has_true_statuses, is_doing, is_valid, over_at }
+import ./guarantees { has_true_statuses, is_doing, is_valid, load, over_at }
 import ./plan
 import ./safeguards
-import ./supply
+import ./supply { drawn, total_drawn }
 
 // Each axis may have only a share of the queue, so that one long backlog doesn't shut out the rest.
 pub const max_unfinished = 10_000
@@ -68,6 +68,7 @@ pub fn State.find(self, id: Int) -> Entry? { @queue.get(id) else @finished.get(i
 pub fn State.unfinished_runs(self) -> List<Run> {
   claim result.size == @queue.entries().size
   claim every i, (_, entry) in @queue.entries() { result[i] == entry.run }
+  claim every at: Int { total_drawn(result, at) == load(self, at) }
 
   @queue.all().values().map(entry => entry.run)
 }
@@ -77,11 +78,19 @@ pub fn State.unfinished_runs(self) -> List<Run> {
 pub fn State.advance(edit self, now: Moment, keep_finished: Size = max_finished) {
   claim @rig_time == max(old @rig_time, now.ms())
   claim if has_true_statuses(old self) { has_true_statuses(self) }
+  claim @limit_ma == old @limit_ma and @submitted == old @submitted
+  claim every at: Int {
+    if at >= @rig_time { load(self, at) == load(old self, at) }
+  }
 
   @rig_time = max(@rig_time, now.ms())
   due = @queue.all_by(it => it.next_status.index).through(Moment.from_ms(@rig_time)).keys()
   for done, id in due {
     invariant @rig_time == max(old @rig_time, now.ms())
+    invariant every at: Int {
+      if at >= @rig_time { load(self, at) == load(old self, at) }
+    }
+
     invariant if has_true_statuses(old self) {
       every other: Int {
         if @queue.row(other) is some(entry) {
@@ -155,6 +164,7 @@ fn State.save_passes(edit self, runs: [Run], start: Int) {
 
   claim identical(self, State { ..old self, queue: @queue })
   claim every id: Int { has_pass(@queue.row(id), (old @queue).row(id), start) }
+  claim every at: Int { load(self, at) == load(old self, at) }
 
   ids = @queue.all().keys()
   prove ids.size == runs.size
@@ -170,6 +180,7 @@ fn State.save_passes(edit self, runs: [Run], start: Int) {
   prove every id: Int { (old @queue).row(id) is none or ids.has(id) }
   for i, id in ids {
     invariant identical(self, State { ..old self, queue: @queue })
+    invariant every at: Int { load(self, at) == load(old self, at) }
     invariant every j in 0..i {
       has_pass(@queue.row(ids[j]), (old @queue).row(ids[j]), start)
     }
@@ -207,6 +218,8 @@ pub data LimitTooLow { needs_ma: Int }
 // Starts have been promised, so a limit that the plan would exceed is refused.
 pub fn State.set_limit(edit self, limit_ma: Milliamps, now: Moment) {
   claim if is_valid(old self) { is_valid(self) }
+  claim @limit_ma == if succeeds { limit_ma } else { old @limit_ma }
+  claim fails == any at: Int { at >= @rig_time and load(old self, at) > limit_ma }
 
   @advance(now)
   needs_ma = supply.peak_ma(@unfinished_runs(), @rig_time)

@@ -99,12 +99,16 @@ pub fn peak_ma(runs: [Run], from: Int) -> Int {
     if at >= from { total_drawn(runs, at) <= result }
   }
 
+  claim result == 0 or any at: Int { at >= from and total_drawn(runs, at) == result }
+
   spans = profile(runs, from)
   var peak = 0
   for done, span in spans {
     invariant peak >= 0
+    invariant peak == 0 or any at: Int { at >= from and total_drawn(runs, at) == peak }
     invariant every at in from..end_of(spans[..done], from) { total_drawn(runs, at) <= peak }
 
+    prove total_drawn(runs, span.from) == span.total_ma
     peak = max(peak, span.total_ma)
   }
 
