@@ -4,7 +4,13 @@ import ./command { Run }
 import ./state { Entry, State, Status }
 import ./supply { drawn }
 
-pub spec fn is_valid(state: State) -> Bool { has_true_statuses(state) and is_within_limit(state) }
+pub spec fn is_valid(state: State) -> Bool {
+  has_true_statuses(state)
+    and is_within_limit(state)
+    and is_numbered(state)
+    and has_true_axis_keys(state)
+    and keeps_axes_in_order(state)
+}
 
 // The instant at which a run's spike and its duration are both over.
 pub spec fn over_at(run: Run) -> Int {
@@ -41,5 +47,54 @@ pub spec fn load(state: State, at: Int) -> Int {
 pub spec fn is_within_limit(state: State) -> Bool {
   every at: Int {
     if at >= state.rig_time { load(state, at) <= state.limit_ma }
+  }
+}
+
+// A new command's number is above all the others, so the numbers give the order of submission.
+pub spec fn is_numbered(state: State) -> Bool {
+  every id: Int {
+    if state.queue.row(id) is not none { id <= state.submitted and state.finished.row(id) is none }
+  }
+    and every id: Int {
+      if state.finished.row(id) is not none { id <= state.submitted }
+    }
+}
+
+pub spec fn has_true_axis_keys(state: State) -> Bool {
+  every id: Int {
+    if state.queue.row(id) is some(entry) {
+      if entry.run.command.axis_key() returns key { entry.run.axis_key == key }
+    }
+  }
+}
+
+// A command starts only once the earlier ones on its axis are over.
+pub spec fn keeps_axes_in_order(state: State) -> Bool {
+  every id: Int {
+    every later_id: Int {
+      if id < later_id
+          and state.queue.row(id) is some(entry)
+          and state.queue.row(later_id) is some(later) {
+        entry.run.axis_key != later.run.axis_key or over_at(entry.run) <= later.run.start
+      }
+    }
+  }
+}
+
+// The harm that all this is to rule out: two commands that drive one motor at the same instant.
+pub proof fn no_motor_is_driven_twice(state: State, one: Int, other: Int, at: Int) {
+  require is_valid(state), one != other
+  claim if state.queue.row(one) is some(a) and state.queue.row(other) is some(b) {
+    if drawn(a.run.command, a.run.start, at) > 0 and drawn(b.run.command, b.run.start, at) > 0 {
+      a.run.command.axis_key() != b.run.command.axis_key()
+    }
+  }
+}
+
+// Nor does a motor draw current while its command is shown as queued or finished.
+pub proof fn only_running_commands_draw(state: State, id: Int) {
+  require is_valid(state)
+  claim if (state.queue.row(id) else state.finished.row(id)) is some(entry) {
+    entry.status is :running or drawn(entry.run.command, entry.run.start, state.rig_time) == 0
   }
 }

@@ -3,7 +3,7 @@
 import server/saved_state { Tx }
 import server/store
 import ./command { Command, Milliamps, Run }
-import ./guarantees { has_true_statuses, is_doing, is_valid, load, over_at }
+import ./guarantees { has_true_statuses, is_doing, is_numbered, is_valid, load, over_at }
 import ./plan
 import ./safeguards
 import ./supply { drawn, total_drawn }
@@ -77,7 +77,11 @@ pub fn State.unfinished_runs(self) -> List<Run> {
 // sees a command running beside the one that it waited for.
 pub fn State.advance(edit self, now: Moment, keep_finished: Size = max_finished) {
   claim @rig_time == max(old @rig_time, now.ms())
-  claim if has_true_statuses(old self) { has_true_statuses(self) }
+  claim if is_valid(old self) { is_valid(self) }
+  claim every id: Int {
+    if @queue.row(id) is some(entry) { (old @queue).row(id) is some(was) and entry.run == was.run }
+  }
+
   claim @limit_ma == old @limit_ma and @submitted == old @submitted
   claim every at: Int {
     if at >= @rig_time { load(self, at) == load(old self, at) }
@@ -87,6 +91,13 @@ pub fn State.advance(edit self, now: Moment, keep_finished: Size = max_finished)
   due = @queue.all_by(it => it.next_status.index).through(Moment.from_ms(@rig_time)).keys()
   for done, id in due {
     invariant @rig_time == max(old @rig_time, now.ms())
+    invariant if is_numbered(old self) { is_numbered(self) }
+    invariant every other: Int {
+      if @queue.row(other) is some(entry) {
+        (old @queue).row(other) is some(was) and entry.run == was.run
+      }
+    }
+
     invariant every at: Int {
       if at >= @rig_time { load(self, at) == load(old self, at) }
     }
