@@ -81,6 +81,74 @@ pub spec fn keeps_axes_in_order(state: State) -> Bool {
   }
 }
 
+// What one change may do to a valid rig.
+pub spec fn follows(after: State, before: State) -> Bool {
+  after.rig_time >= before.rig_time
+    and keeps_promises(after, before)
+    and keeps_history(after, before)
+    and adds_at_most_one(after, before)
+    and counts_passes(after, before)
+}
+
+pub spec fn is_as_promised(entry: Entry, was: Entry) -> Bool {
+  entry.run.command == was.run.command
+    and entry.run.axis_key == was.run.axis_key
+    and entry.run.start == was.run.start
+    and entry.submitted_at == was.submitted_at
+    and entry.submitted_by == was.submitted_by
+}
+
+// A command keeps its start, and stays in the queue until it's over.
+spec fn keeps_promises(after: State, before: State) -> Bool {
+  every id: Int {
+    if before.queue.row(id) is some(was) {
+      if after.queue.row(id) is some(entry) {
+        is_as_promised(entry, was)
+      } else {
+        over_at(was.run) <= after.rig_time
+      }
+    }
+  }
+}
+
+// A finished command may be forgotten, but not invented or edited.
+spec fn keeps_history(after: State, before: State) -> Bool {
+  every id: Int {
+    if after.finished.row(id) is some(entry) {
+      (before.queue.row(id) else before.finished.row(id)) is some(was)
+        and is_as_promised(entry, was)
+        and entry.run.passed_over == was.run.passed_over
+    }
+  }
+}
+
+// A new command has the next number, and doesn't start in the past.
+spec fn adds_at_most_one(after: State, before: State) -> Bool {
+  (after.submitted == before.submitted
+      or (after.submitted == before.submitted + 1
+        and after.queue.row(after.submitted) is some(entry)
+        and entry.run.start >= after.rig_time))
+    and every id: Int {
+      if after.queue.row(id) is not none {
+        before.queue.row(id) is not none or id > before.submitted
+      }
+    }
+}
+
+// A count starts at 0, and goes up just when a new command is given an earlier start.
+spec fn counts_passes(after: State, before: State) -> Bool {
+  every id: Int {
+    if after.queue.row(id) is some(entry) {
+      is_passed = after.submitted > before.submitted
+        and after.queue.row(after.submitted) is some(newest)
+        and newest.run.start < entry.run.start
+      so_far = before.queue.row(id)?.run.passed_over else 0
+      entry.run.passed_over == so_far + (if is_passed { 1 } else { 0 })
+        and entry.run.passed_over <= 10
+    }
+  }
+}
+
 // The harm that all this is to rule out: two commands that drive one motor at the same instant.
 pub proof fn no_motor_is_driven_twice(state: State, one: Int, other: Int, at: Int) {
   require is_valid(state), one != other

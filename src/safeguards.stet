@@ -6,10 +6,11 @@ import ./supply
 
 pub fn enforce(before: State, after: State, edit tx: Tx) {
   tx.guard_rule("the rig's time never goes back", after.rig_time >= before.rig_time)
-  tx.guard_rule(
+  keeps_to_clock = tx.keeps_rule(
     "the rig's time never runs ahead of the clock",
     after.rig_time <= max(before.rig_time, tx.now.ms()),
   )
+  proved require keeps_to_clock
 
   tx.guard_rule("no number is used twice", after.submitted >= before.submitted)
   tx.guard_rule(

@@ -3,7 +3,10 @@
 import server/saved_state { Tx }
 import server/store
 import ./command { Command, Milliamps, Run }
-import ./guarantees { has_true_statuses, is_doing, is_numbered, is_valid, load, over_at }
+import ./guarantees {
+  follows, has_true_statuses, is_as_promised, is_doing, is_numbered, is_valid, is_within_limit,
+  keeps_axes_in_order, load, over_at,
+}
 import ./plan
 import ./safeguards
 import ./supply { drawn, total_drawn }
@@ -77,7 +80,7 @@ pub fn State.unfinished_runs(self) -> List<Run> {
 // sees a command running beside the one that it waited for.
 pub fn State.advance(edit self, now: Moment, keep_finished: Size = max_finished) {
   claim @rig_time == max(old @rig_time, now.ms())
-  claim if is_valid(old self) { is_valid(self) }
+  claim if is_valid(old self) { is_valid(self) and follows(self, old self) }
   claim every id: Int {
     if @queue.row(id) is some(entry) { (old @queue).row(id) is some(was) and entry.run == was.run }
   }
@@ -91,7 +94,7 @@ pub fn State.advance(edit self, now: Moment, keep_finished: Size = max_finished)
   due = @queue.all_by(it => it.next_status.index).through(Moment.from_ms(@rig_time)).keys()
   for done, id in due {
     invariant @rig_time == max(old @rig_time, now.ms())
-    invariant if is_numbered(old self) { is_numbered(self) }
+    invariant if is_numbered(old self) { is_numbered(self) and follows(self, old self) }
     invariant every other: Int {
       if @queue.row(other) is some(entry) {
         (old @queue).row(other) is some(was) and entry.run == was.run
@@ -143,7 +146,8 @@ fn State.no_room_for(self, command: Command) -> NoRoom? {
 
 // Plans and queues a command, and returns it with its number.
 pub fn State.submit(edit self, command: Command, by: Submitter, now: Moment) -> (Int, Entry) {
-  claim if is_valid(old self) { is_valid(self) }
+  claim if is_valid(old self) { is_valid(self) and follows(self, old self) }
+  claim @rig_time == max(old @rig_time, now.ms())
 
   @advance(now)
   if @no_room_for(command) is some(reason) { fail reason }
@@ -152,16 +156,34 @@ pub fn State.submit(edit self, command: Command, by: Submitter, now: Moment) -> 
 }
 
 fn State.enqueue(edit self, command: Command, by: Submitter, now: Moment) -> (Int, Entry) {
-  claim if is_valid(old self) { is_valid(self) }
+  claim if is_valid(old self) { is_valid(self) and follows(self, old self) }
 
   var runs = @unfinished_runs()
   plan.add(edit runs, command, @rig_time, @limit_ma)
   run = runs.pop() else panic("the new run is the last")
+  prove every id: Int {
+    if @queue.row(id) is some(earlier) and earlier.run.axis_key == run.axis_key {
+      over_at(earlier.run) <= run.start
+    }
+  }
+
+  prove if is_within_limit(self) {
+    every at: Int {
+      if at >= @rig_time { load(self, at) + drawn(command, run.start, at) <= @limit_ma }
+    }
+  }
+
   @save_passes(runs, run.start)
 
   entry = Entry { run, status: status_at(run, @rig_time), submitted_at: now, submitted_by: by }
   @submitted += 1
   @queue.insert(@submitted, entry)
+  prove every at: Int {
+    load(self, at) == load(old self, at) + drawn(command, entry.run.start, at)
+  }
+
+  prove if is_valid(old self) { is_within_limit(self) }
+  prove if is_valid(old self) { keeps_axes_in_order(self) }
   (@submitted, entry)
 }
 
@@ -217,10 +239,9 @@ spec fn is_after_pass(run: Run, was: Run, start: Int) -> Bool {
 spec fn has_pass(row: Entry?, old_row: Entry?, start: Int) -> Bool {
   was = old_row else return row is none
   row is some(entry)
+    and is_as_promised(entry, was)
     and is_after_pass(entry.run, was.run, start)
     and entry.status == was.status
-    and entry.submitted_at == was.submitted_at
-    and entry.submitted_by == was.submitted_by
 }
 
 // The commands that were already accepted need this much current.
@@ -228,7 +249,8 @@ pub data LimitTooLow { needs_ma: Int }
 
 // Starts have been promised, so a limit that the plan would exceed is refused.
 pub fn State.set_limit(edit self, limit_ma: Milliamps, now: Moment) {
-  claim if is_valid(old self) { is_valid(self) }
+  claim if is_valid(old self) { is_valid(self) and follows(self, old self) }
+  claim @rig_time == max(old @rig_time, now.ms())
   claim @limit_ma == if succeeds { limit_ma } else { old @limit_ma }
   claim fails == any at: Int { at >= @rig_time and load(old self, at) > limit_ma }
 
@@ -244,7 +266,7 @@ pub State is saved_state.Stored {
   fn rules(before: State, after: State, edit tx: Tx) {
     safeguards.enforce(before, after, edit tx)
     if not tx.skips_proof {
-      proved require if is_valid(before) { is_valid(after) }
+      proved require if is_valid(before) { is_valid(after) and follows(after, before) }
     }
   }
 }
