@@ -1,6 +1,7 @@
 // What's proved of the stored rig, whichever route or job changes it. A new rig is valid, and
 // `State.rules` has every change prove that it stays so. None of this runs.
-import ./command { Run }
+import ./command { Command, Run }
+import ./plan { keeps_its_turn }
 import ./state { Entry, State, Status }
 import ./supply { drawn }
 
@@ -147,6 +148,20 @@ spec fn counts_passes(after: State, before: State) -> Bool {
         and entry.run.passed_over <= 10
     }
   }
+}
+
+pub spec fn is_over_limit(command: Command, limit_ma: Int) -> Bool {
+  any at: Int { drawn(command, 0, at) > limit_ma }
+}
+
+// Whether starting `command` at `start` would overload the supply or be unfair.
+pub spec fn is_too_soon(state: State, command: Command, start: Int) -> Bool {
+  any at in start..start + max(command.spike_ms, command.duration_ms) {
+    load(state, at) + drawn(command, start, at) > state.limit_ma
+  }
+    or any id: Int {
+      state.queue.row(id) is some(earlier) and not keeps_its_turn(earlier.run, command, start)
+    }
 }
 
 // The harm that all this is to rule out: two commands that drive one motor at the same instant.

@@ -20,7 +20,7 @@ spec fn is_within_limit(runs: [Run], from: Int, limit_ma: Int) -> Bool {
 }
 
 // Whether starting `command` at `start` is fair to `run`, which was submitted before it.
-spec fn keeps_its_turn(run: Run, command: Command, start: Int) -> Bool {
+pub spec fn keeps_its_turn(run: Run, command: Command, start: Int) -> Bool {
   if run.axis_key == command.axis_key() {
     start >= run.start + max(run.command.spike_ms, run.command.duration_ms)
   } else {

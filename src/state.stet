@@ -4,8 +4,8 @@ import server/saved_state { Tx }
 import server/store
 import ./command { Command, Milliamps, Run }
 import ./guarantees {
-  follows, has_true_statuses, is_as_promised, is_doing, is_numbered, is_valid, is_within_limit,
-  keeps_axes_in_order, load, over_at,
+  follows, has_true_statuses, is_as_promised, is_doing, is_numbered, is_over_limit, is_too_soon,
+  is_valid, is_within_limit, keeps_axes_in_order, load, over_at,
 }
 import ./plan
 import ./safeguards
@@ -144,19 +144,64 @@ fn State.no_room_for(self, command: Command) -> NoRoom? {
   if on_axis >= max_unfinished_per_axis { :axis_full } else { none }
 }
 
+spec fn State.on_axis(self, key: Text) -> Int { @queue.rows_with(it => it.axis, key).size() }
+
 // Plans and queues a command, and returns it with its number.
 pub fn State.submit(edit self, command: Command, by: Submitter, now: Moment) -> (Int, Entry) {
   claim if is_valid(old self) { is_valid(self) and follows(self, old self) }
   claim @rig_time == max(old @rig_time, now.ms())
+  claim @limit_ma == old @limit_ma
+
+  // It's refused just when it's over the limit on its own or there's no room, and isn't queued.
+  claim if fails {
+    @submitted == old @submitted
+      and (is_over_limit(command, @limit_ma)
+        or @queue.size() >= 10_000
+        or @on_axis(command.axis_key()) >= 2_000)
+  }
+
+  claim if is_over_limit(command, @limit_ma) { fails }
+
+  // What the caller is told is what's stored, and what they asked for.
+  claim if succeeds {
+    result.0 == old @submitted + 1
+      and result.0 == @submitted
+      and @queue.row(@submitted) == result.1
+      and result.1.run.command == command
+      and result.1.submitted_by == by
+  }
+
+  // It waits no longer than it has to.
+  claim if succeeds {
+    every sooner in @rig_time..result.1.run.start { is_too_soon(old self, command, sooner) }
+  }
 
   @advance(now)
   if @no_room_for(command) is some(reason) { fail reason }
+  prove every sooner: Int {
+    if sooner >= @rig_time and is_too_soon(self, command, sooner) {
+      is_too_soon(old self, command, sooner)
+    }
+  }
 
   @enqueue(command, by, now)
 }
 
 fn State.enqueue(edit self, command: Command, by: Submitter, now: Moment) -> (Int, Entry) {
   claim if is_valid(old self) { is_valid(self) and follows(self, old self) }
+  claim fails == is_over_limit(command, @limit_ma)
+  claim if fails { identical(self, old self) }
+  claim if succeeds {
+    result.0 == old @submitted + 1
+      and result.0 == @submitted
+      and @queue.row(@submitted) == result.1
+      and result.1.run.command == command
+      and result.1.submitted_by == by
+  }
+
+  claim if succeeds {
+    every sooner in @rig_time..result.1.run.start { is_too_soon(old self, command, sooner) }
+  }
 
   var runs = @unfinished_runs()
   plan.add(edit runs, command, @rig_time, @limit_ma)
