@@ -4,6 +4,7 @@ import markup
 import server/http { Anyone, IfSignedIn, NoLimit, Request, Response, SignedIn }
 import server/members
 import server/page
+import server/rules
 import server/updates
 import server/verbs { Verbs }
 import ./command {
@@ -50,6 +51,10 @@ fn plan_alone(_: SignedIn<Text>, request: Request, zoom: Zoom) -> Response {
 fn watch(caller: SignedIn<Text>, edit out: http.Stream, request: Request) {
   updates.notify_on_change(request, caller.id, edit out, () => {
     state = database.state()
+
+    // The library signs a stream's caller in again only every 30 s.
+    sessions = database.members().list_sessions(rules.caller(caller))
+    if not sessions.any(session => session.is_current) { return none }
     some((state.submitted, state.rig_time))
   })
 }

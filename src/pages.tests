@@ -90,3 +90,26 @@ test "a stranger gets the script, but not the plan or its events" {
     expect anonymous().get("/plan/events").status() == 401
   })
 }
+
+type Exit = removed | signed_out | new_password
+
+test "a page that's still open hears no more once its session has ended" {
+  with_server(() => {
+    id = scenes.add_operator("ann")
+    (admin, ann, elsewhere) = (log_in("admin"), log_in("ann"), log_in("ann"))
+    (live, admins) = (ann.stream("/plan/events"), admin.stream("/plan/events"))
+    expect live.read_for(1s).size == 1 and admins.read_for(1s).size == 1
+
+    change = `{"password":"ann password","new_password":"only ann knows"}`
+    ended = match each(Exit.all) {
+      :removed => admin.delete("/operators/{id}")
+      :signed_out => ann.post("/logout", "")
+      :new_password => elsewhere.post("/password", change)
+    }
+
+    expect ended.status() == 204
+    _ = post_command(admin, "x", (0, 0), (1, 5000))
+    expect live.next(2s).end is :truncated
+    expect admins.read_for(1m).size == 2
+  })
+}
