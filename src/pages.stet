@@ -32,6 +32,8 @@ type Seconds = Int where 1 <= it <= 1_000_000_000
 data Zoom is http.Query { ahead: Seconds? }
 
 fn home(visitor: IfSignedIn<Text>, request: Request, zoom: Zoom) -> Response {
+  claim if visitor.caller is none { plan_view.render never called }
+
   page.html(
     200,
     if visitor.caller is none {
