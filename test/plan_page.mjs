@@ -1,0 +1,212 @@
+// Runs the script that the built server sends, against that server, in a stand-in for a browser.
+// The page's 2 s timer only fires when a test says so, so any other update came from an event.
+import assert from "node:assert/strict";
+import { spawn } from "node:child_process";
+import { once } from "node:events";
+import { setTimeout as sleep } from "node:timers/promises";
+import vm from "node:vm";
+
+const site = `http://127.0.0.1:${process.env.PORT}`;
+const password = "a long password";
+let server;
+
+async function startServer() {
+  const settings = { SUPPLY_LIMIT_MA: "10000", ADMIN_NAME: "admin", ADMIN_PASSWORD: password };
+  server = spawn(process.env.PROGRAM, { env: { ...process.env, ...settings }, stdio: ["ignore", "pipe", "ignore"] });
+  const [line] = await Promise.race([once(server.stdout, "data"), once(server, "exit")]);
+  assert.match(`${line}`, /^ready/);
+}
+
+async function post(cookie, path, body) {
+  const headers = { cookie, "content-type": "application/json" };
+  const response = await fetch(site + path, { method: "POST", headers, body: JSON.stringify(body) });
+  assert.ok(response.ok, await response.text());
+  return response;
+}
+
+async function until(condition) {
+  const deadline = Date.now() + 20_000;
+  while (!condition()) {
+    assert.ok(Date.now() < deadline, `it never happened: ${condition}`);
+    await sleep(5);
+  }
+}
+
+// A browser's would retry after a lost connection. This one gives up, as a browser's does after a
+// refusal, which leaves the most for the script to do.
+class Stream extends EventTarget {
+  static CLOSED = 2;
+  readyState = 1;
+  #stop = new AbortController();
+
+  async read(path, cookie) {
+    try {
+      const response = await fetch(site + path, { headers: { cookie }, signal: this.#stop.signal });
+      let unread = "";
+      for await (const chunk of response.body.pipeThrough(new TextDecoderStream())) {
+        const lines = (unread + chunk).split("\n");
+        unread = lines.pop();
+        for (const line of lines) if (line.startsWith("event: ")) this.send(line.slice(7));
+      }
+    } catch {
+      // The script is only told that the stream is over, and not why.
+    }
+    if (this.readyState === Stream.CLOSED) return;
+    this.close();
+    this.send("error");
+  }
+
+  send(name) { this.dispatchEvent(new Event(name)); }
+  close() { this.readyState = Stream.CLOSED; this.#stop.abort(); }
+}
+
+const streams = [];
+const openStreams = () => streams.filter(stream => stream.readyState !== Stream.CLOSED);
+
+// Signs in and opens the page. Set `answer` to answer its requests in the server's place, or
+// `holdsPauses` to end each of its pauses by hand.
+async function openPage({ search = "", hidden = false } = {}) {
+  const cookie = (await post("", "/login", { name: "admin", password })).headers.get("set-cookie").split(";")[0];
+  const get = (path, options) => fetch(site + path, { ...options, headers: { cookie } });
+  const html = await (await get("/" + search)).text();
+  const elements = {};
+  for (const [, id, rest] of html.matchAll(/<\w+ id="(\w+)"([^>]*)>/g)) {
+    elements[id] = { hidden: / hidden\b/.test(rest), innerHTML: "", form: new EventTarget() };
+  }
+
+  const window = new EventTarget();
+  const document = Object.assign(new EventTarget(), { hidden, getElementById: id => elements[id] ?? null });
+  const page = {
+    ...elements, window, requests: [], pauses: [], timeouts: [],
+    post: (path, body) => post(cookie, path, body),
+    submit: (axis, duration_ms) => page.post("/commands", { axis, spike_ma: 0, spike_ms: 0, running_ma: 1, duration_ms }),
+    shows: text => elements.plan.innerHTML.includes(text),
+    setHidden(isHidden) { document.hidden = isHidden; document.dispatchEvent(new Event("visibilitychange")); },
+  };
+
+  const script = await (await get(html.match(/<script type="module" src="([^"]+)"/)[1])).text();
+  vm.runInNewContext(`"use strict";${script}`, {
+    document,
+    location: { search, assign: path => { page.leftFor = path; } },
+    addEventListener: window.addEventListener.bind(window),
+    setInterval: tick => { page.tick = tick; },
+    setTimeout: (end, ms) => page.holdsPauses ? page.pauses.push({ end, ms }) : setImmediate(end),
+    fetch: (path, options) => { page.requests.push(path); return (page.answer ?? get)(path, options); },
+    AbortSignal: { timeout: () => { page.timeouts.push(new AbortController()); return page.timeouts.at(-1).signal; } },
+    EventSource: class extends Stream {
+      constructor(path) { super(); streams.push(this); this.read(path, cookie); }
+    },
+  });
+  return page;
+}
+
+const tests = {
+  async "the plan follows commands as they're queued, start and finish"() {
+    const page = await openPage({ search: "?ahead=10" });
+    await until(() => page.shows("0 running, 0 queued"));
+    await page.submit("y", 3_600_000);
+    await until(() => page.shows("1 running, 0 queued"));
+
+    await page.submit("x", 1000);
+    await page.submit("x", 3_600_000);
+    await until(() => page.shows("<td>finished</td>") && page.shows("2 running, 0 queued"));
+    assert.deepEqual([...new Set(page.requests)], ["/plan?ahead=10"]);
+    assert.ok(page.offline.hidden);
+  },
+
+  async "changes that come during a request cause one more, after a pause"() {
+    const page = await openPage();
+    const replies = [];
+    page.holdsPauses = true;
+    page.answer = () => new Promise(resolve => replies.push(resolve));
+    await until(() => replies.length === 1);
+    for (let i = 0; i < 50; i++) openStreams()[0].send("changed");
+
+    for (const [i, text] of ["stale", "fresh"].entries()) {
+      await until(() => replies.length > i);
+      replies[i](new Response(text));
+      await until(() => page.pauses.length > i);
+      assert.ok(page.shows(text) && page.pauses[i].ms >= 200);
+      assert.equal(page.requests.length, i + 1);
+      page.pauses[i].end();
+    }
+
+    await sleep(0);
+    assert.equal(page.requests.length, 2);
+    page.tick();
+    assert.equal(page.requests.length, 3);
+  },
+
+  async "a hidden tab has no stream and sends nothing, and catches up when it's shown"() {
+    const page = await openPage({ hidden: true });
+    await page.submit("while hidden", 3_600_000);
+    page.tick();
+    assert.deepEqual([openStreams(), page.requests], [[], []]);
+
+    page.setHidden(false);
+    await until(() => page.shows("while hidden"));
+    assert.equal(openStreams().length, 1);
+    page.setHidden(true);
+    assert.equal(openStreams().length, 0);
+  },
+
+  async "an error or a request that hangs leaves the last plan up, with a warning"() {
+    const error = async () => new Response("broken", { status: 500 });
+    const hang = (_, { signal }) => new Promise((_, reject) => {
+      signal.onabort = reject;
+      page.timeouts.at(-1).abort();
+    });
+
+    const page = await openPage();
+    for (const answer of [error, hang]) {
+      await until(() => page.offline.hidden && page.shows("Timeline"));
+      page.answer = answer;
+      page.tick();
+      await until(() => !page.offline.hidden);
+      assert.ok(page.shows("Timeline"));
+      page.answer = null;
+      page.tick();
+    }
+
+    await until(() => page.offline.hidden);
+  },
+
+  async "the page says when the server is down, and is live again once it's back"() {
+    const page = await openPage();
+    await until(() => page.shows("Timeline"));
+    server.kill("SIGKILL");
+    await once(server, "exit");
+    await until(() => !page.offline.hidden);
+
+    await startServer();
+    page.tick();
+    await until(() => page.offline.hidden);
+    await page.submit("after the restart", 3_600_000);
+    await until(() => page.shows("after the restart"));
+  },
+
+  async "the page goes to the sign-in form when its session ends"() {
+    const page = await openPage();
+    await until(() => page.shows("Timeline"));
+    await page.post("/logout", {});
+    await until(() => page.leftFor === "/");
+  },
+
+  async "the form can't be sent twice, but works again after going back to it"() {
+    const page = await openPage({ hidden: true });
+    page.queue.form.dispatchEvent(new Event("submit"));
+    assert.equal(page.queue.disabled, true);
+    page.window.dispatchEvent(new Event("pageshow"));
+    assert.equal(page.queue.disabled, false);
+  },
+};
+
+process.on("exit", () => server.kill("SIGKILL"));
+await startServer();
+for (const [name, test] of Object.entries(tests)) {
+  console.log(name);
+  await test();
+  for (const stream of streams) stream.close();
+}
+
+process.exit();
