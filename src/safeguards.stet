@@ -90,8 +90,9 @@ fn waits_for_its_axis(state: State, id: Int, entry: Entry) -> Bool {
 // The count's type then bounds the passes.
 fn counts_passes(before: State, after: State, added: [(Int, Entry)]) -> Bool {
   after.queue.all().all(row => {
-    (id, run) = (row.key(), row.value().run)
-    passes = added.count(((later_id, later)) => later_id > id and later.run.start < run.start)
-    passes == 0 or run.passed_over >= (before.queue.get(id)?.run.passed_over else 0) + passes
+    id = row.key()
+    (start, passed_over) = row.read(entry => (entry.run.start, entry.run.passed_over))
+    passes = added.count(((later_id, later)) => later_id > id and later.run.start < start)
+    passes == 0 or passed_over >= (before.queue.get(id)?.run.passed_over else 0) + passes
   })
 }

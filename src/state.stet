@@ -73,7 +73,9 @@ pub fn State.unfinished_runs(self) -> List<Run> {
   claim every i, (_, entry) in @queue.entries() { result[i] == entry.run }
   claim every at: Int { total_drawn(result, at) == load(self, at) }
 
-  @queue.all().values().map(entry => entry.run)
+  var runs = List<Run>()
+  for entry in @queue.all().values() { runs.push(entry.run) }
+  runs
 }
 
 // Starts and finishes every command whose time has come. They all change together, so that nobody
