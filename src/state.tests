@@ -250,6 +250,7 @@ test "each command gets the first start at which a slow model finds every rule k
   for burst in bursts {
     clock += burst.pause
     now = max(now, clock)
+    expect rule_broken_from(state, clock, "", after => after.advance(at(clock))) is none
     state.advance(at(clock))
     if burst.draws().any(draw => draw > 10) {
       expect state.submit(burst.command(), ann, at(clock)) fails plan.OverLimit { .. }
@@ -259,6 +260,10 @@ test "each command gets the first start at which a slow model finds every rule k
     for _ in 0..burst.repeats {
       history.push(Planned { axis: burst.axis, draws: burst.draws(), start: now })
       while not is_legal(history, 10) { history[history.size - 1].start += 1 }
+      expect rule_broken_from(state, clock, "ann", after => {
+        _ = after.submit(burst.command(), ann, at(clock))
+      }) is none
+
       expect state.submit(burst.command(), ann, at(clock)).0 == history.size
     }
 
