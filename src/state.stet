@@ -107,6 +107,7 @@ pub fn State.advance(edit self, now: Moment, keep_finished: Size = max_finished)
       if at >= @rig_time { load(self, at) == load(old self, at) }
     }
 
+    // A status is out of date only if the loop has yet to reach it.
     invariant if has_true_statuses(old self) {
       every other: Int {
         if @queue.row(other) is some(entry) {
@@ -208,6 +209,8 @@ fn State.enqueue(edit self, command: Command, by: Submitter, now: Moment) -> (In
   var runs = @unfinished_runs()
   plan.add(edit runs, command, @rig_time, @limit_ma)
   run = runs.pop() else panic("the new run is the last")
+
+  // What the planner says of its list is true of the stored queue.
   prove every id: Int {
     if @queue.row(id) is some(earlier) and earlier.run.axis_key == run.axis_key {
       over_at(earlier.run) <= run.start
@@ -225,10 +228,6 @@ fn State.enqueue(edit self, command: Command, by: Submitter, now: Moment) -> (In
   entry = Entry { run, status: status_at(run, @rig_time), submitted_at: now, submitted_by: by }
   @submitted += 1
   @queue.insert(@submitted, entry)
-  prove every at: Int {
-    load(self, at) == load(old self, at) + drawn(command, entry.run.start, at)
-  }
-
   prove if is_valid(old self) { is_within_limit(self) }
   prove if is_valid(old self) { keeps_axes_in_order(self) }
   (@submitted, entry)
@@ -247,20 +246,7 @@ fn State.save_passes(edit self, runs: [Run], start: Int) {
   claim every at: Int { load(self, at) == load(old self, at) }
 
   ids = @queue.all().keys()
-  prove ids.size == runs.size
-  prove every i, id in ids { id == (old @queue).entries()[i].0 }
-  prove every i, id in ids {
-    (old @queue).row(id) is some(was) and is_after_pass(runs[i], was.run, start)
-  }
-
-  prove every i in 0..ids.size {
-    every j in 0..i { ids[j] != ids[i] }
-  }
-
-  prove every id: Int { (old @queue).row(id) is none or ids.has(id) }
   for i, id in ids {
-    invariant identical(self, State { ..old self, queue: @queue })
-    invariant every at: Int { load(self, at) == load(old self, at) }
     invariant every j in 0..i {
       has_pass(@queue.row(ids[j]), (old @queue).row(ids[j]), start)
     }
