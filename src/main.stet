@@ -17,6 +17,9 @@ import ./keys
 import ./pages
 import ./state { LimitTooLow, database }
 
+// A plan that's within the saved limit is only safe if that's the supply's, so no route sets it.
+claim never uses state.State.set_limit except [save_limit]
+
 fn add_routes(edit router: http.Router<Text>) {
   accounts.add_routes(edit router)
   commands.add_routes(edit router)
