@@ -19,6 +19,8 @@
 4. No command is passed over by more than 10 commands that were submitted after it.
 5. A command that was accepted is never lost, and starts at the time that I was told.
 6. Only the lab's operators and their scripts can queue commands or see the plan.
+7. A command's status is what the rig is really doing: queued before its start, running until its
+   end, and finished after that.
 
 ## Other rules
 - A spike that's longer than the duration keeps its axis busy until it ends. A spike below the
@@ -37,6 +39,7 @@
 - Nobody can sign up. Every operator and script sees every command, and may use any axis.
 - A key outlasts its operator's change of password, and ends when it's revoked or they're removed.
   Commands that were already queued still run.
+- An open page goes to the sign-in form as soon as its session ends, and is told of no more changes.
 - The page's tables show the next 100 commands and the last 20 finished. Its timeline shows the next
   500, and looks back over 200 at most. The current chart counts every command in view, and each of
   its pixels shows the peak of that stretch of time.

@@ -41,20 +41,39 @@ NOTES.md has the rules, and the choices made where the spec is silent.
 
 ## What's proved, and what isn't
 
-**Proved** of the planner (src/plan.stet and src/supply.stet), whatever unfinished commands it's given:
+**Proved of the stored plan,** for every route and job, including any that's added later
+(src/guarantees.stet):
 
-- A plan that's within the limit stays within it at every instant when a command is added, with each
-  spike counted for its whole length.
-- It refuses a command exactly when that would exceed the limit on its own, and then changes nothing.
-- A new command starts only after the earlier ones on its axis have ended.
+- From the rig's time on, the total current is within the limit at every instant, with each spike
+  counted for its whole length. No command is added in the rig's past.
+- A command starts only after the earlier ones on its axis have ended, so no motor is driven by two.
 - Each time a command is passed over is counted, and no count goes over 10.
-- No earlier command is moved, and the new one gets the first start that those rules allow.
+- A command keeps what was asked, its start and its submitter, and stays in the queue until it ends.
+- Its status is `queued` before its start, `running` until its end and `finished` from then on, by
+  the rig's time. That time never goes back, and is never moved past the clock.
 
-**Checked on every saved change** (src/safeguards.stet), since carrying the plan between the store
-and the planner isn't proved: the limit, each axis's order, the counts of passes, and that no command
-is moved, or dropped before it ends.
+**Proved of the functions that the server calls** (src/state.stet, on top of src/plan.stet and
+src/supply.stet):
 
-**Only tested:** which spellings name the same axis, starting and finishing on time, the size of the
-queue, surviving crashes and retries, callers who submit at once, who may do what, and the HTML and
-pictures of the page. The stored plan is also compared with a slow model of the spec. The page's
-script, src/plan.js, has no automated test.
+- A command that's over the limit on its own is refused, and isn't queued. Any other is accepted,
+  unless the queue or its axis is full.
+- It's stored as it was asked for, with the first start that the rules above allow.
+- A new limit is refused exactly when the plan would exceed it, and only the server's start sets one.
+- The home page never draws the plan for a stranger.
+
+**Where the proofs stop.** They begin from an empty store, and take the store's word for what it
+saves and finds. They cover the calls that return, and a change that panics saves nothing. They take
+"the same axis" to be whatever `Command.axis_key` says. They don't cover reading a request or writing
+its reply, or how soon the rig's time catches up with the clock.
+
+**Checked on every saved change** (src/safeguards.stet): the rules of the first list, again. Also,
+and not proved: only a caller who is signed in queues a command, no new command starts before the
+clock's time, and a finished command is kept until 100,000 others have finished.
+
+**Only tested:** which spellings name the same axis, starting and finishing on time, that the queue
+stops at its size, the JSON replies, surviving crashes and retries, callers who submit at once, who
+may do what, that no reply gives away the plan or another operator's keys, and the HTML and pictures
+of the page. The stored plan is also compared with a slow model of the spec.
+
+The page's script, src/plan.js, is tested against the built server in a stand-in for a browser
+(test/plan_page.sh, which is skipped without Node). Nothing tests the page's layout.

@@ -82,7 +82,8 @@ pub spec fn keeps_axes_in_order(state: State) -> Bool {
   }
 }
 
-// What one change may do to a valid rig.
+// What one change may do to a valid rig. A change that queued several commands would need the last
+// two parts to count them all.
 pub spec fn follows(after: State, before: State) -> Bool {
   after.rig_time >= before.rig_time
     and keeps_promises(after, before)

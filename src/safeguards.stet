@@ -1,5 +1,5 @@
-// The rules that every saved change has to pass. The planner is proved to keep the ones about the
-// plan, but only for the runs that it's given. These look at what's really stored.
+// The rules that every saved change has to pass as the server runs. Most are also proved, as
+// guarantees.stet words them. These are written apart from that, and don't assume a valid start.
 import server/saved_state { Tx }
 import ./state { Entry, State, max_finished }
 import ./supply
