@@ -58,7 +58,8 @@ src/supply.stet):
 - A command that's over the limit on its own is refused, and isn't queued. Any other is accepted,
   unless the queue or its axis is full.
 - It's stored as it was asked for, with the first start that the rules above allow.
-- A new limit is refused exactly when the plan would exceed it, and only the server's start sets one.
+- A new limit is refused exactly when the plan would exceed it. Only `save_limit`, which runs as the
+  server starts, calls `set_limit`.
 - The home page never draws the plan for a stranger.
 
 **Where the proofs stop.** They begin from an empty store, and take the store's word for what it
