@@ -19,6 +19,15 @@ test "a command waits for the one before it on its axis, even across a crash" {
   })
 }
 
+test "an axis name that starts with a file's byte order mark is the same axis" {
+  with_server(() => {
+    admin = log_in("admin")
+    first = post_command(admin, "\u{feff}x", (0, 0), (1000, 60_000))
+    second = post_command(admin, "x", (0, 0), (1000, 500))
+    expect time_at(second, "starts_at") == time_at(first, "ends_at")
+  })
+}
+
 test "a malformed command is refused, and the reply names the field" {
   with_server(() => {
     admin = log_in("admin")
