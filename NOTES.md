@@ -27,7 +27,8 @@
   running current counts as the running current, and a spike of 0 ms draws nothing.
 - A command may start at the very millisecond that another ends. Two that start together don't pass
   each other.
-- Axes needn't be declared. A name has 1 to 64 characters, and its case and outer spaces are ignored.
+- Axes needn't be declared. A name has 1 to 64 characters. Its case, outer spaces and invisible
+  characters are ignored, and any run of spaces inside it counts as one.
 - A current is 0 to 1,000,000,000 mA, a duration is 1 ms to 30 days, and a spike lasts up to 30 days.
 - The queue holds 10,000 unfinished commands, and 2,000 for one axis. Past that, a command gets 409
   `queue_full` or `axis_full`.

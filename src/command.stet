@@ -2,6 +2,7 @@
 // that every sum is exact.
 import json { Json }
 import unicode
+import server/store
 
 pub const max_milliamps = 1_000_000_000
 pub const max_length_ms = 30 * 24 * 60 * 60 * 1000
@@ -42,8 +43,16 @@ pub fn Command.draw_after(self, elapsed_ms: Int) -> Milliamps {
 // The most that the command draws, which it does as it starts.
 pub fn Command.peak_ma(self) -> Milliamps { @draw_after(0) }
 
-// "X" and "x " are one motor, so a slip in the spelling can't run two of its commands at once.
-pub fn Command.axis_key(self) -> Text { unicode.name_key(@axis) }
+// Names that differ only in case, spacing or invisible characters are one motor, so a slip in the
+// spelling can't run two of its commands at once. Runs store this, so changing it needs an upgrade.
+pub fn Command.axis_key(self) -> Text {
+  var visible = ""
+  for c in @axis.chars {
+    if not unicode.is_default_ignorable(c) { visible.push_char(c) }
+  }
+
+  unicode.name_key(unicode.words(visible).join(" "))
+}
 
 // How many commands that were submitted later may start before a command.
 pub const max_passes = 10
@@ -65,3 +74,15 @@ pub fn Run.new(command: Command, start: Int) -> Run {
 }
 
 pub fn Run.end(self) -> Int { @start + @command.length_ms() }
+
+pub Run is store.Row {
+  version = 2
+  fn upgrade(take old: RunV1) -> Run {
+    _ = old.axis_key  // It's worked out again.
+    Run { ..Run(old.command, old.start), passed_over: old.passed_over }
+  }
+}
+
+// Its axis key kept invisible characters, and inner spaces as they were typed.
+data RunV1 { command: Command, axis_key: Text, start: Int, passed_over: PassCount = 0 }
+pub RunV1 is store.Row

@@ -69,3 +69,9 @@ test "two names are one motor just when they read the same, however each was typ
   expect share_a_motor(spell(name, one), spell([name[0], name[1], last], other))
     == (last == name[2])
 }
+
+test "a run that an earlier release saved gets today's axis key, and keeps the rest" {
+  command = Command { axis: "Stage  x", spike_ma: 4, spike_ms: 3, running_ma: 2, duration_ms: 5 }
+  saved = RunV1 { command, axis_key: "stage  x", start: 70, passed_over: 9 }
+  expect Run.upgrade(saved) == Run { command, axis_key: "stage x", start: 70, passed_over: 9 }
+}
