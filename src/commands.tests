@@ -1,5 +1,7 @@
 import tasks
-import server/scenarios { TestClient, anonymous, checkpoint, kill, move_clock, start, wait }
+import server/scenarios {
+  TestClient, anonymous, checkpoint, kill, move_clock, set_disk_fault, start, wait,
+}
 import ./scenes { command_json, log_in, post_command, time_at, with_server }
 
 with scenarios
@@ -103,6 +105,16 @@ test "the rig keeps to its plan while the server is down" {
     kill()
     wait(30s)
     start([])
+    expect statuses(admin, 3) == ["finished", "running", "queued"]
+  })
+}
+
+test "commands start and finish on time while the disk is full" {
+  with_server(() => {
+    admin = log_in("admin")
+    for _ in 0..3 { _ = post_command(admin, "x", (0, 0), (1000, 20_000)) }
+    set_disk_fault(:full)
+    wait(30s)
     expect statuses(admin, 3) == ["finished", "running", "queued"]
   })
 }
