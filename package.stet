@@ -8,3 +8,5 @@ limits src/main.stet
   may edit ($DATA or data) including $MORE_DATA
   // So that the rules in src/guarantees.stet are proved for every change.
   nobody may use saved_state.Tx.skip_proof
+  // The saved statuses lag the clock if saving is slow or fails, so routes use state.read_rig.
+  only src/state may use saved_state.Database.read, saved_state.Database.state

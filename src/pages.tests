@@ -1,4 +1,4 @@
-import server/scenarios { BrowserClient, anonymous, wait }
+import server/scenarios { BrowserClient, DiskFault, anonymous, set_disk_fault, wait }
 import ./scenes { create_key, log_in, post_command, script_with, with_server }
 
 with scenarios
@@ -79,6 +79,28 @@ test "the page is told when a command is queued, starts and finishes" {
     expect live.read_for(2s).is_empty()
     expect live.read_for(2s).size == 1 and admin.get("/plan").contains("1 running, 0 queued")
     expect live.read_for(5s).size == 1 and admin.get("/plan").contains("0 running, 0 queued")
+  })
+}
+
+test "the page and the JSON routes all follow the clock, even if nothing can be saved" {
+  with_server(() => {
+    admin = log_in("admin")
+    for _ in 0..3 { _ = post_command(admin, "x", (0, 0), (1000, 20_000)) }
+    set_disk_fault(each(DiskFault.full, :error))
+    wait(10s)
+    for done in 1..=3 {
+      wait(20s)
+      (running, queued) = (min(3 - done, 1), max(2 - done, 0))
+      expect admin.get("/commands/{done}").text_at("status") == "finished"
+      expect admin.get("/commands").int_at("commands.size") == running + queued
+      expect admin.get("/commands?finished=true").int_at("commands.size") == done
+      for path in ["/", "/plan"] {
+        body = admin.get(path).body
+        expect body.contains("Drawing <b>{running} A</b>")
+        expect body.contains("{running} running, {queued} queued")
+        expect body.count("<td>finished</td>") == done
+      }
+    }
   })
 }
 
