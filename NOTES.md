@@ -33,8 +33,8 @@
 - The queue holds 10,000 unfinished commands, and 2,000 for one axis. Past that, a command gets 409
   `queue_full` or `axis_full`.
 - The 100,000 commands that finished last are kept. An older one gets 404.
-- The rig keeps to its plan while the server is down. If the clock is set back, the rig waits for it
-  to catch up.
+- The rig keeps to its plan while the server is down or can't save. If the clock is set back, the rig
+  goes back no further than its last saved change, and waits there for the clock to catch up.
 - The server won't start with a limit that's lower than the unfinished commands need. A higher limit
   doesn't bring planned commands forward.
 - Nobody can sign up. Every operator and script sees every command, and may use any axis.

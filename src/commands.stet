@@ -8,7 +8,7 @@ import server/verbs { Verbs }
 import ./command { Command }
 import ./keys
 import ./plan { OverLimit }
-import ./state { Entry, NoRoom, State, Status, Submitter, database }
+import ./state { Entry, NoRoom, State, Status, Submitter, database, read_rig }
 
 pub fn add_routes(edit router: http.Router<Text>) {
   router.with(keys.open_to_scripts, group => {
@@ -80,13 +80,13 @@ data CommandList { limit_ma: Int, commands: List<CommandView>, next: Text? }
 CommandList is Json { writes_null = true }
 
 fn list(_: SignedIn<Text>, request: Request, wanted: Wanted) -> CommandList {
-  database.read(request, state => {
+  read_rig(request, state => {
     rows = if wanted.finished { state.finished.all().reversed() } else { state.queue.all() }
     page = rows.page(wanted.from, wanted.limit, (id, entry) => view(id, entry))
     CommandList { limit_ma: state.limit_ma, commands: page.items, next: page.next }
   })
 }
 
-fn show(_: SignedIn<Text>, id: Int) -> CommandView {
-  view(id, error.found(database.state().find(id)))
+fn show(_: SignedIn<Text>, request: Request, id: Int) -> CommandView {
+  read_rig(request, state => view(id, error.found(state.find(id))))
 }

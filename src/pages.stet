@@ -12,7 +12,7 @@ import ./command {
 }
 import ./commands
 import ./plan_view
-import ./state { database }
+import ./state { database, read_rig, revision }
 
 const style: Html = embed "style.html"
 const script: Literal = embed "plan.js"
@@ -49,15 +49,12 @@ fn plan_alone(_: SignedIn<Text>, request: Request, zoom: Zoom) -> Response {
   page.html(200, current_plan(request, zoom))
 }
 
-// A new command raises `submitted`, and a start or a finish raises `rig_time`.
 fn watch(caller: SignedIn<Text>, edit out: http.Stream, request: Request) {
   updates.notify_on_change(request, caller.id, edit out, () => {
-    state = database.state()
-
     // The library signs a stream's caller in again only every 30 s.
     sessions = database.members().list_sessions(rules.caller(caller))
     if not sessions.any(session => session.is_current) { return none }
-    some((state.submitted, state.rig_time))
+    some(revision())
   })
 }
 
@@ -165,9 +162,8 @@ fn number_field(label: Str, name: Literal, value: Int?, low: Int, high: Int) -> 
 }
 
 fn current_plan(request: Request, zoom: Zoom) -> Html {
-  now = Clock.now().ms()
   ahead_ms = zoom.ahead.map(seconds => seconds * 1000)
-  database.read(request, state => plan_view.render(state, max(now, state.rig_time), ahead_ms))
+  read_rig(request, state => plan_view.render(state, ahead_ms))
 }
 
 fn plan_page(request: Request, zoom: Zoom, form: Html) -> Html {

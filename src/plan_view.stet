@@ -11,9 +11,9 @@ const max_unfinished_bars = 500
 const max_finished_bars = 200
 const min_ahead_ms = 30_000
 
-// `now` is in milliseconds since 1970. The pictures look `ahead_ms` into the future, or else to the
-// end of the plan.
-pub fn render(state: State, now: Int, ahead_ms: Int?) -> Html {
+// The pictures look `ahead_ms` past the rig's time, or else to the end of the plan.
+pub fn render(state: State, ahead_ms: Int?) -> Html {
+  now = state.rig_time
   unfinished = state.queue.all().to_list().sorted_by(((_, entry)) => entry.run.start)
   finished = state.finished.all_by(it => it.end).reversed().limit(max_finished_bars).to_list()
   window = window_for(unfinished, finished, now, ahead_ms)

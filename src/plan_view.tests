@@ -12,7 +12,7 @@ test "a long plan says how much it leaves out, and doesn't draw a past that it h
   var state = State(10)
   state.queue_many(760, 1)
   state.advance(Moment.from_ms(250))
-  page = render(state, 250, none).into_text()
+  page = render(state, none).into_text()
   expect page.contains("here: 10 later commands") and page.contains("here: 410 later commands")
 
   finished = state.finished.all().reversed().limit(200).to_list()
@@ -21,8 +21,8 @@ test "a long plan says how much it leaves out, and doesn't draw a past that it h
 
 test "an empty plan and a plan of years can both be drawn" {
   var state = State(10)
-  expect render(state, 0, none).text().contains("0 running, 0 queued")
+  expect render(state, none).text().contains("0 running, 0 queued")
   state.queue_many(100, max_length_ms)
-  expect render(state, 0, none).text().count("<rect") == 100
-  expect render(state, 0, 1000).text().count("<rect") == 1
+  expect render(state, none).text().count("<rect") == 100
+  expect render(state, 1000).text().count("<rect") == 1
 }

@@ -1,5 +1,7 @@
 // The stored data, which is the simulated rig. Each change is synced to disk before its response is
 // sent.
+import error
+import server/http { Request }
 import server/saved_state { Tx }
 import server/store
 import ./command { Command, Milliamps, Run }
@@ -60,6 +62,21 @@ pub type State {
 pub State is store.Tables
 
 pub const database = saved_state.Database<State>.new()
+
+// Reads the rig as it is now, even if the latest starts and finishes haven't been saved.
+pub fn read_rig<T: Copy + Owned>(
+  request: Request,
+  read: pure fn(State) -> T fails error.Error,
+) -> T {
+  now = Clock.now()
+  database.read(request, saved => read(saved.as_of(now)))
+}
+
+// Changes whenever a new command, a start or a finish is saved.
+pub fn revision() -> (Int, Int) {
+  saved = database.state()
+  (saved.submitted, saved.rig_time)
+}
 
 pub proof fn a_new_rig_is_valid() { claim is_valid(State {}) }
 
@@ -137,6 +154,15 @@ pub fn State.advance(edit self, now: Moment, keep_finished: Size = max_finished)
 
   excess = @finished.size() - keep_finished
   if excess > 0 { _ = @finished.remove_range_by(it => it.end, :all, excess) }
+}
+
+fn State.as_of(self, now: Moment) -> State {
+  claim result.rig_time == max(@rig_time, now.ms())
+  claim if is_valid(self) { is_valid(result) and follows(result, self) }
+
+  var rig = copy self
+  rig.advance(now)
+  rig
 }
 
 pub type NoRoom = queue_full | axis_full
