@@ -1,6 +1,6 @@
 import server/access_test { Customer }
 import server/request_search
-import server/scenarios { run_command, send_sigterm, start, wait }
+import server/scenarios { kill, run_command, send_sigterm, set_disk_fault, start, wait }
 import ./scenes { add_operator, create_key, log_in, post_command, script_with, with_server }
 
 with scenarios
@@ -26,6 +26,17 @@ test "the limit can't be lowered under what's already planned" {
     wait(60s)
     start(["SUPPLY_LIMIT_MA=5999"])
     expect post_command(admin, "y", (0, 0), (6000, 1)).status() == 422
+  })
+}
+
+test "the plan can still be read after a restart on a full disk" {
+  with_server(() => {
+    admin = log_in("admin")
+    _ = post_command(admin, "x", (0, 0), (6000, 60_000))
+    kill()
+    set_disk_fault(:full)
+    start([])
+    expect admin.get("/commands/1").text_at("status") == "running"
   })
 }
 
