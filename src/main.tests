@@ -1,6 +1,6 @@
 import server/access_test { Customer }
 import server/request_search
-import server/scenarios { kill, run_command, send_sigterm, set_disk_fault, start, wait }
+import server/scenarios { kill, power_loss, run_command, send_sigterm, set_disk_fault, start, wait }
 import ./scenes { add_operator, create_key, log_in, post_command, script_with, with_server }
 
 with scenarios
@@ -37,6 +37,37 @@ test "the plan can still be read after a restart on a full disk" {
     set_disk_fault(:full)
     start([])
     expect admin.get("/commands/1").text_at("status") == "running"
+  })
+}
+
+type Stop = asked | killed | unplugged
+
+test "on a full disk, the server starts just when it has no new limit to save" {
+  with_server(() => {
+    admin = log_in("admin")
+    _ = post_command(admin, "x", (0, 0), (6000, 60_000))
+    match each(Stop.all) {
+      :asked => send_sigterm()
+      :killed => kill()
+      :unplugged => power_loss()
+    }
+
+    wait(each(0s, 2m))  // The command is still running, or its end has yet to be saved.
+    set_disk_fault(:full)
+    limit_ma = each(10_000, 8000, 12_000)
+    setting = "SUPPLY_LIMIT_MA={limit_ma}"
+    if limit_ma == 10_000 {
+      start([setting])
+      expect admin.get("/commands/1").status() == 200 and admin.get("/").status() == 200
+    } else {
+      expect run_command(setting).exit_code == 1
+    }
+
+    // Once there's room, the limit in force is the one that was set.
+    set_disk_fault(:ok)
+    start([setting])
+    expect post_command(admin, "y", (0, 0), (limit_ma + 1, 1)).status() == 422
+    expect post_command(admin, "y", (0, 0), (limit_ma, 1)).status() == 201
   })
 }
 
