@@ -35,8 +35,8 @@
 - The 100,000 commands that finished last are kept. An older one gets 404.
 - The rig keeps to its plan while the server is down or can't save. If the clock is set back, the rig
   goes back no further than its last saved change, and waits there for the clock to catch up.
-- The server won't start with a limit that's lower than the unfinished commands need. A higher limit
-  doesn't bring planned commands forward.
+- The server won't start with a limit that's lower than the unfinished commands need, or with a new
+  one that it can't save. A higher limit doesn't bring planned commands forward.
 - Nobody can sign up. Every operator and script sees every command, and may use any axis.
 - A key outlasts its operator's change of password, and ends when it's revoked or they're removed.
   Commands that were already queued still run.

@@ -15,7 +15,7 @@ import ./command { Milliamps, max_milliamps }
 import ./commands
 import ./keys
 import ./pages
-import ./state { LimitTooLow, database }
+import ./state { LimitTooLow, database, saved_limit_ma }
 
 // A plan that's within the saved limit is only safe if that's the supply's, so no route sets it.
 claim never uses state.State.set_limit except [save_limit]
@@ -39,6 +39,9 @@ fn supply_limit() -> Milliamps {
 }
 
 fn save_limit(limit_ma: Milliamps) {
+  // An ordinary restart saves nothing, so that the plan can be read even if the disk is full.
+  if limit_ma == saved_limit_ma() { return }
+
   database.change(
     rules.no_caller(),
     (state, tx) => state.set_limit(limit_ma, tx.now),

@@ -72,6 +72,8 @@ pub fn read_rig<T: Copy + Owned>(
   database.read(request, saved => read(saved.as_of(now)))
 }
 
+pub fn saved_limit_ma() -> Milliamps { database.state().limit_ma }
+
 // Changes whenever a new command, a start or a finish is saved.
 pub fn revision() -> (Int, Int) {
   saved = database.state()
