@@ -7,9 +7,18 @@
 - **Does the duration include the spike?** Taken as yes: both are counted from the start.
 - **How many later commands may pass one?** The spec fixes no number. It's 10, and a command is
   passed even while it only waits for its own axis. So a long wait on one axis does, after ten
-  commands, hold up the others.
+  commands, hold up the others. If 100 moves of a second are queued on x and then 100 on y, y's
+  eleventh waits 89 s, with the supply nearly idle.
 - **Should a command be cancelable?** The spec has no such thing, so it isn't. A mistyped duration
-  has to run its course.
+  has to run its course. With a second command queued behind it, every axis stops after ten more
+  commands, for up to 30 days. Revoking a script's key doesn't drop what it queued.
+- **What should happen when a clock that was ahead is corrected?** The rig waits for it, with no
+  warning. If it was a day ahead when a change was saved, a new command of a second shows as
+  `running` for a day. The alternative is to let the admin set an idle rig's time back.
+- **Should axes be declared?** They aren't, so a mistyped name, or one with a look-alike letter such
+  as a Cyrillic х, is another motor, and isn't kept in order with the one that was meant.
+- **Should an admin be removable?** None is. Starting with a new `ADMIN_NAME` adds a second one, who
+  can't remove the first or end their keys.
 
 ## Rules that must always hold
 1. The supply is never overloaded: at every instant, the total current is at or under the limit,
@@ -31,7 +40,7 @@
   characters are ignored, and any run of spaces inside it counts as one.
 - A current is 0 to 1,000,000,000 mA, a duration is 1 ms to 30 days, and a spike lasts up to 30 days.
 - The queue holds 10,000 unfinished commands, and 2,000 for one axis. Past that, a command gets 409
-  `queue_full` or `axis_full`.
+  `queue_full` or `axis_full`, even if it's also over the limit.
 - The 100,000 commands that finished last are kept. An older one gets 404.
 - The rig keeps to its plan while the server is down or can't save. If the clock is set back, the rig
   goes back no further than its last saved change, and waits there for the clock to catch up.
@@ -44,3 +53,5 @@
 - The page's tables show the next 100 commands and the last 20 finished. Its timeline shows the next
   500, and looks back over 200 at most. The current chart counts every command in view, and each of
   its pixels shows the peak of that stretch of time.
+- The timeline shortens an axis name of over 14 characters, so two lanes can have the same label. A
+  bar's tooltip has the whole name.

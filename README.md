@@ -60,19 +60,22 @@ src/supply.stet):
 - It's stored as it was asked for, with the first start that the rules above allow.
 - A new limit is refused exactly when the plan would exceed it. Only `save_limit`, which runs as the
   server starts, calls `set_limit`.
+- A read moves a copy of the rig on to the clock's time, and that copy keeps the rules above.
 - The home page never draws the plan for a stranger.
 
-**Where the proofs stop.** They begin from an empty store, and take the store's word for what it
-saves and finds. They cover the calls that return, and a change that panics saves nothing. They take
-"the same axis" to be whatever `Command.axis_key` says. They don't cover reading a request or writing
-its reply, or how soon the rig's time catches up with the clock.
+**Where the proofs stop.** They begin from an empty store, so they don't cover an upgrade of saved
+commands, and they take the store's word for what it saves and finds. They cover the calls that
+return, and a change that panics saves nothing. They take "the limit" to be the saved one, and "the
+same axis" to be whatever `Command.axis_key` says. They don't cover reading a request or writing its
+reply.
 
 **Checked on every saved change** (src/safeguards.stet): the rules of the first list, again. Also,
 and not proved: only a caller who is signed in queues a command, no new command starts before the
 clock's time, and a finished command is kept until 100,000 others have finished.
 
-**Only tested:** which spellings name the same axis, starting and finishing on time, that the queue
-stops at its size, the JSON replies, surviving crashes and retries, callers who submit at once, who
+**Only tested:** that the saved limit is `SUPPLY_LIMIT_MA`, which spellings name the same axis, that
+replies show starts and finishes on time, that the queue stops at its size, which reason a refusal
+gives, the JSON replies, surviving crashes, retries and a full disk, callers who submit at once, who
 may do what, that no reply gives away the plan or another operator's keys, and the HTML and pictures
 of the page. The stored plan is also compared with a slow model of the spec.
 
