@@ -1,22 +1,9 @@
 # Notes
 
 ## Open questions about the spec
-- **Is a start spike drawn on top of the running current?** Taken as no: `spike_ma` is all that the
-  motor draws during its spike, as a datasheet's inrush figure is. If the lab's figures are the extra
-  current alone, callers have to send the sum, or the plan counts too little.
-- **Does the duration include the spike?** Taken as yes: both are counted from the start.
-- **How many later commands may pass one?** The spec fixes no number. It's 10, and a command is
-  passed even while it only waits for its own axis. So a long wait on one axis does, after ten
-  commands, hold up the others. If 100 moves of a second are queued on x and then 100 on y, y's
-  eleventh waits 89 s, with the supply nearly idle.
-- **Should a command be cancelable?** The spec has no such thing, so it isn't. A mistyped duration
-  has to run its course. With a second command queued behind it, every axis stops after ten more
-  commands, for up to 30 days. Revoking a script's key doesn't drop what it queued.
 - **What should happen when a clock that was ahead is corrected?** The rig waits for it, with no
   warning. If it was a day ahead when a change was saved, a new command of a second shows as
   `running` for a day. The alternative is to let the admin set an idle rig's time back.
-- **Should axes be declared?** They aren't, so a mistyped name, or one with a look-alike letter such
-  as a Cyrillic х, is another motor, and isn't kept in order with the one that was meant.
 - **Should an admin be removable?** None is. Starting with a new `ADMIN_NAME` adds a second one, who
   can't remove the first or end their keys.
 
@@ -25,19 +12,31 @@
    with each start spike counted for its whole length.
 2. A command that's over the limit on its own is refused, and nothing is queued.
 3. An axis runs my commands one at a time, in the order they were submitted.
-4. No command is passed over by more than 10 commands that were submitted after it.
+4. Once a command's turn has come, no more than 10 commands that were submitted after it start
+   before it does.
 5. A command that was accepted is never lost, and starts at the time that I was told.
 6. Only the lab's operators and their scripts can queue commands or see the plan.
 7. A command's status is what the rig is really doing: queued before its start, running until its
    end, and finished after that.
+8. A command that only waits for its own axis holds up no other axis, except by the current that it
+   draws.
 
 ## Other rules
+- A command's turn comes when it's submitted, or when the command before it on its axis ends, if
+  that's later. It's passed over by each later command that starts at or after its turn, and before
+  its own start. Once 10 have, no new command starts in that stretch, but one may start before the
+  stretch and run on into it.
+- A command that was saved before turns were recorded counts as having had its turn all along. So it
+  can still hold up other axes while it waits for its own.
+- `spike_ma` is all that a motor draws during its spike, and the duration includes the spike.
 - A spike that's longer than the duration keeps its axis busy until it ends. A spike below the
   running current counts as the running current, and a spike of 0 ms draws nothing.
 - A command may start at the very millisecond that another ends. Two that start together don't pass
   each other.
-- Axes needn't be declared. A name has 1 to 64 characters. Its case, outer spaces and invisible
-  characters are ignored, and any run of spaces inside it counts as one.
+- A command can't be canceled.
+- Axes aren't declared, so a mistyped or look-alike name is another motor. A name has 1 to 64
+  characters. Its case, outer spaces and invisible characters are ignored, and any run of spaces
+  inside it counts as one.
 - A current is 0 to 1,000,000,000 mA, a duration is 1 ms to 30 days, and a spike lasts up to 30 days.
 - The queue holds 10,000 unfinished commands, and 2,000 for one axis. Past that, a command gets 409
   `queue_full` or `axis_full`, even if it's also over the limit.
