@@ -54,19 +54,23 @@ pub fn Command.axis_key(self) -> Text {
   unicode.name_key(unicode.words(visible).join(" "))
 }
 
-// How many commands that were submitted later may start before a command.
+// How many commands that were submitted later may start between a command's turn and its start.
 pub const max_passes = 10
 
 pub type PassCount = Int where 0 <= it <= max_passes
 
 // A command with its place in the plan. It runs from `start` up to, but not including, `end()`.
-// Both are milliseconds since 1970. `passed_over` counts the later commands that start before it,
+// Times are milliseconds since 1970. `passed_over` counts the later commands that pass it,
 // including any that have since finished.
 pub data Run {
   command: Command,
   axis_key: Text,  // The command's, which is too slow to work out again for a whole queue.
   start: Int,
   passed_over: PassCount = 0,
+
+  // When it was submitted, or when the command before it on its axis ends, if that's later. One
+  // that was saved before turns were recorded has had its turn all along, as its count supposes.
+  turn: Int = 0,
 }
 
 pub fn Run.new(command: Command, start: Int) -> Run {
@@ -74,6 +78,8 @@ pub fn Run.new(command: Command, start: Int) -> Run {
 }
 
 pub fn Run.end(self) -> Int { @start + @command.length_ms() }
+
+pub fn Run.is_passed_by(self, later_start: Int) -> Bool { @turn <= later_start < @start }
 
 pub Run is store.Row {
   version = 2

@@ -79,6 +79,71 @@ test "a command that's over the limit on its own is refused, and isn't queued" {
   })
 }
 
+// Sends the same command `count` times, and returns each one's start.
+fn starts_of(
+  client: TestClient,
+  count: Int,
+  axis: Str,
+  spike: (Int, Int),
+  running: (Int, Int),
+) -> List<Moment> {
+  List.filled_by(count, _ => time_at(post_command(client, axis, spike, running), "starts_at"))
+}
+
+// `count` starts, `gap` apart, from the moment that command `id` was sent.
+fn back_to_back(client: TestClient, id: Int, count: Int, gap: Duration) -> List<Moment> {
+  sent = time_at(client.get("/commands/{id}"), "submitted_at")
+  List.filled_by(count, i => sent + gap * i)
+}
+
+test "jogs aren't held up by a spindle run that only waits for the one before it" {
+  with_server(() => {
+    admin = log_in("admin")
+    spindle = starts_of(admin, 2, "spindle", (1500, 200), (500, 3_600_000))
+    jogs = starts_of(admin, 12, "x", (2000, 100), (500, 1000))
+    expect jogs == back_to_back(admin, 3, 12, 1s)
+    expect spindle[1] == spindle[0] + 1h
+    expect admin.get("/commands/2").int_at("passed_over") == 0
+  })
+}
+
+test "a command that waits for current is passed only ten times" {
+  with_server(() => {
+    admin = log_in("admin")
+    a = starts_of(admin, 1, "a", (0, 0), (6000, 60_000))[0]
+    b = starts_of(admin, 1, "b", (0, 0), (6000, 60_000))[0]
+    x = starts_of(admin, 12, "x", (0, 0), (1000, 1000))
+    expect b == a + 60s
+    expect x[..10] == back_to_back(admin, 3, 10, 1s) and x[10..] == [b, b + 1s]
+    expect admin.get("/commands/2").int_at("passed_over") == 10
+  })
+}
+
+test "only starts after a command's turn pass it, and an earlier one may run on into its wait" {
+  with_server(() => {
+    admin = log_in("admin")
+    a = starts_of(admin, 1, "a", (0, 0), (6000, 120_000))[0]
+    _ = post_command(admin, "b", (0, 0), (1000, 60_000))
+    b = starts_of(admin, 1, "b", (0, 0), (6000, 60_000))[0]
+    expect b == a + 120s
+
+    // Its turn is saved with it.
+    kill()
+    start([])
+    var x = List<Moment>()
+    for sent in 1..=23 {
+      x.append(starts_of(admin, 1, "x", (0, 0), (1000, 5000)))
+      expect admin.get("/commands/3").int_at("passed_over") == (sent - 12).clamp(0, 10)
+    }
+
+    expect x[..22] == back_to_back(admin, 4, 22, 5s) and x[22] == b
+    y = post_command(admin, "y", (0, 0), (1000, 90_000))
+    expect y.text_at("starts_at") == y.text_at("submitted_at")
+    expect admin.get("/commands/3").int_at("passed_over") == 10
+    expect admin.get("/plan").body.count("<td>10</td><td>admin</td>") == 1
+  })
+}
+
 fn statuses(client: TestClient, count: Int) -> List<Text> {
   List.filled_by(count, i => client.get("/commands/{i + 1}").text_at("status"))
 }

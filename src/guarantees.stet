@@ -1,7 +1,7 @@
 // What's proved of the stored rig, whichever route or job changes it. A new rig is valid, and
 // `State.rules` has every change prove that it stays so. None of this runs.
 import ./command { Command, Run }
-import ./plan { keeps_its_turn }
+import ./plan { keeps_its_turn, passes }
 import ./state { Entry, State, Status }
 import ./supply { drawn }
 
@@ -96,6 +96,7 @@ pub spec fn is_as_promised(entry: Entry, was: Entry) -> Bool {
   entry.run.command == was.run.command
     and entry.run.axis_key == was.run.axis_key
     and entry.run.start == was.run.start
+    and entry.run.turn == was.run.turn
     and entry.submitted_at == was.submitted_at
     and entry.submitted_by == was.submitted_by
 }
@@ -137,13 +138,13 @@ spec fn adds_at_most_one(after: State, before: State) -> Bool {
     }
 }
 
-// A count starts at 0, and goes up just when a new command is given an earlier start.
+// A count starts at 0, and goes up just when a new command starts between the turn and the start.
 spec fn counts_passes(after: State, before: State) -> Bool {
   every id: Int {
     if after.queue.row(id) is some(entry) {
       is_passed = after.submitted > before.submitted
         and after.queue.row(after.submitted) is some(newest)
-        and newest.run.start < entry.run.start
+        and passes(newest.run.start, entry.run)
       so_far = before.queue.row(id)?.run.passed_over else 0
       entry.run.passed_over == so_far + (if is_passed { 1 } else { 0 })
         and entry.run.passed_over <= 10

@@ -1,6 +1,7 @@
 // Decides when each command starts. A new command takes the earliest start that the rules allow,
 // and commands that are already planned never move. Times are milliseconds since 1970.
 import ./command { Command, Milliamps, Run, max_passes }
+import ./guarantees { over_at }
 import ./supply { drawn, end_of, total_drawn }
 
 // The command would overload the supply with nothing else running.
@@ -19,12 +20,23 @@ spec fn is_within_limit(runs: [Run], from: Int, limit_ma: Int) -> Bool {
   }
 }
 
+// Whether a later command that starts at `start` passes `run` over.
+pub spec fn passes(start: Int, run: Run) -> Bool { run.turn <= start and start < run.start }
+
+// Whether `turn` is the later of `now` and the end of the last run on the command's axis.
+spec fn is_turn(runs: [Run], command: Command, now: Int, turn: Int) -> Bool {
+  turn >= now
+    and every run in runs { run.axis_key != command.axis_key() or over_at(run) <= turn }
+    and (turn == now
+      or any run in runs { run.axis_key == command.axis_key() and over_at(run) == turn })
+}
+
 // Whether starting `command` at `start` is fair to `run`, which was submitted before it.
 pub spec fn keeps_its_turn(run: Run, command: Command, start: Int) -> Bool {
   if run.axis_key == command.axis_key() {
     start >= run.start + max(run.command.spike_ms, run.command.duration_ms)
   } else {
-    start >= run.start or run.passed_over < 10
+    not passes(start, run) or run.passed_over < 10
   }
 }
 
@@ -40,7 +52,8 @@ pub fn add(edit runs: List<Run>, command: Command, now: Int, limit_ma: Milliamps
     runs.size == size + 1
       and runs[size].command == command
       and runs[size].axis_key == command.axis_key()
-      and runs[size].start >= now
+      and is_turn(old runs, command, now, runs[size].turn)
+      and runs[size].start >= runs[size].turn
       and runs[size].passed_over == 0
   }
 
@@ -53,9 +66,10 @@ pub fn add(edit runs: List<Run>, command: Command, now: Int, limit_ma: Milliamps
       runs[i].command == earlier.command
         and runs[i].axis_key == earlier.axis_key
         and runs[i].start == earlier.start
+        and runs[i].turn == earlier.turn
         and keeps_its_turn(earlier, command, runs[size].start)
         and runs[i].passed_over
-          == earlier.passed_over + (if runs[size].start < earlier.start { 1 } else { 0 })
+          == earlier.passed_over + (if passes(runs[size].start, earlier) { 1 } else { 0 })
         and runs[i].passed_over <= 10
     }
   }
@@ -70,68 +84,121 @@ pub fn add(edit runs: List<Run>, command: Command, now: Int, limit_ma: Milliamps
 
   if command.peak_ma() > limit_ma { fail OverLimit { needs_ma: command.peak_ma(), limit_ma } }
 
-  start = earliest_fit(runs, command, first_turn(runs, command, now), limit_ma)
+  turn = turn_of(runs, command, now)
+  start = earliest_start(runs, command, turn, limit_ma)
   count_passes(edit runs, start)
-  runs.push(Run(command, start))
+  runs.push(Run { ..Run(command, start), turn })
 }
 
 fn count_passes(edit runs: List<Run>, start: Int) {
-  proved require every run in runs { run.start <= start or run.passed_over < max_passes }
+  proved require not is_closed(runs, start)
   claim every at: Int { total_drawn(runs, at) == total_drawn(old runs, at) }
   claim runs.size == (old runs).size
   claim every i, run in old runs {
     runs[i].command == run.command
       and runs[i].axis_key == run.axis_key
       and runs[i].start == run.start
-      and runs[i].passed_over == run.passed_over + (if start < run.start { 1 } else { 0 })
+      and runs[i].turn == run.turn
+      and runs[i].passed_over == run.passed_over + (if passes(start, run) { 1 } else { 0 })
   }
 
   for edit run in runs {
-    if start < run.start { run.passed_over += 1 }
+    if run.is_passed_by(start) { run.passed_over += 1 }
   }
 }
 
-// The earliest start that's fair to `runs`, whatever the current.
-fn first_turn(runs: [Run], command: Command, now: Int) -> Int {
-  claim result >= now
-  claim every run in runs { keeps_its_turn(run, command, result) }
-  claim result == now or any run in runs { not keeps_its_turn(run, command, result - 1) }
+// When `command` is free of its own axis.
+fn turn_of(runs: [Run], command: Command, now: Int) -> Int {
+  claim is_turn(runs, command, now, result)
 
   axis = command.axis_key()
   var turn = now
   for run in runs {
     if run.axis_key == axis { turn = max(turn, run.end()) }
-    if run.passed_over == max_passes { turn = max(turn, run.start) }
   }
 
   turn
 }
 
+// The wait of a run that has been passed as often as it may be. No new command starts in it. It
+// doesn't include `to`.
+data Closed { from: Int, to: Int }
+
+spec fn is_in(stretches: [Closed], at: Int) -> Bool {
+  any stretch in stretches { stretch.from <= at < stretch.to }
+}
+
+spec fn is_closed(runs: [Run], at: Int) -> Bool {
+  any run in runs { run.passed_over >= 10 and passes(at, run) }
+}
+
+spec fn is_in_order(stretches: [Closed]) -> Bool {
+  every j in 0..stretches.size {
+    every i in 0..j { stretches[i].from <= stretches[j].from }
+  }
+}
+
+fn closed_stretches(runs: [Run]) -> List<Closed> {
+  claim is_in_order(result)
+  claim every at: Int { is_in(result, at) == is_closed(runs, at) }
+
+  var stretches = List<Closed>()
+  for run in runs {
+    if run.passed_over == max_passes { stretches.push(Closed { from: run.turn, to: run.start }) }
+  }
+
+  stretches.sort_by_int(stretch => stretch.from)
+  stretches
+}
+
+// The first instant from `from` on that's in no stretch. The first `behind` of them are known to be
+// over by then, so a search that only goes forward reads each one once.
+fn first_open(stretches: [Closed], edit behind: Int, from: Int) -> Int {
+  proved require is_in_order(stretches) and 0 <= behind <= stretches.size
+  proved require every i in 0..behind { stretches[i].to <= from }
+  claim result >= from and not is_in(stretches, result)
+  claim every at in from..result { is_in(stretches, at) }
+  claim 0 <= behind <= stretches.size and every i in 0..behind { stretches[i].to <= result }
+
+  var open = from
+  while behind < stretches.size and stretches[behind].from <= open {
+    open = max(open, stretches[behind].to)
+    behind += 1
+  }
+
+  open
+}
+
 // A command never draws more than it did earlier on. So if it overloads a span, any later start
 // before that span's end would too, and one pass over the spans is enough.
-fn earliest_fit(runs: [Run], command: Command, from: Int, limit_ma: Milliamps) -> Int {
+fn earliest_start(runs: [Run], command: Command, from: Int, limit_ma: Milliamps) -> Int {
   proved require command.peak_ma() <= limit_ma
-  claim result >= from and fits(runs, command, result, limit_ma)
-  claim every earlier in from..result { not fits(runs, command, earlier, limit_ma) }
+  claim result >= from and fits(runs, command, result, limit_ma) and not is_closed(runs, result)
+  claim every earlier in from..result {
+    not fits(runs, command, earlier, limit_ma) or is_closed(runs, earlier)
+  }
 
   spans = supply.profile(runs, from)
-  var start = from
+  closed = closed_stretches(runs)
+  var behind = 0
+  var start = first_open(closed, edit behind, from)
   for done, span in spans {
-    invariant from <= start <= end_of(spans[..done], from)
+    invariant from <= start
     invariant every at in start..end_of(spans[..done], from) {
       if at < start + command.length_ms() {
         total_drawn(runs, at) + drawn(command, start, at) <= limit_ma
       }
     }
 
-    elapsed = span.from - start
+    if span.to <= start { continue }
+    elapsed = max(span.from - start, 0)
     if elapsed < command.length_ms() and span.total_ma + command.draw_after(elapsed) > limit_ma {
       prove every earlier in start..span.to { not fits(runs, command, earlier, limit_ma) } by {
         spec at = max(earlier, span.from)
         prove total_drawn(runs, at) + drawn(command, earlier, at) > limit_ma
       }
 
-      start = span.to
+      start = first_open(closed, edit behind, span.to)
     }
   }
 

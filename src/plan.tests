@@ -50,3 +50,41 @@ test "starting at the same instant isn't passing" {
   for i in 0..20 { commands.push(motor("axis {i}", (0, 0), (0, 1))) }
   expect starts(commands).all(start => start == 0)
 }
+
+test "a command that only waits for its own axis holds up no other" {
+  var commands: List<Command> = List.filled(100, motor("x", (0, 0), (1, 1)))
+  commands.append(List.filled(100, motor("y", (0, 0), (1, 1))))
+  expect starts(commands) == List.filled_by(200, i => i % 100)
+}
+
+// Each `large` has its turn at 10, 30 and so on, and waits 10 ms for x. Ten commands pass each one.
+fn plan_with_closed_waits(count: Int) -> List<Run> {
+  var runs = List<Run>()
+  for i in reverse 0..count {
+    runs.push(Run(motor("x", (0, 0), (6, 10)), 20 * i + 10))
+    runs.push(Run {
+      ..Run(motor("large", (0, 0), (6, 10)), 20 * i + 20),
+      turn: 20 * i + 10,
+      passed_over: 10,
+    })
+  }
+
+  runs
+}
+
+test "a start that the current puts off into a closed wait is put off again" {
+  var runs = plan_with_closed_waits(3)
+  runs.push(Run(motor("z", (0, 0), (4, 32)), 0))
+  add(edit runs, motor("y", (0, 0), (1, 15)), 0, 10)
+  expect runs.last()?.start == 40
+}
+
+test "a command that was saved before turns were recorded is counted the old way" {
+  var runs: List<Run> = [
+    Run(motor("x", (0, 0), (1, 100)), 0),
+    Run { ..Run(motor("x", (0, 0), (1, 100)), 100), passed_over: 9 },
+  ]
+
+  for _ in 0..2 { add(edit runs, motor("y", (0, 0), (1, 1)), 0, 10) }
+  expect runs.map(run => (run.start, Int(run.passed_over))) == [(0, 0), (100, 10), (0, 0), (100, 0)]
+}

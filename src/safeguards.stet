@@ -48,6 +48,7 @@ fn keeps_promises(before: State, after: State) -> Bool {
     kept.run.command == was.run.command
       and kept.run.axis_key == was.run.axis_key
       and kept.run.start == was.run.start
+      and kept.run.turn == was.run.turn
       and kept.run.passed_over >= was.run.passed_over
       and kept.submitted_at == was.submitted_at
       and kept.submitted_by == was.submitted_by
@@ -91,8 +92,8 @@ fn waits_for_its_axis(state: State, id: Int, entry: Entry) -> Bool {
 fn counts_passes(before: State, after: State, added: [(Int, Entry)]) -> Bool {
   after.queue.all().all(row => {
     id = row.key()
-    (start, passed_over) = row.read(entry => (entry.run.start, entry.run.passed_over))
-    passes = added.count(((later_id, later)) => later_id > id and later.run.start < start)
+    (turn, start, passed_over) = row.read(it => (it.run.turn, it.run.start, it.run.passed_over))
+    passes = added.count(((later_id, later)) => later_id > id and turn <= later.run.start < start)
     passes == 0 or passed_over >= (before.queue.get(id)?.run.passed_over else 0) + passes
   })
 }

@@ -9,7 +9,7 @@ import ./guarantees {
   follows, has_true_statuses, is_as_promised, is_doing, is_numbered, is_over_limit, is_too_soon,
   is_valid, is_within_limit, keeps_axes_in_order, load, over_at,
 }
-import ./plan
+import ./plan { passes }
 import ./safeguards
 import ./supply { drawn, total_drawn }
 
@@ -284,7 +284,7 @@ fn State.save_passes(edit self, runs: [Run], start: Int) {
       (@queue.row(other) is none) == ((old @queue).row(other) is none)
     }
 
-    if start < runs[i].start {
+    if runs[i].is_passed_by(start) {
       _ = @queue.update(id, passed => { passed.run = runs[i] })
     }
   }
@@ -294,7 +294,8 @@ spec fn is_after_pass(run: Run, was: Run, start: Int) -> Bool {
   run.command == was.command
     and run.axis_key == was.axis_key
     and run.start == was.start
-    and run.passed_over == was.passed_over + (if start < was.start { 1 } else { 0 })
+    and run.turn == was.turn
+    and run.passed_over == was.passed_over + (if passes(start, was) { 1 } else { 0 })
 }
 
 spec fn has_pass(row: Entry?, old_row: Entry?, start: Int) -> Bool {

@@ -83,7 +83,6 @@ test "the safeguards refuse an unsafe or unfair start" {
     (steady("y", 5, 1), 199, "the supply is never overloaded"),
     (steady("y", 1, 1), 49, "no command starts in the past"),
     (steady("X", 1, 1), 199, "an axis runs its commands in order"),
-    (steady("y", 1, 1), 99, "each pass is counted"),
   ] {
     expect broken_rule(state => state.force(command, start)) == rule
   }
@@ -92,11 +91,26 @@ test "the safeguards refuse an unsafe or unfair start" {
   expect broken_rule(state => { state.rig_time = 49 }) == "the rig's time never goes back"
 }
 
+test "the safeguards refuse a pass that isn't counted, and no other start" {
+  var before = rig()  // Command 3 has its turn at 60, and starts at 100.
+  for command in [steady("x", 6, 100), steady("y", 1, 60), steady("y", 6, 100)] {
+    _ = before.submit(command, ann, at(0))
+  }
+
+  start = each(59, 60, 99, 100)
+  expect rule_broken_from(before, 0, "ann", state => state.force(steady("z", 1, 1), start))
+    == if start is 60 | 99 { "each pass is counted" } else { none }
+}
+
 test "the safeguards refuse to drop, move or cut short a command" {
   rule = "a command keeps its start until it has finished"
   expect broken_rule(state => state.queue.remove(2)) == rule
   expect broken_rule(state => {
     _ = state.queue.update(2, entry => { entry.run.start += 1 })
+  }) == rule
+
+  expect broken_rule(state => {
+    _ = state.queue.update(2, entry => { entry.run.turn += 1 })
   }) == rule
 
   expect broken_rule(state => {
@@ -188,7 +202,17 @@ test "a full history makes room by dropping the command that finished first, and
 
 // A slow model of the spec, which steps through time a millisecond at a time. It calls none of the
 // code, and forgets no command.
-data Planned { axis: Int, draws: List<Int>, start: Int }
+data Planned { axis: Int, draws: List<Int>, submitted: Int, start: Int }
+
+fn times_passed(history: [Planned], i: Int) -> Int {
+  one = history[i]
+  var turn = one.submitted
+  if history[..i].last_where(other => other.axis == one.axis) is some(before) {
+    turn = max(turn, before.start + before.draws.size)
+  }
+
+  history[i + 1..].count(later => turn <= later.start < one.start)
+}
 
 fn is_legal(history: [Planned], limit_ma: Int) -> Bool {
   last = history.last() else return true
@@ -198,7 +222,7 @@ fn is_legal(history: [Planned], limit_ma: Int) -> Bool {
 
   for i, one in history {
     later = history[i + 1..]
-    if later.count(other => other.start < one.start) > 10 { return false }
+    if times_passed(history, i) > 10 { return false }
     end = one.start + one.draws.size
     if later.any(other => other.axis == one.axis and other.start < end) { return false }
   }
@@ -258,7 +282,7 @@ test "each command gets the first start at which a slow model finds every rule k
     }
 
     for _ in 0..burst.repeats {
-      history.push(Planned { axis: burst.axis, draws: burst.draws(), start: now })
+      history.push(Planned { axis: burst.axis, draws: burst.draws(), submitted: now, start: now })
       while not is_legal(history, 10) { history[history.size - 1].start += 1 }
       expect rule_broken_from(state, clock, "ann", after => {
         _ = after.submit(burst.command(), ann, at(clock))
@@ -270,7 +294,7 @@ test "each command gets the first start at which a slow model finds every rule k
     for i, planned in history {
       entry = state.find(i + 1) else panic("a command is lost")
       expect entry.run.start == planned.start
-      expect entry.run.passed_over == history[i + 1..].count(later => later.start < planned.start)
+      expect entry.run.passed_over == times_passed(history, i)
       expect (entry.status is :queued) == (now < planned.start)
       expect (entry.status is :finished) == (now >= planned.start + planned.draws.size)
     }

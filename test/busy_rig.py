@@ -48,8 +48,12 @@ def command(axis, spike_ma, spike_ms, running_ma, duration_ms):
     return dict(axis=axis, spike_ma=spike_ma, spike_ms=spike_ms, running_ma=running_ma, duration_ms=duration_ms)
 
 
+def ms(stamp):
+    return round(datetime.fromisoformat(stamp.replace("Z", "+00:00")).timestamp() * 1000)
+
+
 def start_ms(entry):
-    return round(datetime.fromisoformat(entry["starts_at"].replace("Z", "+00:00")).timestamp() * 1000)
+    return ms(entry["starts_at"])
 
 
 def whole_queue(headers):
@@ -67,8 +71,9 @@ def check_plan(entries):
     for i, (entry, at) in enumerate(zip(entries, starts)):
         asked = entry["command"]
         assert at >= axis_free.get(asked["axis"], 0), ("out of order", entry)
+        turn = max(ms(entry["submitted_at"]), axis_free.get(asked["axis"], 0))
         axis_free[asked["axis"]] = at + asked["duration_ms"]
-        passes = sum(map(at.__gt__, starts[i + 1:]))
+        passes = sum(turn <= later < at for later in starts[i + 1:])
         assert passes == entry["passed_over"] <= MAX_PASSES, ("passed over", passes, entry)
 
         # Here every spike is shorter than its command, and higher than its running current.
