@@ -47,8 +47,11 @@ NOTES.md has the rules, and the choices made where the spec is silent.
 - From the rig's time on, the total current is within the limit at every instant, with each spike
   counted for its whole length. No command is added in the rig's past.
 - A command starts only after the earlier ones on its axis have ended, so no motor is driven by two.
-- Each time a command is passed over is counted, and no count goes over 10.
-- A command keeps what was asked, its start and its submitter, and stays in the queue until it ends.
+- A command's turn is the rig's time as it's submitted, or the end of the one before it on its axis,
+  if that's later. Its `passed_over` counts just the later commands that start from its turn until
+  its own start, and never goes over 10.
+- A command keeps what was asked, its turn, its start and its submitter, and stays in the queue until
+  it ends.
 - Its status is `queued` before its start, `running` until its end and `finished` from then on, by
   the rig's time. That time never goes back, and is never moved past the clock.
 
@@ -57,7 +60,8 @@ src/supply.stet):
 
 - A command that's over the limit on its own is refused, and isn't queued. Any other is accepted,
   unless the queue or its axis is full.
-- It's stored as it was asked for, with the first start that the rules above allow.
+- It's stored as it was asked for, with the first start that the rules above allow. So a command
+  that only waits for its own axis holds it up by nothing but the current that it draws.
 - A new limit is refused exactly when the plan would exceed it. Only `save_limit`, which runs as the
   server starts, calls `set_limit`.
 - A read moves a copy of the rig on to the clock's time, and that copy keeps the rules above.

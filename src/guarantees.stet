@@ -83,12 +83,13 @@ pub spec fn keeps_axes_in_order(state: State) -> Bool {
 }
 
 // What one change may do to a valid rig. A change that queued several commands would need the last
-// two parts to count them all.
+// three parts to cover them all.
 pub spec fn follows(after: State, before: State) -> Bool {
   after.rig_time >= before.rig_time
     and keeps_promises(after, before)
     and keeps_history(after, before)
     and adds_at_most_one(after, before)
+    and gives_true_turn(after, before)
     and counts_passes(after, before)
 }
 
@@ -138,6 +139,27 @@ spec fn adds_at_most_one(after: State, before: State) -> Bool {
     }
 }
 
+// A new command's turn is the later of the rig's time and the end of the last one on its axis.
+spec fn gives_true_turn(after: State, before: State) -> Bool {
+  if after.submitted == before.submitted { return true }
+  newest = after.queue.row(after.submitted) else return false
+  turn = newest.run.turn
+  turn >= after.rig_time
+    and every id: Int {
+      if id < after.submitted
+          and after.queue.row(id) is some(entry)
+          and entry.run.axis_key == newest.run.axis_key {
+        over_at(entry.run) <= turn
+      }
+    }
+    and (turn == after.rig_time or any id: Int {
+      id < after.submitted
+        and after.queue.row(id) is some(entry)
+        and entry.run.axis_key == newest.run.axis_key
+        and over_at(entry.run) == turn
+    })
+}
+
 // A count starts at 0, and goes up just when a new command starts between the turn and the start.
 spec fn counts_passes(after: State, before: State) -> Bool {
   every id: Int {
@@ -156,14 +178,35 @@ pub spec fn is_over_limit(command: Command, limit_ma: Int) -> Bool {
   any at: Int { drawn(command, 0, at) > limit_ma }
 }
 
-// Whether starting `command` at `start` would overload the supply or be unfair.
-pub spec fn is_too_soon(state: State, command: Command, start: Int) -> Bool {
+spec fn overloads(state: State, command: Command, start: Int) -> Bool {
   any at in start..start + max(command.spike_ms, command.duration_ms) {
     load(state, at) + drawn(command, start, at) > state.limit_ma
   }
-    or any id: Int {
-      state.queue.row(id) is some(earlier) and not keeps_its_turn(earlier.run, command, start)
+}
+
+// Whether starting `command` at `start` would overload the supply or be unfair.
+pub spec fn is_too_soon(state: State, command: Command, start: Int) -> Bool {
+  overloads(state, command, start) or any id: Int {
+    state.queue.row(id) is some(earlier) and not keeps_its_turn(earlier.run, command, start)
+  }
+}
+
+// Moving the rig along doesn't rule out a start that was allowed.
+pub proof fn was_too_soon(after: State, before: State, command: Command, start: Int) {
+  require after.limit_ma == before.limit_ma
+  require every at: Int {
+    if at >= after.rig_time { load(after, at) == load(before, at) }
+  }
+
+  require every id: Int {
+    if after.queue.row(id) is some(entry) {
+      before.queue.row(id) is some(was) and entry.run == was.run
     }
+  }
+
+  claim if start >= after.rig_time and is_too_soon(after, command, start) {
+    is_too_soon(before, command, start)
+  }
 }
 
 // The harm that all this is to rule out: two commands that drive one motor at the same instant.
@@ -182,4 +225,21 @@ pub proof fn only_running_commands_draw(state: State, id: Int) {
   claim if (state.queue.row(id) else state.finished.row(id)) is some(entry) {
     entry.status is :running or drawn(entry.run.command, entry.run.start, state.rig_time) == 0
   }
+}
+
+// Nor is an idle axis held up, with current to spare, by commands that only wait for their own
+// axes.
+pub proof fn no_idle_axis_is_held_up(state: State, command: Command, at: Int) {
+  require not overloads(state, command, at)
+  require every id: Int {
+    if state.queue.row(id) is some(entry) {
+      if entry.run.axis_key == command.axis_key() {
+        over_at(entry.run) <= at
+      } else {
+        at < entry.run.turn or entry.run.start <= at
+      }
+    }
+  }
+
+  claim not is_too_soon(state, command, at)
 }

@@ -35,6 +35,7 @@ fn enforce_plan(before: State, after: State, edit tx: Tx) {
   for (id, entry) in added {
     tx.guard_rule("no command starts in the past", entry.run.start >= now)
     tx.guard_rule("an axis runs its commands in order", waits_for_its_axis(after, id, entry))
+    tx.guard_rule("a turn comes once the axis is free", has_true_turn(after, id, entry))
   }
 
   tx.guard_rule("each pass is counted", counts_passes(before, after, added))
@@ -86,6 +87,13 @@ fn waits_for_its_axis(state: State, id: Int, entry: Entry) -> Bool {
   earlier = state.queue.all_with_key(it => it.axis, entry.run.axis_key).before(id)
   entry.run.axis_key == entry.run.command.axis_key()
     and earlier.all(row => row.value().run.end() <= entry.run.start)
+}
+
+fn has_true_turn(state: State, id: Int, entry: Entry) -> Bool {
+  earlier = state.queue.all_with_key(it => it.axis, entry.run.axis_key).before(id)
+  var turn = state.rig_time
+  for row in earlier { turn = max(turn, row.read(it => it.run.end())) }
+  entry.run.turn == turn
 }
 
 // The count's type then bounds the passes.

@@ -213,6 +213,8 @@ pub fn State.submit(edit self, command: Command, by: Submitter, now: Moment) -> 
     if sooner >= @rig_time and is_too_soon(self, command, sooner) {
       is_too_soon(old self, command, sooner)
     }
+  } by {
+    guarantees.was_too_soon(self, old self, command, sooner)
   }
 
   @enqueue(command, by, now)

@@ -48,9 +48,11 @@ fn broken_rule(make_edit: fn(edit State), now: Int = 50) -> Text? {
 }
 
 fn State.force(edit self, command: Command, start: Int) {
+  on_axis = @queue.all_with_key(it => it.axis, command.axis_key())
+  turn = on_axis.reversed().limit(1).values().first()?.run.end() else @rig_time
   @submitted += 1
   @queue.insert(@submitted, Entry {
-    run: Run(command, start),
+    run: Run { ..Run(command, start), turn },
     status: :queued,
     submitted_at: at(50),
     submitted_by: ann,
@@ -100,6 +102,14 @@ test "the safeguards refuse a pass that isn't counted, and no other start" {
   start = each(59, 60, 99, 100)
   expect rule_broken_from(before, 0, "ann", state => state.force(steady("z", 1, 1), start))
     == if start is 60 | 99 { "each pass is counted" } else { none }
+}
+
+test "the safeguards refuse a turn that's early or late" {
+  (axis, error_ms) = (each("x", "y"), each(-1, 0, 1))
+  expect broken_rule(state => {
+    state.force(steady(axis, 1, 1), 300)
+    _ = state.queue.update(3, entry => { entry.run.turn += error_ms })
+  }) == if error_ms == 0 { none } else { "a turn comes once the axis is free" }
 }
 
 test "the safeguards refuse to drop, move or cut short a command" {
