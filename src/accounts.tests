@@ -1,4 +1,5 @@
-import server/scenarios { anonymous, as_user, start, wait }
+import tasks
+import server/scenarios { TestClient, anonymous, as_user, start, wait }
 import ./scenes { create_key, post_command, script_with, with_server }
 
 with scenarios
@@ -65,6 +66,88 @@ test "a new admin can shut out the first one for good, whose command still runs"
     expect bea.get("/commands/1").body == queued.body
     wait(60s)
     expect bea.get("/commands/1").text_at("status") == "finished"
+  })
+}
+
+type Name = admin | bea | cy | di
+
+// A removal picks two of the accounts that there are.
+type Step = restart_as(Name) | add_operator(Name) | remove(by: u8, whom: u8)
+
+data Account { id: Text, is_admin: Bool, session: TestClient, script: TestClient }
+
+fn sign_in_as(name: Str, is_admin: Bool, seen_by: TestClient?) -> Account {
+  session = scenes.log_in(name)
+  listed = (seen_by else session).get("/operators")
+  newest = "operators.{listed.int_at("operators.size") - 1}"
+  expect listed.text_at("{newest}.name") == name
+  Account {
+    id: listed.text_at("{newest}.id"),
+    is_admin,
+    session,
+    script: script_with(create_key(session, "scan")),
+  }
+}
+
+test "an admin removes just operators and earlier admins, and whoever is removed stays out" (
+  steps: [Step; 10],
+) {
+  set_time_limit(120s)
+  with_server(() => {
+    var accounts: List<Account> = [sign_in_as("admin", true, none)]  // Oldest first.
+    var admin_names = Set.of([Name.admin]), removed = List<Account>()
+    for step in steps {
+      admin = accounts.last_where(one => one.is_admin)?.session else panic("no admin is left")
+      match step {
+        :restart_as(name) => {
+          restart_as(name.name)
+          if not accounts.any(one => one.session.name == name.name) and admin_names.add(name) {
+            accounts.push(sign_in_as(name.name, true, none))
+          }
+        }
+        :add_operator(name) => if not accounts.any(one => one.session.name == name.name) {
+          body = `{"name":"NAME","password":"NAME password"}`.replace("NAME", name.name)
+          expect admin.post("/operators", body).status() == 201
+          accounts.push(sign_in_as(name.name, false, admin))
+        }
+        :remove(by, whom) => {
+          (i, j) = (by % accounts.size, whom % accounts.size)
+          may = accounts[i].is_admin and (j < i or not accounts[j].is_admin)
+          expect accounts[i].session.delete("/operators/{accounts[j].id}").status()
+            == if may { 204 } else { 403 }
+          if may { removed.push(accounts.remove(j)) }
+        }
+      }
+    }
+
+    for one in accounts {
+      expect post_command(one.script, "x", (0, 0), (1, 1)).status() == 201
+      expect one.session.get("/operators").status() == if one.is_admin { 200 } else { 403 }
+    }
+
+    for client in removed.flat_map(one => [one.session, one.script]) {
+      expect post_command(client, "x", (0, 0), (1, 1)).status() == 401
+      expect client.get("/commands").status() == 401 and client.get("/plan").status() == 401
+    }
+  })
+}
+
+test "of two admins who remove each other at once, the later one remains" {
+  with_server(() => {
+    first = sign_in_as("admin", true, none)
+    restart_as("bea")
+    later = sign_in_as("bea", true, none)
+    statuses = simulate(only: [], () => tasks.map_index(3, i => match i {
+      0 => later.session.delete("/operators/{first.id}").status()
+      1 => first.session.delete("/operators/{later.id}").status()
+      else => post_command(first.script, "x", (0, 0), (1, 60_000)).status()
+    }))
+
+    // A request gets 403 if its caller is removed while it's under way.
+    expect statuses[0] == 204 and statuses[1] is 401 | 403 and statuses[2] is 201 | 401 | 403
+    expect later.session.get("/operators").int_at("operators.size") == 1
+    expect later.session.get("/commands").int_at("commands.size")
+      == if statuses[2] == 201 { 1 } else { 0 }
   })
 }
 
