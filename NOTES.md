@@ -4,8 +4,6 @@
 - **What should happen when a clock that was ahead is corrected?** The rig waits for it, with no
   warning. If it was a day ahead when a change was saved, a new command of a second shows as
   `running` for a day. The alternative is to let the admin set an idle rig's time back.
-- **Should an admin be removable?** None is. Starting with a new `ADMIN_NAME` adds a second one, who
-  can't remove the first or end their keys.
 
 ## Rules that must always hold
 1. The supply is never overloaded: at every instant, the total current is at or under the limit,
@@ -20,6 +18,8 @@
    end, and finished after that.
 8. A command that only waits for its own axis holds up no other axis, except by the current that it
    draws.
+9. A removed admin, and their scripts, can neither queue commands nor see the plan. One admin always
+   remains.
 
 ## Other rules
 - A command's turn comes when it's submitted, or when the command before it on its axis ends, if

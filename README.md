@@ -35,7 +35,20 @@ The reply has the command's `id`, `status` (`queued`, `running` or `finished`), 
 | `POST /keys`, `GET /keys`, `DELETE /keys/:id` | operator | Manages their scripts' keys |
 | `POST /login`, `POST /logout` | operator | Begins or ends a session, which is a cookie |
 | `POST /password` | operator | Takes `password` and `new_password` |
-| `POST /operators`, `GET /operators`, `DELETE /operators/:id` | admin | Manages operators. A new one has a `name` and a `password` |
+| `POST /operators`, `GET /operators`, `DELETE /operators/:id` | admin | Manages operators, and removes earlier admins. A new operator has a `name` and a `password` |
+
+### Replacing an admin
+
+1. Restart the server with a new `ADMIN_NAME` and `ADMIN_PASSWORD`. No account may have that name,
+   and it mustn't have been `ADMIN_NAME` before.
+2. Log in under it, and find the old admin's `id` with `GET /operators`.
+3. Send `DELETE /operators/:id`. Their sessions and keys end, and what they queued still runs.
+   Starting with their name again doesn't bring them back.
+4. Operators whom they added stay, so remove any whose password they may still know.
+
+An admin can remove any admin who was added before them, and gets 403 for themselves or a later one.
+Admins from releases that couldn't remove one count as equally old, so it takes a new one to remove
+any of them.
 
 NOTES.md has the rules, and the choices made where the spec is silent.
 

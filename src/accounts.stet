@@ -1,4 +1,4 @@
-// Operators' accounts. Nobody can sign up, since an account can move the rig. The admin adds and
+// Operators' accounts. Nobody can sign up, since an account can move the rig. An admin adds and
 // removes the others.
 import json { Json }
 import server/account
@@ -8,7 +8,16 @@ import server/members
 import server/verbs { Verbs }
 import ./state { database }
 
+// The lowest role that an admin has.
 pub const admin_role = 1
+
+// Adds the admin that the settings name, if that name is new. Staff can only remove those of a
+// lower role, so each admin gets one above all the others. Nobody can remove the newest.
+pub fn add_admin_from_env() {
+  highest = database.members().list().items.map(member => member.role).max()
+  role = (highest else 0) + 1
+  members.add_admin_from_env("ADMIN_NAME", "ADMIN_PASSWORD", database, role)
+}
 
 pub fn add_routes(edit router: http.Router<Text>) {
   router.write("POST /logout", log_out)

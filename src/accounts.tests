@@ -95,13 +95,13 @@ test "an admin removes just operators and earlier admins, and whoever is removed
   set_time_limit(120s)
   with_server(() => {
     var accounts: List<Account> = [sign_in_as("admin", true, none)]  // Oldest first.
-    var admin_names = Set.of([Name.admin]), removed = List<Account>()
+    var names_used = Set.of([Name.admin]), removed = List<Account>()
     for step in steps {
       admin = accounts.last_where(one => one.is_admin)?.session else panic("no admin is left")
       match step {
         :restart_as(name) => {
           restart_as(name.name)
-          if not accounts.any(one => one.session.name == name.name) and admin_names.add(name) {
+          if names_used.add(name) and not accounts.any(one => one.session.name == name.name) {
             accounts.push(sign_in_as(name.name, true, none))
           }
         }

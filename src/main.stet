@@ -71,7 +71,7 @@ fn main() {
   options = saved_state.Options { members: members.Options { token_transport: :cookie } }
   with saved_state.Store = database.open(options) {
     save_limit(limit_ma)
-    members.add_admin_from_env("ADMIN_NAME", "ADMIN_PASSWORD", database, accounts.admin_role)
+    accounts.add_admin_from_env()
     cores.each(config.core_count(port), _ => {
       http.serve(
         host,
