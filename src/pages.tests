@@ -41,6 +41,17 @@ test "the page sums up the plan, and escapes what callers wrote" {
   })
 }
 
+test "each lane of the timeline is labeled with its axis's whole name" {
+  with_server(() => {
+    admin = log_in("admin")
+    axes: List<Text> = ["detector-stage-x", "detector-stage-y", "пьезопривод-оси-x", "w".repeat(64)]
+    for axis in axes { _ = post_command(admin, axis, (0, 0), (1, 60_000)) }
+    body = admin.get("/").body
+    expect body.count("<rect") == 4
+    for axis in axes { expect body.count(">{axis}</text>") == 1 }
+  })
+}
+
 fn form(spike_ma: Int) -> Text {
   "axis=gantry&spike_ma={spike_ma}&spike_ms=200&running_ma=2500&duration_ms=10000"
 }
