@@ -49,3 +49,72 @@ test "each axis in view has one lane" {
   svg = timeline(runs.map(queued), Window { from: 0, now: 0, to: 900 })
   expect svg.text().count("<rect") == 3 and svg.text().count("text-anchor='end'") == 2
 }
+
+// The room that a label or a bar takes. A bar has no text.
+data Shape { text: Text, left: Int, right: Int, top: Int, bottom: Int }
+
+fn Shape.meets(self, other: Shape) -> Bool {
+  max(@left, other.left) < min(@right, other.right)
+    and max(@top, other.top) < min(@bottom, other.bottom)
+}
+
+fn attribute(tag: Str, name: Str) -> Int {
+  value = tag.cut_text(" {name}='").1 else panic("the tag has no {name}")
+  value.cut('\'').0.to_int() else panic("{name} isn't a number")
+}
+
+// The font is 12 pixels, and this allows for characters as wide as an emoji.
+const char_width = 16
+
+// Every label and bar, apart from the times along the top.
+fn shapes_in(svg: Str) -> List<Shape> {
+  var shapes = List<Shape>()
+  for part in svg.replace(`"`, "'").split('<') {
+    (tag, rest) = part.cut('>')
+    if tag.starts_with("rect") {
+      (x, y) = (attribute(tag, "x"), attribute(tag, "y"))
+      (right, bottom) = (x + attribute(tag, "width"), y + attribute(tag, "height"))
+      shapes.push(Shape { text: "", left: x, right, top: y, bottom })
+    } else if tag.starts_with("text") and not tag.contains("'middle'") {
+      text = rest else panic("the tag isn't closed")
+      (width, y) = (text.char_count() * char_width, attribute(tag, "y"))
+      left = attribute(tag, "x") - if tag.contains("'end'") { width } else { 0 }
+      shapes.push(Shape { text, left, right: left + width, top: y - 12, bottom: y + 4 })
+    }
+  }
+
+  shapes
+}
+
+table Letter | text: Str {
+  latin      | "w"
+  cyrillic   | "я"
+  han        | "軸"
+  emoji      | "🔩"
+}
+
+type NameLength = Int where 1 <= it <= 64
+type Start = Int where -50 <= it < 900
+
+data Lane { letter: Letter, length: NameLength, start: Start }
+
+test "a lane's label is its whole name, is beside its bar, and covers nothing" (lanes: [Lane; 4]) {
+  // The names may differ in nothing but their last character.
+  names = List.filled_by(4, i => "{lanes[i].letter.text.repeat(lanes[i].length - 1)}{i}")
+  entries = List.filled_by(4, i => queued(run_at(names[i], lanes[i].start, (0, 0), (1, 200))))
+  svg = timeline(entries, Window { from: 0, now: 0, to: 900 }).into_text()
+  shapes = shapes_in(svg)
+  (labels, bars) = (shapes.filter(it => it.text != ""), shapes.filter(it => it.text == ""))
+  expect labels.map(label => label.text).sorted() == names.sorted()
+
+  for label in labels {
+    lane = lanes[names.find(label.text) else panic("it's one of the names")]
+    nearest = bars.min_by(bar => (bar.top - label.top).abs()) else panic("there are no bars")
+    expect nearest.left == margin + max(lane.start, 0)
+  }
+
+  for i, shape in shapes {
+    expect 0 <= shape.left and shape.right <= svg_width and shape.top >= top
+    expect not shapes[..i].any(other => other.meets(shape))
+  }
+}
