@@ -52,5 +52,5 @@
 - The page's tables show the next 100 commands and the last 20 finished. Its timeline shows the next
   500, and looks back over 200 at most. The current chart counts every command in view, and each of
   its pixels shows the peak of that stretch of time.
-- The timeline shortens an axis name of over 14 characters, so two lanes can have the same label. A
-  bar's tooltip has the whole name.
+- Each lane of the timeline has its axis's whole name above its bars, in lower case and without
+  invisible characters. A bar's tooltip has the name as it was typed.

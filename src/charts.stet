@@ -5,12 +5,14 @@ import ./state { Entry }
 import ./supply
 import ./units { amps, length }
 
-// In pixels. The labels are in a margin to the left of the plot.
+// In pixels. The current's labels are in a margin to the left of the plot.
 const margin = 110
 const plot_width = 900
 const svg_width = margin + plot_width + 30
 const top = 22
-const lane_height = 24
+const label_height = 19
+const bar_height = 18
+const lane_height = label_height + bar_height + 3
 const current_height = 180
 
 // The time that's drawn, in milliseconds since 1970. It doesn't include `to`.
@@ -73,7 +75,7 @@ pub fn timeline(entries: [(Int, Entry)], window: Window) -> Html {
   for lane, axis in lanes.keys().sorted() {
     y = top + lane * lane_height
     shapes.push(lane_label(axis, y))
-    for (id, entry) in lanes[axis] { shapes.push(bar(id, entry, window, y)) }
+    for (id, entry) in lanes[axis] { shapes.push(bar(id, entry, window, y + label_height)) }
   }
 
   bottom = top + max(lanes.size, 1) * lane_height
@@ -84,9 +86,12 @@ pub fn timeline(entries: [(Int, Entry)], window: Window) -> Html {
     """
 }
 
+// A label has a row to itself above the bars, since a long name needs the picture's whole width.
 fn lane_label(axis: Str, y: Int) -> Html {
-  short = if axis.char_count() <= 14 { "{axis}" } else { "{axis.first_bytes(13)}…" }
-  "<text x='{margin - 8}' y='{y + 16}' text-anchor='end'>{short}</text>"
+  """
+    <line class="grid" x1="0" x2="{margin + plot_width}" y1="{y}" y2="{y}"/>
+    <text class="lane" x="0" y="{y + 14}">{axis}</text>
+    """
 }
 
 fn bar(id: Int, entry: Entry, window: Window, y: Int) -> Html {
@@ -104,7 +109,7 @@ fn block(kind: Str, window: Window, from: Int, to: Int, y: Int) -> Html {
 
   // A gap tells one command from the next, where there's room for it.
   width = if end - first > 4 { end - first - 2 } else { end - first }
-  "<rect class='{kind}' x='{margin + first}' y='{y + 3}' width='{width}' height='{lane_height - 6}'/>"
+  "<rect class='{kind}' x='{margin + first}' y='{y}' width='{width}' height='{bar_height}'/>"
 }
 
 // The highest total current in each column of the plot.

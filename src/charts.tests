@@ -23,7 +23,7 @@ test "a spike of a millisecond shows at its full height in a day's plan" {
   run = run_at("x", 12h.ms(), (9, 1), (2, 6h.ms()))
   peaks = column_peaks([run], window)
   expect peaks[449..452] == [0, 9, 2] and peaks[674..676] == [2, 0]
-  expect timeline([queued(run)], window).text().contains("class='spike' x='560' y='25' width='1'")
+  expect timeline([queued(run)], window).text().contains("class='spike' x='560' y='41' width='1'")
 }
 
 test "a window with fewer milliseconds than columns has no gaps" {
@@ -47,7 +47,7 @@ test "each axis in view has one lane" {
     ((axis, start)) => run_at(axis, start, (0, 0), (1, 10))
   )
   svg = timeline(runs.map(queued), Window { from: 0, now: 0, to: 900 })
-  expect svg.text().count("<rect") == 3 and svg.text().count("text-anchor='end'") == 2
+  expect svg.text().count("<rect") == 3 and svg.text().count(`class="lane"`) == 2
 }
 
 // The room that a label or a bar takes. A bar has no text.

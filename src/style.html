@@ -19,6 +19,7 @@
   tr.running { color: var(--running); font-weight: 600; }
   svg { display: block; width: 100%; }
   svg text { font-size: 12px; fill: var(--faint); }
+  svg text.lane { fill: var(--ink); stroke: #fff; stroke-width: 3px; paint-order: stroke; }
   line.grid { stroke: var(--rule); }
   line.now { stroke: var(--ink); }
   line.limit { stroke: var(--alarm); stroke-dasharray: 6 4; }
