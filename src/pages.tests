@@ -1,5 +1,6 @@
-import server/scenarios { BrowserClient, DiskFault, anonymous, set_disk_fault, wait }
-import ./scenes { create_key, log_in, post_command, script_with, with_server }
+import server/scenarios { BrowserClient, DiskFault, anonymous, move_clock, set_disk_fault, wait }
+import ./scenes { create_key, log_in, post_command, script_with, time_at, with_server }
+import ./units
 
 with scenarios
 
@@ -112,6 +113,24 @@ test "the page and the JSON routes all follow the clock, even if nothing can be 
         expect body.count("<td>finished</td>") == done
       }
     }
+  })
+}
+
+const waiting = "The rig is waiting for the clock"
+
+fn waiting_until(time: Moment) -> Text { "{waiting} until {units.instant(time.ms())} UTC" }
+
+test "the page says that the rig is waiting for a clock that was set back a day" {
+  with_server(() => {
+    admin = log_in("admin")
+    changed = time_at(post_command(admin, "x", (0, 0), (1, 60_000)), "submitted_at")
+    move_clock(-5s)
+    expect not admin.get("/").contains(waiting)
+
+    move_clock(5s - 24h)
+    expect admin.get("/").contains(waiting_until(changed))
+    wait(24h, jumps: 10)
+    expect not admin.get("/").contains(waiting)
   })
 }
 
