@@ -1,4 +1,6 @@
-import server/scenarios { BrowserClient, DiskFault, anonymous, move_clock, set_disk_fault, wait }
+import server/scenarios {
+  BrowserClient, DiskFault, anonymous, kill, move_clock, set_disk_fault, start, wait,
+}
 import ./scenes { create_key, log_in, post_command, script_with, time_at, with_server }
 import ./units
 
@@ -131,6 +133,43 @@ test "the page says that the rig is waiting for a clock that was set back a day"
     expect admin.get("/").contains(waiting_until(changed))
     wait(24h, jumps: 10)
     expect not admin.get("/").contains(waiting)
+  })
+}
+
+type LagSeconds = Int where 0 <= it <= 12
+type Meanwhile = nothing | submit | restart | fill_disk
+
+// The scene's own steps take less than a second, so they can't tip a lag in whole seconds.
+test "every view of the plan has the notice just while the clock is over 5 s behind" (
+  first_lag: LagSeconds?,
+  last_lag: LagSeconds,
+  meanwhile: Meanwhile,
+) {
+  set_time_limit(120s)
+  with_server(() => {
+    changed = time_at(post_command(log_in("admin"), "x", (0, 0), (1, 60_000)), "submitted_at")
+    var lag = 0
+    for next_lag in [first_lag else 10_000_000, last_lag] {
+      move_clock(1s * (lag - next_lag))
+      lag = next_lag
+      admin = log_in("admin")  // A jump of months, either way, ends a session.
+      if lag > 0 and meanwhile is :submit {
+        expect post_command(admin, "y", (0, 0), (1, 1000)).status() == 201
+      }
+
+      if meanwhile is :restart {
+        kill()
+        start([])
+      }
+
+      if meanwhile is :fill_disk { set_disk_fault(:full, optional: true) }
+      for view in [admin.get("/"), admin.get("/plan?ahead=2"), admin.post("/", form(-1), :form)] {
+        expect view.contains("Timeline") and view.contains(waiting) == (lag > 5)
+        expect view.contains(waiting_until(changed)) == (lag > 5)
+      }
+
+      set_disk_fault(:ok)
+    }
   })
 }
 
