@@ -1,9 +1,7 @@
 # Notes
 
 ## Open questions about the spec
-- **What should happen when a clock that was ahead is corrected?** The rig waits for it, with no
-  warning. If it was a day ahead when a change was saved, a new command of a second shows as
-  `running` for a day. The alternative is to let the admin set an idle rig's time back.
+None.
 
 ## Rules that must always hold
 1. The supply is never overloaded: at every instant, the total current is at or under the limit,
@@ -42,7 +40,8 @@
   `queue_full` or `axis_full`, even if it's also over the limit.
 - The 100,000 commands that finished last are kept. An older one gets 404.
 - The rig keeps to its plan while the server is down or can't save. If the clock is set back, the rig
-  goes back no further than its last saved change, and waits there for the clock to catch up.
+  goes back no further than its last saved change, and waits there for the clock to catch up. While
+  the clock is over 5 s behind, the plan page says so, and until when. The JSON replies don't.
 - The server won't start with a limit that's lower than the unfinished commands need, or with a new
   one that it can't save. A higher limit doesn't bring planned commands forward.
 - Nobody can sign up. Every operator and script sees every command, and may use any axis.

@@ -163,7 +163,10 @@ fn number_field(label: Str, name: Literal, value: Int?, low: Int, high: Int) -> 
 
 fn current_plan(request: Request, zoom: Zoom) -> Html {
   ahead_ms = zoom.ahead.map(seconds => seconds * 1000)
-  read_rig(request, state => plan_view.render(state, ahead_ms))
+  (plan, rig_time) = read_rig(request, state => (plan_view.render(state, ahead_ms), state.rig_time))
+
+  // The clock is read last, so that a slow read isn't taken for a clock that's behind.
+  "{plan_view.clock_notice(rig_time, Clock.now())}{plan}"
 }
 
 fn plan_page(request: Request, zoom: Zoom, form: Html) -> Html {

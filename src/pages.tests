@@ -147,14 +147,15 @@ test "every view of the plan has the notice just while the clock is over 5 s beh
 ) {
   set_time_limit(120s)
   with_server(() => {
-    changed = time_at(post_command(log_in("admin"), "x", (0, 0), (1, 60_000)), "submitted_at")
+    var changed = time_at(post_command(log_in("admin"), "x", (0, 0), (1, 60_000)), "submitted_at")
     var lag = 0
     for next_lag in [first_lag else 10_000_000, last_lag] {
       move_clock(1s * (lag - next_lag))
       lag = next_lag
       admin = log_in("admin")  // A jump of months, either way, ends a session.
-      if lag > 0 and meanwhile is :submit {
-        expect post_command(admin, "y", (0, 0), (1, 1000)).status() == 201
+      if meanwhile is :submit {
+        submitted = time_at(post_command(admin, "y", (0, 0), (1, 1000)), "submitted_at")
+        changed = max(changed, submitted)
       }
 
       if meanwhile is :restart {

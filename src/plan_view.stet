@@ -10,6 +10,16 @@ const max_finished_rows = 20
 const max_unfinished_bars = 500
 const max_finished_bars = 200
 const min_ahead_ms = 30_000
+const max_quiet_lag_ms = 5000
+
+// The rig's time never goes back, so the rig stands still while the clock is behind it.
+pub fn clock_notice(rig_time: Int, clock: Moment) -> Html {
+  if rig_time - clock.ms() <= max_quiet_lag_ms { return "" }
+  """
+    <p class="problem">The rig is waiting for the clock until {instant(rig_time)} UTC.
+    The server's clock was set back, and nothing will finish before then.</p>
+    """
+}
 
 // The pictures look `ahead_ms` past the rig's time, or else to the end of the plan.
 pub fn render(state: State, ahead_ms: Int?) -> Html {

@@ -26,3 +26,10 @@ test "an empty plan and a plan of years can both be drawn" {
   expect render(state, none).text().count("<rect") == 100
   expect render(state, 1000).text().count("<rect") == 1
 }
+
+test "the notice begins at a millisecond over 5 s" {
+  expect clock_notice(6000, Moment.from_ms(1000)).text() == ""
+  expect clock_notice(6000, Moment.from_ms(999))
+    .text()
+    .contains("until 1970-01-01 00:00:06.000 UTC")
+}
