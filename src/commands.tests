@@ -79,6 +79,21 @@ test "a command that's over the limit on its own is refused, and isn't queued" {
   })
 }
 
+test "a command that can never run isn't told to wait for room on its axis" {
+  set_time_limit(5m)
+  with_server(() => {
+    admin = log_in("admin")
+    for _ in 0..2000 {
+      expect post_command(admin, "m", (0, 0), (1, 60_000)).status() == 201
+    }
+
+    over = post_command(admin, "m", (20_000, 10), (1, 1000))
+    expect over.status() == 422 and over.text_at("error") == "over_limit"
+    full = post_command(admin, "m", (0, 0), (1, 1000))
+    expect full.status() == 409 and full.text_at("error") == "axis_full"
+  })
+}
+
 // Sends the same command `count` times, and returns each one's start.
 fn starts_of(
   client: TestClient,
