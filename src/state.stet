@@ -191,7 +191,10 @@ pub fn State.submit(edit self, command: Command, by: Submitter, now: Moment) -> 
         or @on_axis(command.axis_key()) >= 2_000)
   }
 
-  claim if is_over_limit(command, @limit_ma) { fails }
+  // The reason is true, and a command that can never run isn't told to wait for room.
+  claim (fails plan.OverLimit) == is_over_limit(command, @limit_ma)
+  claim if fails NoRoom.queue_full { @queue.size() >= 10_000 }
+  claim if fails NoRoom.axis_full { @on_axis(command.axis_key()) >= 2_000 }
 
   // What the caller is told is what's stored, and what they asked for.
   claim if succeeds {

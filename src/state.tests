@@ -69,6 +69,7 @@ test "a full axis leaves room for the others, until the whole queue is full" {
   for i in 0..7_999 { state.force(steady("axis {i}", 1, 1), i + 1) }
   _ = state.submit(steady("y", 1, 1), ann, at(0))
   expect state.submit(steady("y", 1, 1), ann, at(0)) fails NoRoom.queue_full
+  expect state.submit(steady("y", 11, 1), ann, at(0)) fails plan.OverLimit { .. }
   expect state.submit(steady("x", 1, 1), ann, at(1)).0 == 10_001
 }
 
