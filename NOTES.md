@@ -6,7 +6,8 @@ None.
 ## Rules that must always hold
 1. The supply is never overloaded: at every instant, the total current is at or under the limit,
    with each start spike counted for its whole length.
-2. A command that's over the limit on its own is refused, and nothing is queued.
+2. A command that's over the limit on its own is refused with 422 `over_limit`, however full the
+   queue is, and nothing is queued.
 3. An axis runs my commands one at a time, in the order they were submitted.
 4. Once a command's turn has come, no more than 10 commands that were submitted after it start
    before it does.
@@ -37,7 +38,7 @@ None.
   inside it counts as one.
 - A current is 0 to 1,000,000,000 mA, a duration is 1 ms to 30 days, and a spike lasts up to 30 days.
 - The queue holds 10,000 unfinished commands, and 2,000 for one axis. Past that, a command gets 409
-  `queue_full` or `axis_full`, even if it's also over the limit.
+  `queue_full` or `axis_full`.
 - The 100,000 commands that finished last are kept. An older one gets 404.
 - The rig keeps to its plan while the server is down or can't save. If the clock is set back, the rig
   goes back no further than its last saved change, and waits there for the clock to catch up. While

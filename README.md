@@ -71,8 +71,9 @@ NOTES.md has the rules, and the choices made where the spec is silent.
 **Proved of the functions that the server calls** (src/state.stet, on top of src/plan.stet and
 src/supply.stet):
 
-- A command that's over the limit on its own is refused, and isn't queued. Any other is accepted,
-  unless the queue or its axis is full.
+- A command that's over the limit on its own is refused for that reason, however full the queue is,
+  and isn't queued. Any other is accepted, unless the queue or its axis is full, and is then refused
+  for a reason that's true.
 - It's stored as it was asked for, with the first start that the rules above allow. So a command
   that only waits for its own axis holds it up by nothing but the current that it draws.
 - A new limit is refused exactly when the plan would exceed it. Only `save_limit`, which runs as the
@@ -91,8 +92,7 @@ and not proved: only a caller who is signed in queues a command, no new command 
 clock's time, and a finished command is kept until 100,000 others have finished.
 
 **Only tested:** that the saved limit is `SUPPLY_LIMIT_MA`, which spellings name the same axis, that
-replies show starts and finishes on time, that the queue stops at its size, which reason a refusal
-gives, the JSON replies, surviving crashes, retries and a full disk, callers who submit at once, who
+replies show starts and finishes on time, that the queue stops at its size, the JSON replies, surviving crashes, retries and a full disk, callers who submit at once, who
 may do what, that no reply gives away the plan or another operator's keys, and the HTML and pictures
 of the page. The stored plan is also compared with a slow model of the spec.
 

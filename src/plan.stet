@@ -7,6 +7,10 @@ import ./supply { drawn, end_of, total_drawn }
 // The command would overload the supply with nothing else running.
 pub data OverLimit { needs_ma: Int, limit_ma: Int }
 
+pub fn check_limit(command: Command, limit_ma: Milliamps) {
+  if command.peak_ma() > limit_ma { fail OverLimit { needs_ma: command.peak_ma(), limit_ma } }
+}
+
 // Whether the supply can carry `command` from `start`, on top of `runs`.
 spec fn fits(runs: [Run], command: Command, start: Int, limit_ma: Int) -> Bool {
   every at in start..start + max(command.spike_ms, command.duration_ms) {
@@ -82,7 +86,7 @@ pub fn add(edit runs: List<Run>, command: Command, now: Int, limit_ma: Milliamps
     }
   }
 
-  if command.peak_ma() > limit_ma { fail OverLimit { needs_ma: command.peak_ma(), limit_ma } }
+  check_limit(command, limit_ma)
 
   turn = turn_of(runs, command, now)
   start = earliest_start(runs, command, turn, limit_ma)

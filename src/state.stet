@@ -211,6 +211,7 @@ pub fn State.submit(edit self, command: Command, by: Submitter, now: Moment) -> 
   }
 
   @advance(now)
+  plan.check_limit(command, @limit_ma)
   if @no_room_for(command) is some(reason) { fail reason }
   prove every sooner: Int {
     if sooner >= @rig_time and is_too_soon(self, command, sooner) {
