@@ -51,6 +51,20 @@ test "a malformed command is refused, and the reply names the field" {
   })
 }
 
+test "an axis with no visible name is refused" {
+  with_server(() => {
+    admin = log_in("admin")
+    for axis in ["\u{200b}", "\u{feff} \u{200b}"] {
+      reply = post_command(admin, axis, (0, 0), (1, 60_000))
+      expect reply.status() == 400 and reply.text_at("field") == "axis"
+    }
+
+    first = post_command(admin, "x", (0, 0), (1, 60_000))
+    second = post_command(admin, "x\u{200b}", (0, 0), (1, 60_000))
+    expect first.int_at("id") == 1 and time_at(second, "starts_at") == time_at(first, "ends_at")
+  })
+}
+
 test "a stranger can't queue a command" {
   with_server(() => {
     expect post_command(anonymous(), "x", (1, 1), (1, 1)).status() == 401
