@@ -1,6 +1,7 @@
 import server/scenarios {
-  BrowserClient, DiskFault, anonymous, kill, move_clock, set_disk_fault, start, wait,
+  BrowserClient, DiskFault, TestClient, anonymous, kill, move_clock, set_disk_fault, start, wait,
 }
+import ./blanks { invisible, spaces }
 import ./scenes { create_key, log_in, post_command, script_with, time_at, with_server }
 import ./units
 
@@ -78,6 +79,32 @@ test "the page says why a command was refused, and another site's form can't que
     expect malformed.status() == 400 and malformed.contains("Not queued: spike_ma")
     expect browser.post_cross_site("/", form(8000)).status() == 403
     expect browser.get("/commands").int_at("commands.size") == 0
+  })
+}
+
+// The replies to a command on `axis`, as JSON and from the form, without the plan.
+fn replies_to(client: TestClient, axis: Str) -> List<(Int, Text)> {
+  as_json = post_command(client, axis, (0, 0), (1, 1))
+  as_form = client.post("/", form(1).replace("gantry", axis.percent_encode()), :form)
+  [as_json, as_form].map(reply => (reply.status(), "{reply.body.cut_text("<main").0}"))
+}
+
+test "a name is refused like a blank one just when nothing in it can be seen" {
+  with_server(() => {
+    admin = log_in("admin")
+    blank = replies_to(admin, " ")
+    expect blank.all(((status, body)) => status == 400 and body.contains("must be 1 to 64"))
+
+    // Unicode doesn't list the empty Braille cell or the marks around an annotation.
+    unseen = spaces + invisible + ['\u{2800}', '\u{fff9}', '\u{fffa}', '\u{fffb}']
+    for i, chars in unseen.chunks(63).list() {
+      var name = ""
+      for c in chars { name.push_char(c) }
+      expect replies_to(admin, name) == blank
+
+      reply = post_command(admin, if i % 2 == 0 { "{name}." } else { "я{name}" }, (0, 0), (1, 1))
+      expect reply.int_at("id") == i + 1
+    }
   })
 }
 
