@@ -36,6 +36,9 @@ None.
 - Axes aren't declared, so a mistyped or look-alike name is another motor. A name has 1 to 64
   characters. Its case, outer spaces and invisible characters are ignored, and any run of spaces
   inside it counts as one.
+- A name with nothing but spaces and invisible characters gets 400. The empty Braille cell and the
+  annotation marks U+FFF9 to U+FFFB count as invisible for that alone. A saved command with such a
+  name still runs, in a lane with no label.
 - A current is 0 to 1,000,000,000 mA, a duration is 1 ms to 30 days, and a spike lasts up to 30 days.
 - The queue holds 10,000 unfinished commands, and 2,000 for one axis. Past that, a command gets 409
   `queue_full` or `axis_full`.

@@ -18,6 +18,18 @@ fn is_axis_name(name: Str) -> Bool {
     and name.chars.all(c => not c.is_unsafe_to_print())
 }
 
+// What a new command may name. One that an earlier release saved may have no visible name.
+pub type VisibleAxisName = Text
+  where is_axis_name(it) and it.chars.any(is_visible), "must be 1 to 64 printable characters"
+
+// Unicode's list of invisible characters leaves out the empty Braille cell and the annotation
+// marks.
+fn is_visible(c: Char) -> Bool {
+  not c.is_space()
+    and not unicode.is_default_ignorable(c)
+    and c is not '\u{2800}' | '\u{fff9}'..='\u{fffb}'
+}
+
 // The spike and the duration are both counted from the start, and `spike_ma` is all that the motor
 // draws during its spike.
 pub data Command {
@@ -29,6 +41,22 @@ pub data Command {
 }
 
 pub Command is Json
+
+// A command as a caller sends it.
+pub data NewCommand {
+  axis: VisibleAxisName,
+  spike_ma: Milliamps,
+  spike_ms: SpikeLength,
+  running_ma: Milliamps,
+  duration_ms: RunLength,
+}
+
+pub NewCommand is Json
+
+pub fn NewCommand.command(self) -> Command {
+  NewCommand { axis, spike_ma, spike_ms, running_ma, duration_ms } = self
+  Command { axis, spike_ma, spike_ms, running_ma, duration_ms }
+}
 
 // How long the command occupies its axis. A spike is never cut short by a shorter duration.
 pub fn Command.length_ms(self) -> RunLength { max(@spike_ms, @duration_ms) }

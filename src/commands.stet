@@ -5,7 +5,7 @@ import server/http { Created, Reply, Request, Response, SignedIn }
 import server/jobs
 import server/saved_state { Tx }
 import server/verbs { Verbs }
-import ./command { Command }
+import ./command { Command, NewCommand }
 import ./keys
 import ./plan { OverLimit }
 import ./state { Entry, NoRoom, State, Status, Submitter, database, read_rig }
@@ -50,16 +50,16 @@ fn view(id: Int, entry: Entry) -> CommandView {
   }
 }
 
-fn submit(caller: SignedIn<Text>, request: Request, command: Command) -> Response {
+fn submit(caller: SignedIn<Text>, request: Request, new: NewCommand) -> Response {
   database.write(request, caller, (state, tx) => {
-    (id, entry) = accept(edit state, tx, caller, command)
+    (id, entry) = accept(edit state, tx, caller, new)
     Created(view(id, entry)).respond()
   })
 }
 
 // Queues a command, or fails with a refusal that's worded for the caller.
-pub fn accept(edit state: State, tx: Tx, caller: SignedIn<Text>, command: Command) -> (Int, Entry) {
-  state.submit(command, keys.submitter(tx.members, caller), tx.now) catch e {
+pub fn accept(edit state: State, tx: Tx, caller: SignedIn<Text>, new: NewCommand) -> (Int, Entry) {
+  state.submit(new.command(), keys.submitter(tx.members, caller), tx.now) catch e {
     fail match e {
       OverLimit(over) => error.new(
         422,

@@ -8,7 +8,7 @@ import server/rules
 import server/updates
 import server/verbs { Verbs }
 import ./command {
-  AxisName, Command, Milliamps, RunLength, SpikeLength, max_length_ms, max_milliamps,
+  Milliamps, NewCommand, RunLength, SpikeLength, VisibleAxisName, max_length_ms, max_milliamps,
 }
 import ./commands
 import ./plan_view
@@ -60,16 +60,16 @@ fn watch(caller: SignedIn<Text>, edit out: http.Stream, request: Request) {
 
 // A type can be read as JSON or as a form, but not as both.
 data CommandForm is http.Form {
-  axis: AxisName,
+  axis: VisibleAxisName,
   spike_ma: Milliamps,
   spike_ms: SpikeLength,
   running_ma: Milliamps,
   duration_ms: RunLength,
 }
 
-fn CommandForm.command(self) -> Command {
+fn CommandForm.command(self) -> NewCommand {
   CommandForm { axis, spike_ma, spike_ms, running_ma, duration_ms } = self
-  Command { axis, spike_ma, spike_ms, running_ma, duration_ms }
+  NewCommand { axis, spike_ma, spike_ms, running_ma, duration_ms }
 }
 
 // A refusal shows the page again, with the reason beside the form.
@@ -92,7 +92,7 @@ fn queue_command(
   }
 }
 
-fn refusal(request: Request, zoom: Zoom, typed: Command?, failure: error.Error) -> Response {
+fn refusal(request: Request, zoom: Zoom, typed: NewCommand?, failure: error.Error) -> Response {
   if failure.status is not 400 | 409 | 422 { fail failure }
   form = command_form(typed, "Not queued: {failure.public_message()}.")
   page.html(failure.status, plan_page(request, zoom, form))
@@ -141,7 +141,7 @@ fn sign_in_page(problem: Str?) -> Html {
 }
 
 // With no action, it's sent to the page's own address, which keeps the zoom.
-fn command_form(typed: Command?, problem: Str?) -> Html {
+fn command_form(typed: NewCommand?, problem: Str?) -> Html {
   """
     <form class="fields" method="post">
     <label>Axis <input name="axis" value="{typed?.axis}" maxlength="64" required></label>

@@ -33,3 +33,12 @@ test "the notice begins at a millisecond over 5 s" {
     .text()
     .contains("until 1970-01-01 00:00:06.000 UTC")
 }
+
+test "a saved command whose axis has no visible name still runs, and is drawn" {
+  command = Command { axis: "\u{200b}", spike_ma: 0, spike_ms: 0, running_ma: 1, duration_ms: 5 }
+  var state = State(10)
+  _ = state.submit(command, Submitter { operator: "ann", script: none }, Moment.epoch())
+  expect render(state, none).text().contains("<rect class='running'")
+  state.advance(Moment.from_ms(5))
+  expect render(state, none).text().contains("<rect class='finished'")
+}
