@@ -10,7 +10,7 @@ commands before it. A live page shows the timeline and the current drawn.
     SUPPLY_LIMIT_MA=10000 ADMIN_NAME=admin ADMIN_PASSWORD='a long password' tmp/main
 
 Open http://127.0.0.1:8080 and sign in, to watch the plan and queue commands. `SUPPLY_LIMIT_MA` is
-always needed, and the admin's two settings only the first time. `HOST`, `PORT` and `DATA` (a
+always needed, and the admin's two settings only to add an admin. `HOST`, `PORT` and `DATA` (a
 folder, `data` by default) are optional.
 
 To give a script a key, log in and ask for one. It's shown only once.
@@ -91,10 +91,13 @@ reply.
 and not proved: only a caller who is signed in queues a command, no new command starts before the
 clock's time, and a finished command is kept until 100,000 others have finished.
 
-**Only tested:** that the saved limit is `SUPPLY_LIMIT_MA`, which spellings name the same axis, that
-replies show starts and finishes on time, that the queue stops at its size, the JSON replies, surviving crashes, retries and a full disk, callers who submit at once, who
-may do what, that no reply gives away the plan or another operator's keys, and the HTML and pictures
-of the page. The stored plan is also compared with a slow model of the spec.
+**Only tested:** that the saved limit is `SUPPLY_LIMIT_MA`, which names are accepted and which name
+the same axis, that replies show starts and finishes on time, that the queue stops at its size, how
+commands that were saved without a turn are counted, the JSON replies, surviving crashes, retries and
+a full disk, callers who submit at once, who may do what, that a removed admin is shut out, that no
+reply gives away the plan or another operator's keys, and the HTML and pictures of the page, with its
+notice about the clock. The stored plan is also compared with a slow model of the spec.
 
 The page's script, src/plan.js, is tested against the built server in a stand-in for a browser
-(test/plan_page.sh, which is skipped without Node). Nothing tests the page's layout.
+(test/plan_page.sh, which is skipped without Node). The timeline's labels are tested to fit and to
+cover nothing, for characters up to the width of an emoji. Nothing else tests the page's layout.
