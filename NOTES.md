@@ -10,15 +10,22 @@ None.
    queue is, and nothing is queued.
 3. An axis runs my commands one at a time, in the order they were submitted.
 4. Once a command's turn has come, no more than 10 commands that were submitted after it start
-   before it does.
-5. A command that was accepted is never lost, and starts at the time that I was told.
-6. Only the lab's operators and their scripts can queue commands or see the plan.
+   before it does. A canceled command passes nobody, but a stopped one did start, and counts.
+5. A command that was accepted is never lost. Unless someone cancels it, it runs in full, and never
+   starts later than any time that I was told.
+6. Only the lab's operators and their scripts can queue commands, cancel them or see the plan.
 7. A command's status is what the rig is really doing: queued before its start, running until its
-   end, and finished after that.
+   end, and finished after that. One that's canceled is `canceled` if it hadn't started, and
+   `stopped` if it had.
 8. A command that only waits for its own axis holds up no other axis, except by the current that it
    draws.
 9. A removed admin, and their scripts, can neither queue commands nor see the plan. One admin always
    remains.
+10. Once I'm told that a command is canceled or stopped, it never draws current again, even after a
+    crash. A cancel and its moves are saved together or not at all.
+11. A start or a turn moves only when a request really cancels or stops something, and only earlier.
+    A running command never moves.
+12. The page's live refresh never swallows a click, or turns it on another command.
 
 ## Other rules
 - A command's turn comes when it's submitted, or when the command before it on its axis ends, if
@@ -32,7 +39,15 @@ None.
   running current counts as the running current, and a spike of 0 ms draws nothing.
 - A command may start at the very millisecond that another ends. Two that start together don't pass
   each other.
-- A command can't be canceled.
+- A cancel takes effect at the rig's time, even in a spike. That's its `canceled_at`, even if the
+  clock is behind. The command keeps the `passed_over` that it had, and is listed and kept like one
+  that finished then.
+- At a cancel, the queued commands are taken once each, in order of planned start, lowest id first in
+  a tie. Each gets the earliest start that the rules allow with all the others where they then stand.
+- Its turn then comes forward to the end of the command now before it on its axis, but not to before
+  the cancel. If it would then be passed over more than 10 times, its turn is the first millisecond
+  at which it isn't.
+- A cancel answers within 5 s on a full queue.
 - Axes aren't declared, so a mistyped or look-alike name is another motor. A name has 1 to 64
   characters. Its case, outer spaces and invisible characters are ignored, and any run of spaces
   inside it counts as one.
@@ -48,12 +63,14 @@ None.
   the clock is over 5 s behind, the plan page says so, and until when. The JSON replies don't.
 - The server won't start with a limit that's lower than the unfinished commands need, or with a new
   one that it can't save. A higher limit doesn't bring planned commands forward.
-- Nobody can sign up. Every operator and script sees every command, and may use any axis.
+- Nobody can sign up. Every operator and script sees every command, may use any axis, and may cancel
+  any command.
 - A key outlasts its operator's change of password, and ends when it's revoked or they're removed.
   Commands that were already queued still run.
 - An open page goes to the sign-in form as soon as its session ends, and is told of no more changes.
 - The page's tables show the next 100 commands and the last 20 finished. Its timeline shows the next
   500, and looks back over 200 at most. The current chart counts every command in view, and each of
   its pixels shows the peak of that stretch of time.
+- The pictures show a stopped command up to its stop, and a canceled one not at all.
 - Each lane of the timeline has its axis's whole name above its bars, in lower case and without
   invisible characters. A bar's tooltip has the name as it was typed.
