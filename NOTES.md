@@ -47,7 +47,8 @@ None.
 - Its turn then comes forward to the end of the command now before it on its axis, but not to before
   the cancel. If it would then be passed over more than 10 times, its turn is the first millisecond
   at which it isn't.
-- A cancel answers within 5 s on a full queue.
+- A cancel answers within 5 s on a full queue. If the disk can't take it, it gets 507, and the command
+  runs on.
 - Axes aren't declared, so a mistyped or look-alike name is another motor. A name has 1 to 64
   characters. Its case, outer spaces and invisible characters are ignored, and any run of spaces
   inside it counts as one.

@@ -8,13 +8,14 @@ import server/verbs { Verbs }
 import ./command { Command, NewCommand }
 import ./keys
 import ./plan { OverLimit }
-import ./state { Entry, NoRoom, State, Status, Submitter, database, read_rig }
+import ./state { Entry, NoRoom, State, Status, Submitter, Target, database, read_rig }
 
 pub fn add_routes(edit router: http.Router<Text>) {
   router.with(keys.open_to_scripts, group => {
     group.write("POST /commands", submit)
     group.read("GET /commands", list)
     group.read("GET /commands/:id", show)
+    group.write("POST /commands/:id/cancel", cancel)
   })
 
   router.background(
@@ -26,27 +27,33 @@ pub fn add_routes(edit router: http.Router<Text>) {
   )
 }
 
+// A canceled command's start and end are null. The last two fields are left out if they're none.
 data CommandView is Json {
   id: Int,
   status: Status,
   command: Command,
-  starts_at: Moment,
-  ends_at: Moment,
+  starts_at: Moment??,
+  ends_at: Moment??,
   passed_over: Int,
   submitted_at: Moment,
   submitted_by: Submitter,
+  canceled_at: Moment?,
+  canceled_by: Submitter?,
 }
 
 fn view(id: Int, entry: Entry) -> CommandView {
+  never_runs = entry.status is :canceled
   CommandView {
     id,
     status: entry.status,
     command: entry.run.command,
-    starts_at: Moment.from_ms(entry.run.start),
-    ends_at: Moment.from_ms(entry.run.end()),
+    starts_at: some(if never_runs { none } else { Moment.from_ms(entry.run.start) }),
+    ends_at: some(if never_runs { none } else { Moment.from_ms(entry.end()) }),
     passed_over: entry.run.passed_over,
     submitted_at: entry.submitted_at,
     submitted_by: entry.submitted_by,
+    canceled_at: entry.cancellation.map(it => Moment.from_ms(it.at)),
+    canceled_by: entry.cancellation?.by,
   }
 }
 
@@ -71,6 +78,34 @@ pub fn accept(edit state: State, tx: Tx, caller: SignedIn<Text>, new: NewCommand
         error.conflict("that axis has too many commands waiting", code: "axis_full")
     }
   }
+}
+
+fn cancel(caller: SignedIn<Text>, request: Request, id: Int) -> Response {
+  database.write(request, caller, (state, tx) => {
+    http.json_of(200, view(id, cancel_one(edit state, edit tx, caller, id)))
+  })
+}
+
+// Cancels or stops a command, unless that's already been done, or fails with a refusal that's
+// worded for the caller.
+pub fn cancel_one(edit state: State, edit tx: Tx, caller: SignedIn<Text>, id: Int) -> Entry {
+  _ = cancel_many(edit state, edit tx, caller, :one(id))
+  entry = error.found(state.find(id))
+  if entry.cancellation is none {
+    fail error.conflict("that command has already finished", code: "already_finished")
+  }
+
+  entry
+}
+
+pub fn cancel_many(
+  edit state: State,
+  edit tx: Tx,
+  caller: SignedIn<Text>,
+  target: Target,
+) -> List<Int> {
+  tx.allow_when_full()  // A motor has to stop even if memory is too short to queue a command.
+  state.cancel(target, keys.submitter(tx.members, caller), tx.now)
 }
 
 type PageSize = Int where 1 <= it <= 1000

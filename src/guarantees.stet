@@ -23,6 +23,7 @@ pub spec fn is_doing(run: Run, status: Status, at: Int) -> Bool {
     :queued => at < run.start
     :running => run.start <= at < over_at(run)
     :finished => over_at(run) <= at
+    :canceled | :stopped => false
   }
 }
 

@@ -18,10 +18,20 @@ pub fn enforce(before: State, after: State, edit tx: Tx) {
     after.submitted == before.submitted or tx.user_id != "",
   )
 
+  cancels = has_new_cancel(before, after)
+  tx.guard_rule("only a caller who is signed in cancels a command", not cancels or tx.user_id != "")
   tx.guard_rule("a command keeps its start until it has finished", keeps_promises(before, after))
   tx.guard_rule("a finished command is kept as it was", keeps_history(before, after))
   enforce_plan(before, after, edit tx)
   tx.guard_rule("a command's status is what the rig is doing", has_true_statuses(before, after))
+}
+
+fn has_new_cancel(before: State, after: State) -> Bool {
+  not after.finished.all_new_values(
+    before.finished,
+    entry => entry.cancellation,
+    cancellation => cancellation is none,
+  )
 }
 
 fn enforce_plan(before: State, after: State, edit tx: Tx) {
@@ -53,7 +63,9 @@ fn keeps_promises(before: State, after: State) -> Bool {
       and kept.run.passed_over >= was.run.passed_over
       and kept.submitted_at == was.submitted_at
       and kept.submitted_by == was.submitted_by
-      and (new_entry is not none or was.run.end() <= after.rig_time)
+      and (new_entry is not none
+        or was.run.end() <= after.rig_time
+        or kept.cancellation?.at == after.rig_time)
   })
 }
 
@@ -64,7 +76,7 @@ fn keeps_history(before: State, after: State) -> Bool {
     oldest = after.finished.all_by(it => it.end).limit(1).values()
     new_entry is none
       and after.finished.size() >= max_finished
-      and oldest.all(kept => was.run.end() <= kept.run.end())
+      and oldest.all(kept => was.end() <= kept.end())
   })
 }
 
@@ -74,13 +86,15 @@ fn has_true_statuses(before: State, after: State) -> Bool {
   overdue.count() == 0
     and after.queue.all_changes(before.queue, (_, _, new_entry) => {
       entry = new_entry else return true
-      entry.status == if entry.run.start <= now { :running } else { :queued }
+      entry.cancellation is none
+        and entry.status == if entry.run.start <= now { :running } else { :queued }
     })
-    and after.finished.all_new_values(
-      before.finished,
-      entry => entry.status,
-      status => status is :finished,
-    )
+    and after.finished.all_changes(before.finished, (_, _, new_entry) => {
+      entry = new_entry else return true
+      canceled_at = entry.cancellation?.at else return entry.status is :finished
+      canceled_at < entry.run.end()
+        and entry.status == if entry.run.start <= canceled_at { :stopped } else { :canceled }
+    })
 }
 
 fn waits_for_its_axis(state: State, id: Int, entry: Entry) -> Bool {

@@ -18,13 +18,25 @@ pub const max_unfinished = 10_000
 pub const max_unfinished_per_axis = 2_000
 pub const max_finished = 100_000
 
-pub type Status = queued | running | finished
+pub type Status = queued | running | finished | canceled | stopped
 
 // An operator's name, and the label of their key if a script sent the command.
 pub data Submitter { operator: Text, script: Text? }
 
-// A command that was accepted.
-pub data Entry { run: Run, status: Status, submitted_at: Moment, submitted_by: Submitter }
+// When a command was canceled or stopped, by the rig's time, and who did it.
+pub data Cancellation { at: Int, by: Submitter }
+
+// A command that was accepted. If it's canceled or stopped, `run` stays as it was last planned.
+pub data Entry {
+  run: Run,
+  status: Status,
+  submitted_at: Moment,
+  submitted_by: Submitter,
+  cancellation: Cancellation? = none,
+}
+
+// When it leaves the queue. For one that was canceled, that's before its start.
+pub fn Entry.end(self) -> Int { @cancellation?.at else @run.end() }
 
 fn status_at(run: Run, time: Int) -> Status {
   if time < run.start { :queued } else if time < run.end() { :running } else { :finished }
@@ -43,13 +55,15 @@ pub QueueIndexes is store.Indexes<Int, Entry> {
 pub data FinishedIndexes { end: store.Index<Int> }
 
 pub FinishedIndexes is store.Indexes<Int, Entry> {
-  fn add_keys(edit self, _id: Int, entry: Entry) { @end.add(entry.run.end()) }
+  fn add_keys(edit self, _id: Int, entry: Entry) { @end.add(entry.end()) }
 }
 
 // Commands are numbered from 1 in the order they were submitted, and that number is their key.
 pub type State {
   // The commands that are queued or running.
   pub readonly queue: store.Table<Int, Entry, store.InMemory, QueueIndexes> = store.Table(),
+
+  // Those that have finished, or were canceled or stopped.
   pub readonly finished: store.Table<Int, Entry, store.InMemory, FinishedIndexes> = store.Table(),
   pub readonly submitted: Int = 0,
   pub readonly limit_ma: Milliamps = 0,
@@ -74,10 +88,11 @@ pub fn read_rig<T: Copy + Owned>(
 
 pub fn saved_limit_ma() -> Milliamps { database.state().limit_ma }
 
-// Changes whenever a new command, a start or a finish is saved.
-pub fn revision() -> (Int, Int) {
+// Changes whenever a new command, a start, a finish or a cancel is saved. A cancel may leave the
+// rig's time as it was, but it shortens the queue.
+pub fn revision() -> (Int, Int, Int) {
   saved = database.state()
-  (saved.submitted, saved.rig_time)
+  (saved.submitted, saved.rig_time, saved.queue.size())
 }
 
 pub proof fn a_new_rig_is_valid() { claim is_valid(State {}) }
@@ -154,6 +169,10 @@ pub fn State.advance(edit self, now: Moment, keep_finished: Size = max_finished)
     }
   }
 
+  @forget_all_but(keep_finished)
+}
+
+fn State.forget_all_but(edit self, keep_finished: Int) {
   excess = @finished.size() - keep_finished
   if excess > 0 { _ = @finished.remove_range_by(it => it.end, :all, excess) }
 }
@@ -310,6 +329,37 @@ spec fn has_pass(row: Entry?, old_row: Entry?, start: Int) -> Bool {
     and is_as_promised(entry, was)
     and is_after_pass(entry.run, was.run, start)
     and entry.status == was.status
+}
+
+// The commands that a cancel is for.
+pub type Target = one(id: Int) | axis(key: Text) | all
+
+// Cancels or stops the target's unfinished commands, all at one moment, and returns their numbers,
+// lowest first. If there are none, nothing changes, so there's nothing to save.
+pub fn State.cancel(edit self, target: Target, by: Submitter, now: Moment) -> List<Int> {
+  ids = @as_of(now).unfinished_in(target)
+  if ids.is_empty() { return ids }
+
+  @advance(now)
+  @forget_all_but(max_finished - ids.size)
+  for id in ids { @cut_short(id, by) }
+  ids
+}
+
+fn State.unfinished_in(self, target: Target) -> List<Int> {
+  match target {
+    :one(id) => if @queue.has(id) { [id] } else { [] }
+    :axis(key) => @queue.all_with_key(it => it.axis, key).keys()
+    :all => @queue.all().keys()
+  }
+}
+
+fn State.cut_short(edit self, id: Int, by: Submitter) {
+  var entry = @queue.get(id) else panic("it was found in the queue")
+  entry.status = if entry.run.start <= @rig_time { :stopped } else { :canceled }
+  entry.cancellation = Cancellation { at: @rig_time, by }
+  @queue.remove(id)
+  @finished.insert(id, entry)
 }
 
 // The commands that were already accepted need this much current.

@@ -211,6 +211,57 @@ test "a full history makes room by dropping the command that finished first, and
   }) == "a finished command is kept as it was"
 }
 
+test "a cancel in a full history drops the commands that left first, and never its own" {
+  set_time_limit(120s)
+  var before = busy_rig()
+  _ = before.submit(steady("y", 1, 1), ann, at(50))
+  _ = before.cancel(:one(3), ann, at(50))
+  done = before.find(3) else panic("it was stopped")
+  for id in 4..100_003 { before.finished.insert(id, done) }
+  before.submitted = 100_002
+
+  expect rule_broken_from(before, 50, "ann", state => {
+    expect state.cancel(:all, ann, at(50)) == [1, 2]
+    expect state.finished.size() == 100_000 and state.finished.all().limit(3).keys() == [1, 2, 5]
+  }) is none
+}
+
+test "the safeguards allow a cancel, but only from a caller who is signed in" {
+  (id, now, caller) = (each(1, 2), each(50, 99), each("ann", ""))
+  expect rule_broken_from(busy_rig(), now, caller, state => {
+    _ = state.cancel(:one(id), ann, at(now))
+  }) == if caller == "" { "only a caller who is signed in cancels a command" } else { none }
+}
+
+test "the safeguards refuse a cancel at another time, or with the wrong status" {
+  id = each(1, 2)
+  for time in [49, 51] {
+    expect broken_rule(state => {
+      _ = state.cancel(:all, ann, at(50))
+      _ = state.finished.update(id, entry => {
+        entry.cancellation = Cancellation { at: time, by: ann }
+      })
+    }) == "a command keeps its start until it has finished"
+  }
+
+  for status in [Status.finished, if id == 1 { :canceled } else { :stopped }] {
+    expect broken_rule(state => {
+      _ = state.cancel(:all, ann, at(50))
+      state.set_status(id, status)
+    }) == "a command's status is what the rig is doing"
+  }
+}
+
+test "the safeguards refuse to put a canceled command back in the queue" {
+  var before = busy_rig()
+  queued = before.find(2) else panic("it's queued")
+  _ = before.cancel(:one(2), ann, at(50))
+  expect rule_broken_from(before, 50, "ann", state => {
+    state.finished.remove(2)
+    state.queue.insert(2, queued)
+  }) == "a command keeps its start until it has finished"
+}
+
 // A slow model of the spec, which steps through time a millisecond at a time. It calls none of the
 // code, and forgets no command.
 data Planned { axis: Int, draws: List<Int>, submitted: Int, start: Int }

@@ -1,0 +1,123 @@
+// Canceling and stopping commands through the JSON routes. The cases are the ticket's.
+import tasks
+import server/scenarios {
+  Reply, TestClient, anonymous, kill, move_clock, set_disk_fault, start, wait,
+}
+import ./scenes {
+  add_operator, create_key, log_in, post_command, script_with, time_at, with_server,
+}
+
+with scenarios
+
+// Queues `count` commands that have no spike.
+fn send(client: TestClient, axis: Str, running_ma: Int, duration_ms: Int, count: Int = 1) {
+  for _ in 0..count {
+    expect post_command(client, axis, (0, 0), (running_ma, duration_ms)).status() == 201
+  }
+}
+
+fn cancel(client: TestClient, id: Int) -> Reply { client.post("/commands/{id}/cancel", "") }
+
+fn status(client: TestClient, id: Int) -> Text { client.get("/commands/{id}").text_at("status") }
+
+fn listed(client: TestClient, path: Str) -> List<Int> {
+  reply = client.get(path)
+  List.filled_by(reply.int_at("commands.size"), i => reply.int_at("commands.{i}.id"))
+}
+
+test "a running command is stopped at once, and stays so after a crash" {
+  with_server(() => {
+    _ = add_operator("ann")
+    (admin, ann) = (log_in("admin"), log_in("ann"))
+    sent = post_command(admin, "a", (9000, 60_000), (1000, 120_000))
+    expect not sent.contains("canceled")
+    wait(3s)
+
+    stopped = cancel(ann, 1)
+    expect stopped.status() == 200 and stopped.text_at("status") == "stopped"
+    expect stopped.json_at("command") == sent.json_at("command")
+    expect stopped.text_at("starts_at") == sent.text_at("starts_at")
+    expect stopped.text_at("ends_at") == stopped.text_at("canceled_at")
+    expect 3s <= time_at(stopped, "ends_at") - time_at(sent, "starts_at") < 4s
+    expect stopped.json_at("canceled_by") == `{"operator":"ann"}`
+
+    kill()
+    start([])
+    expect admin.get("/commands/1").body == stopped.body
+    expect post_command(admin, "a", (0, 0), (10_000, 1000)).text_at("status") == "running"
+  })
+}
+
+test "case 2: a queued command is canceled, and never runs" {
+  with_server(() => {
+    admin = log_in("admin")
+    script = script_with(create_key(admin, "scan"))
+    send(admin, "a", 1000, 60_000, count: 3)
+    wait(3s)
+
+    canceled = cancel(script, 2)
+    expect canceled.status() == 200 and canceled.text_at("status") == "canceled"
+    expect canceled.json_at("starts_at") == "null" and canceled.json_at("ends_at") == "null"
+    expect canceled.json_at("canceled_by") == `{"operator":"admin","script":"scan"}`
+    expect listed(admin, "/commands") == [1, 3] and listed(admin, "/commands?finished=true") == [2]
+    expect admin.get("/commands?finished=true").json_at("commands.0") == canceled.body
+
+    wait(1s)
+    again = cancel(admin, 2)
+    expect again.status() == 200 and again.body == canceled.body
+    expect cancel(admin, 99).status() == 404
+    expect cancel(anonymous(), 1).status() == 401 and status(admin, 1) == "running"
+
+    wait(60s)
+    late = cancel(admin, 1)
+    expect late.status() == 409 and late.text_at("error") == "already_finished"
+    expect admin.get("/commands/2").body == canceled.body
+  })
+}
+
+test "a command whose end couldn't be saved has still finished" {
+  with_server(() => {
+    admin = log_in("admin")
+    send(admin, "a", 1000, 1000)
+    set_disk_fault(:full)
+    wait(2s)
+    expect cancel(admin, 1).text_at("error") == "already_finished"
+  })
+}
+
+test "a cancel that can't be saved is refused, and one that was saved can be repeated" {
+  with_server(() => {
+    admin = log_in("admin")
+    send(admin, "a", 1000, 60_000, count: 2)
+    canceled = cancel(admin, 2)
+    set_disk_fault(:full)
+    wait(1s)
+    expect cancel(admin, 1).status() == 507 and status(admin, 1) == "running"
+    expect cancel(admin, 2).body == canceled.body
+  })
+}
+
+test "while the clock is behind, a cancel is at the rig's time, and open pages hear of it" {
+  with_server(() => {
+    admin = log_in("admin")
+    sent = post_command(admin, "a", (0, 0), (1000, 60_000))
+    move_clock(-4m)
+    live = admin.stream("/plan/events")
+    expect live.read_for(1s).size == 1
+
+    stopped = cancel(admin, 1)
+    expect stopped.text_at("status") == "stopped"
+    expect stopped.text_at("canceled_at") == sent.text_at("starts_at")
+    expect live.read_for(1s).size == 1
+  })
+}
+
+test "callers who cancel one command at the same time all get the same reply" {
+  with_server(() => {
+    _ = add_operator("ann")
+    callers = [log_in("admin"), log_in("ann")]
+    send(callers[0], "a", 1000, 60_000)
+    replies = simulate(only: [], () => tasks.map_index(2, i => cancel(callers[i], 1)))
+    expect replies[0].status() == 200 and replies[0].body == replies[1].body
+  })
+}
