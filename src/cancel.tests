@@ -20,6 +20,10 @@ fn cancel(client: TestClient, id: Int) -> Reply { client.post("/commands/{id}/ca
 
 fn status(client: TestClient, id: Int) -> Text { client.get("/commands/{id}").text_at("status") }
 
+fn time_of(client: TestClient, id: Int, field: Str) -> Moment {
+  time_at(client.get("/commands/{id}"), field)
+}
+
 fn listed(client: TestClient, path: Str) -> List<Int> {
   reply = client.get(path)
   List.filled_by(reply.int_at("commands.size"), i => reply.int_at("commands.{i}.id"))
@@ -119,5 +123,60 @@ test "callers who cancel one command at the same time all get the same reply" {
     send(callers[0], "a", 1000, 60_000)
     replies = simulate(only: [], () => tasks.map_index(2, i => cancel(callers[i], 1)))
     expect replies[0].status() == 200 and replies[0].body == replies[1].body
+  })
+}
+
+test "case 7: a whole axis is canceled at one moment, and then everything" {
+  with_server(() => {
+    admin = log_in("admin")
+    script = script_with(create_key(admin, "scan"))
+    send(admin, "x", 6000, 60_000, count: 3)
+    send(admin, "y", 6000, 60_000, count: 2)
+    wait(3s)
+
+    reply = script.post("/cancel", `{"axis": " X "}`)
+    expect reply.status() == 200 and reply.body == `{"canceled":[1,2,3]}`
+    expect [1, 2, 3].map(id => status(admin, id)) == ["stopped", "canceled", "canceled"]
+    moment = time_of(admin, 1, "canceled_at")
+    expect [2, 3].all(id => time_of(admin, id, "canceled_at") == moment)
+
+    left = admin.get("/commands").body
+    expect script.post("/cancel", `{"axis": " X "}`).body == `{"canceled":[]}`
+    for body in [`{}`, `{"all": false}`, `{"axis": " "}`, `{"axis": "y", "all": true}`] {
+      expect script.post("/cancel", body).status() == 400
+    }
+
+    expect admin.get("/commands").body == left
+    expect script.post("/cancel", `{"all": true}`).body == `{"canceled":[4,5]}`
+    expect admin.get("/").contains("Drawing <b>0 A</b>")
+  })
+}
+
+test "no other body cancels anything, and nor does a stranger" {
+  with_server(() => {
+    admin = log_in("admin")
+    send(admin, "y", 1000, 60_000)
+    for body in [
+      "",
+      "all",
+      "null",
+      "[]",
+      `{"all": "true"}`,
+      `{"all": 1}`,
+      `{"all": null}`,
+      `{"all": true, "axis": null}`,
+      `{"all": true, "except": "y"}`,
+      `{"all": false, "all": true}`,
+      `{"axis": "y", "all": false}`,
+      `{"axis": "y", "all": null}`,
+      `{"axis": ["y"]}`,
+      `{"axis": "\u200b"}`,
+    ] {
+      expect admin.post("/cancel", body).status() == 400
+    }
+
+    expect admin.post("/cancel", "all=true", :form).status() == 400
+    expect anonymous().post("/cancel", `{"all": true}`).status() == 401
+    expect status(admin, 1) == "running"
   })
 }

@@ -73,14 +73,16 @@ pub fn Command.peak_ma(self) -> Milliamps { @draw_after(0) }
 
 // Names that differ only in case, spacing or invisible characters are one motor, so a slip in the
 // spelling can't run two of its commands at once. Runs store this, so changing it needs an upgrade.
-pub fn Command.axis_key(self) -> Text {
+pub fn key_of_axis(name: Str) -> Text {
   var visible = ""
-  for c in @axis.chars {
+  for c in name.chars {
     if not unicode.is_default_ignorable(c) { visible.push_char(c) }
   }
 
   unicode.name_key(unicode.words(visible).join(" "))
 }
+
+pub fn Command.axis_key(self) -> Text { key_of_axis(@axis) }
 
 // How many commands that were submitted later may start between a command's turn and its start.
 pub const max_passes = 10

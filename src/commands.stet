@@ -5,7 +5,7 @@ import server/http { Created, Reply, Request, Response, SignedIn }
 import server/jobs
 import server/saved_state { Tx }
 import server/verbs { Verbs }
-import ./command { Command, NewCommand }
+import ./command { Command, NewCommand, VisibleAxisName, key_of_axis }
 import ./keys
 import ./plan { OverLimit }
 import ./state { Entry, NoRoom, State, Status, Submitter, Target, database, read_rig }
@@ -16,6 +16,7 @@ pub fn add_routes(edit router: http.Router<Text>) {
     group.read("GET /commands", list)
     group.read("GET /commands/:id", show)
     group.write("POST /commands/:id/cancel", cancel)
+    group.write("POST /cancel", cancel_axis_or_all)
   })
 
   router.background(
@@ -83,6 +84,23 @@ pub fn accept(edit state: State, tx: Tx, caller: SignedIn<Text>, new: NewCommand
 fn cancel(caller: SignedIn<Text>, request: Request, id: Int) -> Response {
   database.write(request, caller, (state, tx) => {
     http.json_of(200, view(id, cancel_one(edit state, edit tx, caller, id)))
+  })
+}
+
+data Selection { axis: VisibleAxisName?, all: Bool? }
+Selection is Json { null_is_none = false }
+
+data Canceled is Json { canceled: List<Int> }
+
+fn cancel_axis_or_all(caller: SignedIn<Text>, request: Request, selection: Selection) -> Response {
+  target: Target = match (selection.axis, selection.all) {
+    (some(axis), none) => :axis(key_of_axis(axis))
+    (none, some(true)) => :all
+    else => fail error.bad_request("send either an axis, or all as true")
+  }
+
+  database.write(request, caller, (state, tx) => {
+    http.json_of(200, Canceled { canceled: cancel_many(edit state, edit tx, caller, target) })
   })
 }
 

@@ -85,6 +85,7 @@ test "strangers get nothing, and operators share the rig but not their keys" {
   set_time_limit(5m)
   access_test.run(with_server, set_up_operator, [
     :shared("/commands/*"),
+    :shared("/cancel"),
     :shared("/plan/*"),
     :shared("/"),
   ])
