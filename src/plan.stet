@@ -1,8 +1,9 @@
 // Decides when each command starts. A new command takes the earliest start that the rules allow,
-// and commands that are already planned never move. Times are milliseconds since 1970.
+// and moves none that are already planned. Only a cancel does that (replan.stet). Times are
+// milliseconds since 1970.
 import ./command { Command, Milliamps, Run, max_passes }
 import ./guarantees { over_at }
-import ./supply { drawn, end_of, total_drawn }
+import ./supply { Span, drawn, end_of, total_drawn }
 
 // The command would overload the supply with nothing else running.
 pub data OverLimit { needs_ma: Int, limit_ma: Int }
@@ -126,7 +127,7 @@ fn turn_of(runs: [Run], command: Command, now: Int) -> Int {
 
 // The wait of a run that has been passed as often as it may be. No new command starts in it. It
 // doesn't include `to`.
-data Closed { from: Int, to: Int }
+pub data Closed { from: Int, to: Int }
 
 spec fn is_in(stretches: [Closed], at: Int) -> Bool {
   any stretch in stretches { stretch.from <= at < stretch.to }
@@ -173,8 +174,6 @@ fn first_open(stretches: [Closed], edit behind: Int, from: Int) -> Int {
   open
 }
 
-// A command never draws more than it did earlier on. So if it overloads a span, any later start
-// before that span's end would too, and one pass over the spans is enough.
 fn earliest_start(runs: [Run], command: Command, from: Int, limit_ma: Milliamps) -> Int {
   proved require command.peak_ma() <= limit_ma
   claim result >= from and fits(runs, command, result, limit_ma) and not is_closed(runs, result)
@@ -182,8 +181,29 @@ fn earliest_start(runs: [Run], command: Command, from: Int, limit_ma: Milliamps)
     not fits(runs, command, earlier, limit_ma) or is_closed(runs, earlier)
   }
 
-  spans = supply.profile(runs, from)
-  closed = closed_stretches(runs)
+  first_fit(
+    supply.profile(runs, from),
+    closed_stretches(runs),
+    command,
+    from,
+    limit_ma,
+    proof_only(runs),
+  )
+}
+
+// The first start from `from` on that's in no closed stretch, and at which the command fits on top
+// of `spans`, which are the profile of `runs`.
+//
+// A command never draws more than it did earlier on. So if it overloads a span, any later start
+// before that span's end would too, and one pass over the spans is enough.
+pub fn first_fit(
+  spans: [Span],
+  closed: [Closed],
+  command: Command,
+  from: Int,
+  limit_ma: Milliamps,
+  runs: ProofOnly<List<Run>>,
+) -> Int {
   var behind = 0
   var start = first_open(closed, edit behind, from)
   for done, span in spans {

@@ -93,6 +93,32 @@ proof fn only_steps_so_far_count(steps: [Step], done: Int, at: Int) {
   claim total_after(steps, at) == steps[..done].sum(step => step.change_ma)
 }
 
+// Adds `run` to a profile that begins at `from`, which is much quicker than making it again.
+pub fn add(edit spans: List<Span>, from: Int, run: Run) {
+  command = run.command
+  first = split_at(edit spans, from, run.start)
+  _ = split_at(edit spans, from, run.start + min(command.spike_ms, command.duration_ms))
+  end = split_at(edit spans, from, run.end())
+  for i in first..end {
+    spans[i].total_ma += command.draw_after(spans[i].from - run.start)
+  }
+}
+
+// Makes the spans reach `at`, with none across it, and returns how many are before it.
+fn split_at(edit spans: List<Span>, from: Int, at: Int) -> Int {
+  before = spans.partition_point(span => span.to <= at)
+  next = spans.get(before) else {
+    end = spans.last()?.to else from
+    if end < at { spans.push(Span { from: end, to: at, total_ma: 0 }) }
+    return spans.size
+  }
+
+  if at <= next.from { return before }
+  spans.insert(before, Span { ..next, to: at })
+  spans[before + 1].from = at
+  before + 1
+}
+
 // The highest total current from `from` on.
 pub fn peak_ma(runs: [Run], from: Int) -> Int {
   claim every at: Int {

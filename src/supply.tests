@@ -32,3 +32,21 @@ test "a spike below the running current doesn't lower it" {
 test "one run can start at the instant that another ends" {
   expect peak_ma([run_at(10, (0, 0), (5, 10)), run_at(0, (0, 0), (5, 10))], 0) == 5
 }
+
+type Small = Int where 0 <= it <= 9
+
+data Shape { start: Small, spike: (Small, Small), running: (Small, Small) }
+
+test "adding runs one at a time gives the profile of them all" (shapes: [Shape; 4], from: Small) {
+  var runs = List<Run>(), spans = List<Span>()
+  for shape in shapes {
+    run = run_at(
+      shape.start * 2,
+      (shape.spike.0, shape.spike.1),
+      (shape.running.0, shape.running.1 + 1),
+    )
+    runs.push(run)
+    add(edit spans, from, run)
+    expect spans == profile(runs, from)
+  }
+}
