@@ -24,6 +24,20 @@ fn time_of(client: TestClient, id: Int, field: Str) -> Moment {
   time_at(client.get("/commands/{id}"), field)
 }
 
+fn start_of(client: TestClient, id: Int) -> Moment { time_of(client, id, "starts_at") }
+
+fn end_of(client: TestClient, id: Int) -> Moment { time_of(client, id, "ends_at") }
+
+fn passed_over(client: TestClient, id: Int) -> Int {
+  client.get("/commands/{id}").int_at("passed_over")
+}
+
+// Waits a little, cancels a command, and returns the moment of that.
+fn cancel_soon(client: TestClient, id: Int) -> Moment {
+  wait(each(2s, 8s))
+  time_at(cancel(client, id), "canceled_at")
+}
+
 fn listed(client: TestClient, path: Str) -> List<Int> {
   reply = client.get(path)
   List.filled_by(reply.int_at("commands.size"), i => reply.int_at("commands.{i}.id"))
@@ -52,6 +66,26 @@ test "a running command is stopped at once, and stays so after a crash" {
   })
 }
 
+test "case 1: the rest move up behind a stopped command, and stay there after a crash" {
+  with_server(() => {
+    _ = add_operator("ann")
+    (admin, ann) = (log_in("admin"), log_in("ann"))
+    script = script_with(create_key(admin, "scan"))
+    send(script, "a", 6000, 2_592_000_000)
+    send(script, "a", 6000, 60_000)
+    send(script, "b", 6000, 60_000)
+    moment = cancel_soon(ann, 1)
+    for _ in 0..2 {
+      expect [1, 2, 3].map(id => status(admin, id)) == ["stopped", "running", "queued"]
+      expect end_of(admin, 1) == moment and time_of(admin, 1, "canceled_at") == moment
+      expect admin.get("/commands/1").text_at("canceled_by.operator") == "ann"
+      expect start_of(admin, 2) == moment and start_of(admin, 3) == moment + 60s
+      kill()
+      start([])
+    }
+  })
+}
+
 test "case 2: a queued command is canceled, and never runs" {
   with_server(() => {
     admin = log_in("admin")
@@ -63,6 +97,7 @@ test "case 2: a queued command is canceled, and never runs" {
     expect canceled.status() == 200 and canceled.text_at("status") == "canceled"
     expect canceled.json_at("starts_at") == "null" and canceled.json_at("ends_at") == "null"
     expect canceled.json_at("canceled_by") == `{"operator":"admin","script":"scan"}`
+    expect start_of(admin, 3) == end_of(admin, 1)
     expect listed(admin, "/commands") == [1, 3] and listed(admin, "/commands?finished=true") == [2]
     expect admin.get("/commands?finished=true").json_at("commands.0") == canceled.body
 
@@ -76,6 +111,78 @@ test "case 2: a queued command is canceled, and never runs" {
     late = cancel(admin, 1)
     expect late.status() == 409 and late.text_at("error") == "already_finished"
     expect admin.get("/commands/2").body == canceled.body
+  })
+}
+
+test "case 3: a stop ends a spike" {
+  with_server(() => {
+    admin = log_in("admin")
+    _ = post_command(admin, "a", (9000, 60_000), (1000, 120_000))
+    _ = post_command(admin, "b", (5000, 200), (1000, 60_000))
+    _ = post_command(admin, "c", (6000, 200), (1000, 60_000))
+    moment = cancel_soon(admin, 1)
+    expect start_of(admin, 2) == moment and start_of(admin, 3) == moment + 200ms
+  })
+}
+
+test "case 4: a command doesn't move up by pushing another later" {
+  with_server(() => {
+    admin = log_in("admin")
+    send(admin, "a", 4000, 600_000)
+    send(admin, "b", 8000, 60_000)
+    send(admin, "c", 1000, 60_000)
+    send(admin, "c", 5000, 120_000)
+    expect start_of(admin, 2) == end_of(admin, 1) and start_of(admin, 4) == end_of(admin, 3)
+    _ = cancel_soon(admin, 1)
+    expect start_of(admin, 4) == end_of(admin, 3) and start_of(admin, 2) == end_of(admin, 4)
+    expect passed_over(admin, 2) == 2
+  })
+}
+
+test "case 5: a canceled command's pass goes to the next in line" {
+  with_server(() => {
+    admin = log_in("admin")
+    send(admin, "a", 6000, 600_000)
+    send(admin, "b", 6000, 60_000)
+    send(admin, "x", 1000, 10_000, count: 12)
+    was = List.filled_by(15, id => start_of(admin, max(id, 1)))
+    expect was[13] == was[2]
+    _ = cancel_soon(admin, 7)
+    for id in 8..=12 { expect start_of(admin, id) == was[id] - 10s }
+    expect start_of(admin, 13) == end_of(admin, 12) and start_of(admin, 14) == was[2]
+    expect start_of(admin, 2) == was[2] and passed_over(admin, 2) == 10
+  })
+}
+
+test "case 6: a turn comes forward only as far as ten passes allow" {
+  with_server(() => {
+    admin = log_in("admin")
+    send(admin, "a", 1000, 3_600_000)
+    send(admin, "a", 6000, 60_000)
+    send(admin, "x", 6000, 60_000, count: 15)
+    was = List.filled_by(15, i => start_of(admin, i + 3))
+    _ = cancel_soon(admin, 1)
+    expect List.filled_by(15, i => start_of(admin, i + 3)) == was
+    expect start_of(admin, 2) == end_of(admin, 17) and passed_over(admin, 2) == 10
+
+    send(admin, "y", 1000, 300_000)
+    send(admin, "y", 1000, 1000)
+    expect start_of(admin, 18) == time_of(admin, 18, "submitted_at")
+    expect start_of(admin, 19) == start_of(admin, 2)
+  })
+}
+
+test "a request that cancels nothing moves nothing, even after the limit is raised" {
+  with_server(() => {
+    admin = log_in("admin")
+    send(admin, "a", 6000, 60_000, count: 2)
+    send(admin, "b", 6000, 60_000, count: 2)
+    _ = cancel(admin, 2)
+    start(["SUPPLY_LIMIT_MA=12000"])
+    expect cancel(admin, 2).status() == 200
+    expect admin.post("/cancel", `{"axis": "z"}`).status() == 200
+    expect start_of(admin, 3) == end_of(admin, 1)
+    expect cancel_soon(admin, 4) == start_of(admin, 3)
   })
 }
 
@@ -139,6 +246,7 @@ test "case 7: a whole axis is canceled at one moment, and then everything" {
     expect [1, 2, 3].map(id => status(admin, id)) == ["stopped", "canceled", "canceled"]
     moment = time_of(admin, 1, "canceled_at")
     expect [2, 3].all(id => time_of(admin, id, "canceled_at") == moment)
+    expect [4, 5].map(id => start_of(admin, id)) == [moment, moment + 60s]
 
     left = admin.get("/commands").body
     expect script.post("/cancel", `{"axis": " X "}`).body == `{"canceled":[]}`

@@ -10,13 +10,19 @@ import ./keys
 import ./plan { OverLimit }
 import ./state { Entry, NoRoom, State, Status, Submitter, Target, database, read_rig }
 
+// For the routes that cancel. A change usually gets 1 s, which moving a full queue up can exceed on
+// a slow machine, and that mustn't keep a motor running.
+pub const time_to_move_up = http.Options { cpu: 20s }
+
 pub fn add_routes(edit router: http.Router<Text>) {
   router.with(keys.open_to_scripts, group => {
     group.write("POST /commands", submit)
     group.read("GET /commands", list)
     group.read("GET /commands/:id", show)
-    group.write("POST /commands/:id/cancel", cancel)
-    group.write("POST /cancel", cancel_axis_or_all)
+    group.with(time_to_move_up, slow => {
+      slow.write("POST /commands/:id/cancel", cancel)
+      slow.write("POST /cancel", cancel_axis_or_all)
+    })
   })
 
   router.background(

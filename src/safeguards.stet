@@ -20,9 +20,13 @@ pub fn enforce(before: State, after: State, edit tx: Tx) {
 
   cancels = has_new_cancel(before, after)
   tx.guard_rule("only a caller who is signed in cancels a command", not cancels or tx.user_id != "")
-  tx.guard_rule("a command keeps its start until it has finished", keeps_promises(before, after))
+  tx.guard_rule(
+    "a command keeps its start until it has finished",
+    keeps_promises(before, after, cancels),
+  )
   tx.guard_rule("a finished command is kept as it was", keeps_history(before, after))
   enforce_plan(before, after, edit tx)
+  if cancels { enforce_moves(before, after, edit tx) }
   tx.guard_rule("a command's status is what the rig is doing", has_true_statuses(before, after))
 }
 
@@ -51,16 +55,37 @@ fn enforce_plan(before: State, after: State, edit tx: Tx) {
   tx.guard_rule("each pass is counted", counts_passes(before, after, added))
 }
 
-fn keeps_promises(before: State, after: State) -> Bool {
+// A cancel may move any queued command, so the whole plan is checked again.
+fn enforce_moves(before: State, after: State, edit tx: Tx) {
+  now = after.rig_time
+  tx.guard_rule("no cancel is made in the past", now >= tx.now.ms())
+  peak_ma = supply.peak_ma(after.unfinished_runs(), now)
+  tx.guard_rule("the supply is never overloaded", peak_ma <= after.limit_ma)
+  tx.guard_rule("an axis runs its commands in order", has_axes_in_order(after))
+
+  just_left = after.finished.all_by(it => it.end).from(now).to_list()
+  stopped = just_left.filter(((_, entry)) => entry.status is :stopped)
+  (was, kept) = (passes_before(now, before, stopped), passes_before(now, after, stopped))
+  tx.guard_rule("each pass is counted", kept.all((id, count) => was.get(id) == count))
+}
+
+fn keeps_promises(before: State, after: State, cancels: Bool) -> Bool {
   after.queue.all_changes(before.queue, (id, old_entry, new_entry) => {
     // A new command has to come after all the others, or `enforce_plan` wouldn't see it.
     was = old_entry else return before.submitted < id <= after.submitted
     kept = after.find(id) else return false
-    kept.run.command == was.run.command
+    has_its_place = if cancels and new_entry is not none and was.run.start > after.rig_time {
+      after.rig_time <= kept.run.start <= was.run.start
+        and min(after.rig_time, was.run.turn) <= kept.run.turn <= was.run.turn
+    } else {
+      kept.run.start == was.run.start
+        and kept.run.turn == was.run.turn
+        and kept.run.passed_over >= was.run.passed_over
+    }
+
+    has_its_place
+      and kept.run.command == was.run.command
       and kept.run.axis_key == was.run.axis_key
-      and kept.run.start == was.run.start
-      and kept.run.turn == was.run.turn
-      and kept.run.passed_over >= was.run.passed_over
       and kept.submitted_at == was.submitted_at
       and kept.submitted_by == was.submitted_by
       and (new_entry is not none
@@ -103,6 +128,15 @@ fn waits_for_its_axis(state: State, id: Int, entry: Entry) -> Bool {
     and earlier.all(row => row.value().run.end() <= entry.run.start)
 }
 
+fn has_axes_in_order(state: State) -> Bool {
+  var ends = Map<Text, Int>()
+  for run in state.unfinished_runs() {
+    if ends.put(run.axis_key, run.end()) is some(end) and run.start < end { return false }
+  }
+
+  true
+}
+
 fn has_true_turn(state: State, id: Int, entry: Entry) -> Bool {
   earlier = state.queue.all_with_key(it => it.axis, entry.run.axis_key).before(id)
   var turn = state.rig_time
@@ -118,4 +152,22 @@ fn counts_passes(before: State, after: State, added: [(Int, Entry)]) -> Bool {
     passes = added.count(((later_id, later)) => later_id > id and turn <= later.run.start < start)
     passes == 0 or passed_over >= (before.queue.get(id)?.run.passed_over else 0) + passes
   })
+}
+
+// What's left of each command's count without the starts from `now` on, which a cancel can't
+// change.
+fn passes_before(now: Int, state: State, stopped: [(Int, Entry)]) -> Map<Int, Int> {
+  var rows = state.queue.all().to_list() + stopped.filter(((id, _)) => not state.queue.has(id))
+  rows.sort_by_int(row => row.0)
+
+  var counts = Map<Int, Int>(), later_starts = List<Int>()
+  for (id, entry) in reverse rows {
+    run = entry.run
+    before_start = later_starts.partition_point(start => start < run.start)
+    too_early = later_starts[..before_start].partition_point(start => start < max(run.turn, now))
+    counts[id] = run.passed_over - (before_start - too_early)
+    later_starts.insert(before_start, run.start)
+  }
+
+  counts
 }

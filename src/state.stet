@@ -10,6 +10,7 @@ import ./guarantees {
   is_valid, is_within_limit, keeps_axes_in_order, load, over_at,
 }
 import ./plan { passes }
+import ./replan { Start }
 import ./safeguards
 import ./supply { drawn, total_drawn }
 
@@ -334,15 +335,17 @@ spec fn has_pass(row: Entry?, old_row: Entry?, start: Int) -> Bool {
 // The commands that a cancel is for.
 pub type Target = one(id: Int) | axis(key: Text) | all
 
-// Cancels or stops the target's unfinished commands, all at one moment, and returns their numbers,
-// lowest first. If there are none, nothing changes, so there's nothing to save.
+// Cancels or stops the target's unfinished commands, all at one moment, and moves the rest up.
+// Returns their numbers, lowest first. If there are none, nothing changes.
 pub fn State.cancel(edit self, target: Target, by: Submitter, now: Moment) -> List<Int> {
   ids = @as_of(now).unfinished_in(target)
   if ids.is_empty() { return ids }
 
   @advance(now)
   @forget_all_but(max_finished - ids.size)
+  counted = @starts_from_now()
   for id in ids { @cut_short(id, by) }
+  @move_up(counted)
   ids
 }
 
@@ -360,6 +363,27 @@ fn State.cut_short(edit self, id: Int, by: Submitter) {
   entry.cancellation = Cancellation { at: @rig_time, by }
   @queue.remove(id)
   @finished.insert(id, entry)
+}
+
+// A command that was stopped in the millisecond that it started has a start among these.
+fn State.starts_from_now(self) -> List<Start> {
+  just_left = @finished.all_by(it => it.end).from(@rig_time).to_list()
+  (@queue.all().to_list() + just_left)
+    .filter(((_, entry)) => entry.run.start >= @rig_time and entry.status is not :canceled)
+    .map(((id, entry)) => Start { id, at: entry.run.start })
+}
+
+fn State.move_up(edit self, counted: [Start]) {
+  var rows = @queue.all().to_list()
+  rows.sort_by_int(row => row.1.run.start)  // Those that tie stay in order of their numbers.
+  ids = rows.map(row => row.0)
+  runs = replan.move_up(ids, rows.map(row => row.1.run), counted, @rig_time, @limit_ma)
+  for i, (id, entry) in rows {
+    run = runs[i]
+    if run != entry.run {
+      @queue.put(id, Entry { ..entry, run, status: status_at(run, @rig_time) })
+    }
+  }
 }
 
 // The commands that were already accepted need this much current.

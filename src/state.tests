@@ -252,6 +252,50 @@ test "the safeguards refuse a cancel at another time, or with the wrong status" 
   }
 }
 
+// At time 50, 1 is running on x, and 2 on y. Once 1 is stopped, 3 starts at 50, 4 at 150, and 5 and
+// 6 at 70 and 80. Those two pass 4.
+fn rule_broken_by_moving(id: Int, change: fn(edit Run)) -> Text? {
+  var before = rig()
+  for (axis, running_ma, duration_ms) in [
+    ("x", 6, 1000),
+    ("y", 1, 70),
+    ("x", 6, 100),
+    ("z", 6, 100),
+    ("y", 1, 10),
+    ("y", 1, 10),
+  ] {
+    _ = before.submit(steady(axis, running_ma, duration_ms), ann, at(0))
+  }
+
+  rule_broken_from(before, 50, "ann", state => {
+    _ = state.cancel(:one(1), ann, at(50))
+    _ = state.queue.update(id, entry => change(edit entry.run))
+  })
+}
+
+test "the safeguards refuse a move that's late, unsafe or unfair" {
+  expect rule_broken_by_moving(4, _ => {}) is none
+  expect rule_broken_by_moving(4, run => { run.start = 149 }) == "the supply is never overloaded"
+  expect rule_broken_by_moving(6, run => { run.start = 79 }) == "an axis runs its commands in order"
+  expect rule_broken_by_moving(4, run => { run.passed_over = each(1, 3) }) == "each pass is counted"
+
+  rule = "a command keeps its start until it has finished"
+  expect rule_broken_by_moving(6, run => { run.start = 81 }) == rule
+  expect rule_broken_by_moving(6, run => { run.turn = 81 }) == rule
+  expect rule_broken_by_moving(3, run => { run.start = 49 }) == rule
+  expect rule_broken_by_moving(3, run => { run.turn = 49 }) == rule
+  expect rule_broken_by_moving(2, run => { run.start = -1 }) == rule
+}
+
+test "the safeguards refuse a move without a cancel, and a cancel behind the clock" {
+  expect broken_rule(state => {
+    _ = state.queue.update(2, entry => { entry.run.start -= 1 })
+  }) == "a command keeps its start until it has finished"
+
+  expect broken_rule(state => { _ = state.cancel(:one(1), ann, at(50)) }, now: 51)
+    == "no cancel is made in the past"
+}
+
 test "the safeguards refuse to put a canceled command back in the queue" {
   var before = busy_rig()
   queued = before.find(2) else panic("it's queued")
