@@ -1,3 +1,5 @@
+import random
+
 fn steady(axis: Str, running_ma: Int, duration_ms: Int) -> Command {
   Command { axis, spike_ma: 0, spike_ms: 0, running_ma, duration_ms }
 }
@@ -307,33 +309,87 @@ test "the safeguards refuse to put a canceled command back in the queue" {
 }
 
 // A slow model of the spec, which steps through time a millisecond at a time. It calls none of the
-// code, and forgets no command.
-data Planned { axis: Int, draws: List<Int>, submitted: Int, start: Int }
+// code, and forgets no command. One that's cut short has only the draws that it made.
+data Planned {
+  axis: Int,
+  draws: List<Int>,
+  turn: Int,
+  start: Int,
+  canceled_at: Int? = none,
+  passed_by_then: Int = 0,
+}
+
+fn Planned.never_runs(self) -> Bool { @canceled_at is some(time) and time < @start }
+
+fn Planned.end(self) -> Int { @canceled_at else (@start + @draws.size) }
+
+fn Planned.status(self, now: Int) -> Status {
+  if @canceled_at is not none {
+    return if @never_runs() { :canceled } else { :stopped }
+  }
+
+  if now < @start { :queued } else if now < @end() { :running } else { :finished }
+}
 
 fn times_passed(history: [Planned], i: Int) -> Int {
   one = history[i]
-  var turn = one.submitted
-  if history[..i].last_where(other => other.axis == one.axis) is some(before) {
-    turn = max(turn, before.start + before.draws.size)
-  }
-
-  history[i + 1..].count(later => turn <= later.start < one.start)
+  if one.canceled_at is not none { return one.passed_by_then }
+  history[i + 1..].count(later => one.turn <= later.start < one.start and not later.never_runs())
 }
 
-fn is_legal(history: [Planned], limit_ma: Int) -> Bool {
-  last = history.last() else return true
-  for time in last.start..last.start + last.draws.size {
+// When the last of `earlier` on this axis ends, or `now` if that's later.
+fn axis_free(earlier: [Planned], axis: Int, now: Int) -> Int {
+  max(
+    now,
+    earlier.last_where(other => other.axis == axis and not other.never_runs())?.end() else now,
+  )
+}
+
+// Whether the rules are kept, now that command `placed` has been given a start.
+fn is_legal(history: [Planned], placed: Int, limit_ma: Int) -> Bool {
+  new = history[placed]
+  for i, other in history {
+    if other.axis != new.axis or other.never_runs() { continue }
+    if i < placed and new.start < other.end() { return false }
+    if i > placed and other.start < new.end() { return false }
+  }
+
+  for time in new.start..new.end() {
     if history.sum(one => one.draws.get(time - one.start) else 0) > limit_ma { return false }
   }
 
-  for i, one in history {
-    later = history[i + 1..]
-    if times_passed(history, i) > 10 { return false }
-    end = one.start + one.draws.size
-    if later.any(other => other.axis == one.axis and other.start < end) { return false }
+  every i in 0..history.size { times_passed(history, i) <= 10 }
+}
+
+fn give_first_start(edit history: List<Planned>, i: Int, now: Int) {
+  history[i].start = now
+  while not is_legal(history, i, 10) { history[i].start += 1 }
+}
+
+// Returns the numbers of the commands that it cancels or stops.
+fn cancel_where(
+  edit history: List<Planned>,
+  now: Int,
+  is_meant: fn(Int, Planned) -> Bool,
+) -> List<Int> {
+  all = List.filled_by(history.size, i => i)
+  gone =
+    all.filter(i => history[i].status(now) is :queued | :running and is_meant(i + 1, history[i]))
+  for i in gone { history[i].passed_by_then = times_passed(history, i) }
+  for i in gone {
+    history[i].canceled_at = now
+    history[i].draws.truncate(max(now - history[i].start, 0))
   }
 
-  true
+  if gone.is_empty() { return [] }
+  queued = all.filter(i => history[i].status(now) is :queued)
+  for i in queued.sorted_by(i => (history[i].start, i)) {
+    give_first_start(edit history, i, now)
+    history[i].turn = min(history[i].turn, axis_free(history[..i], history[i].axis, now))
+    while times_passed(history, i) > 10 { history[i].turn += 1 }
+  }
+
+  gone.map(i => i + 1)
 }
 
 type Axis = Int where 0 <= it <= 3
@@ -372,37 +428,98 @@ fn Burst.command(self) -> Command {
   }
 }
 
+// The rig beside its model. Each step is also put to the safeguards.
+type Pair { state: State = rig(), history: List<Planned> = [], clock: Int = 0, now: Int = 0 }
+
+fn Pair.pause(edit self, pause: Int) {
+  @clock += pause
+  @now = max(@now, @clock)
+  expect rule_broken_from(@state, @clock, "", after => after.advance(at(@clock))) is none
+  @state.advance(at(@clock))
+}
+
+fn Pair.submit(edit self, burst: Burst) {
+  @pause(burst.pause)
+  if burst.draws().any(draw => draw > 10) {
+    expect @state.submit(burst.command(), ann, at(@clock)) fails plan.OverLimit { .. }
+    return
+  }
+
+  for _ in 0..burst.repeats {
+    turn = axis_free(@history, burst.axis, @now)
+    @history.push(Planned { axis: burst.axis, draws: burst.draws(), turn, start: @now })
+    give_first_start(edit @history, @history.size - 1, @now)
+    expect rule_broken_from(@state, @clock, "ann", after => {
+      _ = after.submit(burst.command(), ann, at(@clock))
+    }) is none
+
+    expect @state.submit(burst.command(), ann, at(@clock)).0 == @history.size
+  }
+
+  @compare()
+}
+
+fn Pair.cancel(edit self, target: Target) {
+  ids = cancel_where(edit @history, @now, (id, planned) => match target {
+    :one(meant) => id == meant
+    :axis(key) => key == "axis {planned.axis}"
+    :all => true
+  })
+
+  before = copy @state
+  expect rule_broken_from(before, @clock, "ann", after => {
+    _ = after.cancel(target, ann, at(@clock))
+  }) is none
+
+  expect @state.cancel(target, ann, at(@clock)) == ids
+  @compare()
+}
+
+fn Pair.compare(self) {
+  for i, planned in @history {
+    entry = @state.find(i + 1) else panic("a command is lost")
+    expect (entry.run.turn, entry.run.start, entry.end())
+      == (planned.turn, planned.start, planned.end())
+    expect entry.run.passed_over == times_passed(@history, i)
+    expect entry.status == planned.status(@now)
+  }
+}
+
 test "each command gets the first start at which a slow model finds every rule kept" (
   bursts: [Burst; 6],
 ) {
   set_time_limit(120s)
-  var state = rig(), history = List<Planned>(), clock = 0, now = 0
-  for burst in bursts {
-    clock += burst.pause
-    now = max(now, clock)
-    expect rule_broken_from(state, clock, "", after => after.advance(at(clock))) is none
-    state.advance(at(clock))
-    if burst.draws().any(draw => draw > 10) {
-      expect state.submit(burst.command(), ann, at(clock)) fails plan.OverLimit { .. }
-      continue
-    }
+  var pair = Pair {}
+  for burst in bursts { pair.submit(burst) }
+}
 
-    for _ in 0..burst.repeats {
-      history.push(Planned { axis: burst.axis, draws: burst.draws(), submitted: now, start: now })
-      while not is_legal(history, 10) { history[history.size - 1].start += 1 }
-      expect rule_broken_from(state, clock, "ann", after => {
-        _ = after.submit(burst.command(), ann, at(clock))
-      }) is none
+// Bursts of short, small commands among a few long or large ones, so that passes reach their bound.
+fn crowded_burst(edit rng: random.Rng) -> Burst {
+  is_small = rng.below(3) == 0
+  Burst {
+    pause: max(rng.below(7) - 4, 0),
+    repeats: if is_small { 4 + rng.below(9) } else { 1 },
+    axis: rng.below(4),
+    spike_ma: rng.below(if is_small { 4 } else { 11 }),
+    spike_ms: if rng.below(2) == 0 { 1 + rng.below(3) } else { none },
+    running_ma: rng.below(if is_small { 7 } else { 11 }),
+    duration_ms: 1 + rng.below(if is_small { 2 } else { 24 }),
+  }
+}
 
-      expect state.submit(burst.command(), ann, at(clock)).0 == history.size
-    }
-
-    for i, planned in history {
-      entry = state.find(i + 1) else panic("a command is lost")
-      expect entry.run.start == planned.start
-      expect entry.run.passed_over == times_passed(history, i)
-      expect (entry.status is :queued) == (now < planned.start)
-      expect (entry.status is :finished) == (now >= planned.start + planned.draws.size)
+test "whatever is canceled, the rest move up as in a slow model" (seed: u64) {
+  set_time_limit(120s)
+  var pair = Pair {}, rng = random.new(seed)
+  for _ in 0..5 {
+    for _ in 0..4 { pair.submit(crowded_burst(edit rng)) }
+    for _ in 0..3 {
+      pair.pause(rng.below(7) - 3)
+      pair.cancel(match rng.below(20) {
+        0 => :all
+        1 | 2 => :axis("axis {rng.below(4)}")
+        3..=9 => :one(1 + rng.below(pair.history.size))
+        else => :one(rng.choice(pair.state.queue.all().limit(4).keys()) else 0)
+      })
     }
   }
 }
