@@ -70,8 +70,8 @@ None.
   Commands that were already queued still run.
 - An open page goes to the sign-in form as soon as its session ends, and is told of no more changes.
 - The page's tables show the next 100 commands and the last 20 finished. Its timeline shows the next
-  500, and looks back over 200 at most. The current chart counts every command in view, and each of
-  its pixels shows the peak of that stretch of time.
+  500, and looks back over 200 at most, not counting canceled ones. The current chart counts every
+  command in view, and each of its pixels shows the peak of that stretch of time.
 - The pictures show a stopped command up to its stop, and a canceled one not at all.
 - Each lane of the timeline has its axis's whole name above its bars, in lower case and without
   invisible characters. A bar's tooltip has the name as it was typed.

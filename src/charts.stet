@@ -66,7 +66,7 @@ fn time_grid(window: Window, bottom: Int) -> List<Html> {
 pub fn timeline(entries: [(Int, Entry)], window: Window) -> Html {
   var lanes = Map<Text, List<(Int, Entry)>>()
   for (id, entry) in entries {
-    if window.overlaps(entry.run.start, entry.run.end()) {
+    if window.overlaps(entry.run.start, entry.end()) {
       lanes.get_or_insert(entry.run.axis_key, []).push((id, entry))
     }
   }
@@ -98,8 +98,8 @@ fn bar(id: Int, entry: Entry, window: Window, y: Int) -> Html {
   (run, command) = (entry.run, entry.run.command)
   """
     <g><title>#{id} on {command.axis}: {amps(command.spike_ma)} for {length(command.spike_ms)}, {amps(command.running_ma)} for {length(command.duration_ms)}</title>
-    {block(entry.status.name, window, run.start, run.end(), y)}
-    {block("spike", window, run.start, run.start + command.spike_ms, y)}</g>
+    {block(entry.status.name, window, run.start, entry.end(), y)}
+    {block("spike", window, run.start, min(run.start + command.spike_ms, entry.end()), y)}</g>
     """
 }
 

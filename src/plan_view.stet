@@ -1,7 +1,7 @@
 // The part of the plan page that shows the rig's state.
 import markup
 import ./charts { Window }
-import ./state { Entry, State }
+import ./state { Entry, State, Submitter }
 import ./supply
 import ./units { amps, instant, length }
 
@@ -25,40 +25,37 @@ pub fn clock_notice(rig_time: Int, clock: Moment) -> Html {
 pub fn render(state: State, ahead_ms: Int?) -> Html {
   now = state.rig_time
   unfinished = state.queue.all().to_list().sorted_by(((_, entry)) => entry.run.start)
-  finished = state.finished.all_by(it => it.end).reversed().limit(max_finished_bars).to_list()
-  window = window_for(unfinished, finished, now, ahead_ms)
+  finished = state.finished.all_by(it => it.end).reversed().limit(max_finished_rows).to_list()
+  ran = state.finished.all_by(it => it.end_if_ran).reversed().limit(max_finished_bars).to_list()
+  window = window_for(unfinished, ran, now, ahead_ms)
   in_view = unfinished.filter(((_, entry)) => entry.run.start < window.to)
-  runs = (finished + in_view).map(((_, entry)) => entry.run)
+  runs = (ran + in_view).filter_map(((_, entry)) => entry.uncut_run())
   """
     {summary(state, now)}
     <h2>Timeline</h2>
     <p class="note"><span class="key spike">start spike</span> <span class="key running">running</span>
-    <span class="key queued">queued</span> <span class="key finished">finished</span></p>
-    {charts.timeline(finished + in_view[..min(in_view.size, max_unfinished_bars)], window)}
+    <span class="key queued">queued</span> <span class="key finished">finished</span>
+    <span class="key stopped">stopped</span></p>
+    {charts.timeline(ran + in_view[..min(in_view.size, max_unfinished_bars)], window)}
     {left_out(in_view.size - max_unfinished_bars)}
     <h2>Total current</h2>
     {charts.current(runs, state.limit_ma, window)}
     <h2>Running and queued</h2>
-    {command_table(unfinished.first_items(max_unfinished_rows))}
+    {command_table(unfinished.first_items(max_unfinished_rows), "")}
     {left_out(unfinished.size - max_unfinished_rows)}
     <h2>Recently finished</h2>
-    {command_table(finished.first_items(max_finished_rows))}
+    {command_table(finished, "Canceled by")}
     """
 }
 
-// `finished` is newest first.
-fn window_for(
-  unfinished: [(Int, Entry)],
-  finished: [(Int, Entry)],
-  now: Int,
-  ahead_ms: Int?,
-) -> Window {
+// `ran` is newest first.
+fn window_for(unfinished: [(Int, Entry)], ran: [(Int, Entry)], now: Int, ahead_ms: Int?) -> Window {
   plan_end = unfinished.map(((_, entry)) => entry.run.end()).max() else now
   ahead = ahead_ms else max(min_ahead_ms, (plan_end - now) * 21 / 20)
   var from = now - ahead / 4
 
   // Look back no further than the commands that were read, or the chart would show too little.
-  if finished.get(max_finished_bars - 1) is some((_, oldest)) { from = max(from, oldest.run.end()) }
+  if ran.get(max_finished_bars - 1) is some((_, oldest)) { from = max(from, oldest.end()) }
 
   Window { from, now, to: now + ahead }
 }
@@ -79,25 +76,33 @@ fn left_out(count: Int) -> Html {
   "<p class='note'>Not shown here: {count.with_noun("later command", "later commands")}.</p>"
 }
 
-fn command_table(entries: [(Int, Entry)]) -> Html {
+fn command_table(entries: [(Int, Entry)], last_heading: Str) -> Html {
   if entries.is_empty() { return "<p class='note'>None.</p>" }
   rows = entries.map(((id, entry)) => command_row(id, entry))
   """
     <table>
     <tr><th>#</th><th>Axis</th><th>Status</th><th>Start (UTC)</th><th>Spike</th><th>Running</th>
-    <th>Passed over</th><th>From</th></tr>
+    <th>Passed over</th><th>From</th><th>{last_heading}</th></tr>
     {rows}
     </table>
     """
 }
 
 fn command_row(id: Int, entry: Entry) -> Html {
-  (run, command, by) = (entry.run, entry.run.command, entry.submitted_by)
-  submitter = if by.script is some(script) { "{script} ({by.operator})" } else { "{by.operator}" }
+  (run, command) = (entry.run, entry.run.command)
+  start = if entry.status is :canceled { "never" } else { instant(run.start) }
   """
     <tr class="{entry.status.name}"><td>{id}</td><td>{command.axis}</td><td>{entry.status.name}</td>
-    <td>{instant(run.start)}</td><td>{amps(command.spike_ma)} for {length(command.spike_ms)}</td>
+    <td>{start}</td><td>{amps(command.spike_ma)} for {length(command.spike_ms)}</td>
     <td>{amps(command.running_ma)} for {length(command.duration_ms)}</td>
-    <td>{run.passed_over}</td><td>{submitter}</td></tr>
+    <td>{run.passed_over}</td><td>{name_of(entry.submitted_by)}</td><td>{last_cell(entry)}</td></tr>
     """
+}
+
+fn last_cell(entry: Entry) -> Html {
+  if entry.cancellation is some(cancellation) { "{name_of(cancellation.by)}" } else { "" }
+}
+
+fn name_of(by: Submitter) -> Text {
+  if by.script is some(script) { "{script} ({by.operator})" } else { "{by.operator}" }
 }

@@ -42,3 +42,60 @@ test "a saved command whose axis has no visible name still runs, and is drawn" {
   state.advance(Moment.from_ms(5))
   expect render(state, none).text().contains("<rect class='finished'")
 }
+
+const ann = Submitter { operator: "ann", script: none }
+
+// The window is 900 ms, from 180 ms before `now`, so each pixel is a millisecond.
+fn State.page_at(edit self, now: Int) -> Text {
+  @advance(Moment.from_ms(now))
+  render(self, 720).into_text()
+}
+
+test "a stopped command is drawn up to its stop, even in its spike, and a canceled one isn't" {
+  var state = State(10)
+  for axis in ["x", "never run"] {
+    command = Command { axis, spike_ma: 10, spike_ms: 50, running_ma: 5, duration_ms: 500 }
+    _ = state.submit(command, ann, Moment.epoch())
+  }
+
+  _ = state.cancel(:one(2), Submitter { operator: "bo", script: "<i>scan" }, Moment.epoch())
+  stop = each(30, 100)
+  _ = state.cancel(:one(1), ann, Moment.from_ms(stop))
+  page = state.page_at(180)
+  expect page.count("<rect") == 2 and page.count(`class="lane"`) == 1
+  expect page.contains("class='stopped' x='110' y='41' width='{stop - 2}'")
+  expect page.contains("class='spike' x='110' y='41' width='{min(stop, 50) - 2}'")
+  expect page.contains(if stop == 30 { "V32H140V212H1010" } else { "V32H160V122H210V212H1010" })
+
+  expect page.contains("<td>stopped</td>") and page.contains("<td>ann</td><td>ann</td>")
+  expect page.contains("<td>canceled</td>\n<td>never</td>")
+  expect page.contains("<td>ann</td><td>&lt;i&gt;scan (bo)</td>")
+}
+
+test "a command that's stopped as it starts has no bar, and draws nothing" {
+  var state = State(10)
+  state.queue_many(1, 500)
+  _ = state.cancel(:all, ann, Moment.epoch())
+  page = state.page_at(100)
+  expect page.contains("<td>stopped</td>") and not page.contains("<rect")
+  expect page.contains("M110 212H110V212H1010V212Z")
+}
+
+test "canceling a long queue doesn't push what ran out of the pictures" {
+  var state = State(10)
+  state.queue_many(300, 40)
+  _ = state.cancel(:all, ann, Moment.from_ms(100))
+  page = state.page_at(180)
+  expect page.count("<rect class='finished'") == 2 and page.count("<rect class='stopped'") == 1
+  expect page.count("<td>canceled</td>") == 20
+}
+
+test "the pictures look back to the stop of the last command that they have room for" {
+  var state = State(10)
+  for stop in 1..=201 {
+    state.queue_many(1, max_length_ms)
+    _ = state.cancel(:all, ann, Moment.from_ms(stop))
+  }
+
+  expect render(state, none).text().count("<rect") == 199
+}

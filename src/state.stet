@@ -4,7 +4,7 @@ import error
 import server/http { Request }
 import server/saved_state { Tx }
 import server/store
-import ./command { Command, Milliamps, Run }
+import ./command { Command, Milliamps, Run, RunLength }
 import ./guarantees {
   follows, has_true_statuses, is_as_promised, is_doing, is_numbered, is_over_limit, is_too_soon,
   is_valid, is_within_limit, keeps_axes_in_order, load, over_at,
@@ -39,6 +39,15 @@ pub data Entry {
 // When it leaves the queue. For one that was canceled, that's before its start.
 pub fn Entry.end(self) -> Int { @cancellation?.at else @run.end() }
 
+// The part of its run that isn't cut off, if there's any.
+pub fn Entry.uncut_run(self) -> Run? {
+  length = try RunLength.of(@end() - @run.start)
+  var run = copy @run
+  run.command.spike_ms = min(run.command.spike_ms, length)
+  run.command.duration_ms = min(run.command.duration_ms, length)
+  run
+}
+
 fn status_at(run: Run, time: Int) -> Status {
   if time < run.start { :queued } else if time < run.end() { :running } else { :finished }
 }
@@ -53,10 +62,14 @@ pub QueueIndexes is store.Indexes<Int, Entry> {
   }
 }
 
-pub data FinishedIndexes { end: store.Index<Int> }
+// `end_if_ran` leaves out the canceled commands.
+pub data FinishedIndexes { end: store.Index<Int>, end_if_ran: store.Index<Int> }
 
 pub FinishedIndexes is store.Indexes<Int, Entry> {
-  fn add_keys(edit self, _id: Int, entry: Entry) { @end.add(entry.end()) }
+  fn add_keys(edit self, _id: Int, entry: Entry) {
+    @end.add(entry.end())
+    if entry.status is not :canceled { @end_if_ran.add(entry.end()) }
+  }
 }
 
 // Commands are numbered from 1 in the order they were submitted, and that number is their key.

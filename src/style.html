@@ -1,6 +1,7 @@
 <style>
   :root { --ink: #1c2430; --faint: #5d6878; --rule: #dde2e9; --alarm: #c0262d;
-          --queued: #9dbbe4; --running: #2563c4; --finished: #c3c9d2; --spike: #e8830c; }
+          --queued: #9dbbe4; --running: #2563c4; --finished: #c3c9d2; --stopped: #d99a9d;
+          --spike: #e8830c; }
   body { font: 15px/1.45 system-ui, sans-serif; color: var(--ink); background: #fff;
          max-width: 1040px; margin: 0 auto; padding: 16px 20px 48px; }
   header { display: flex; flex-wrap: wrap; align-items: baseline; justify-content: space-between; }
@@ -27,10 +28,12 @@
   rect.queued { fill: var(--queued); }
   rect.running { fill: var(--running); }
   rect.finished { fill: var(--finished); }
+  rect.stopped { fill: var(--stopped); }
   rect.spike { fill: var(--spike); }
   .key { margin-right: 14px; padding-left: 5px; border-left: 14px solid; }
   .key.queued { border-color: var(--queued); }
   .key.running { border-color: var(--running); }
   .key.finished { border-color: var(--finished); }
+  .key.stopped { border-color: var(--stopped); }
   .key.spike { border-color: var(--spike); }
 </style>
