@@ -8,7 +8,8 @@ import server/rules
 import server/updates
 import server/verbs { Verbs }
 import ./command {
-  Milliamps, NewCommand, RunLength, SpikeLength, VisibleAxisName, max_length_ms, max_milliamps,
+  Milliamps, NewCommand, RunLength, SpikeLength, VisibleAxisName, key_of_axis, max_length_ms,
+  max_milliamps,
 }
 import ./commands
 import ./plan_view
@@ -21,6 +22,12 @@ pub fn add_routes(edit router: http.Router<Text>) {
   router.read("GET /", home)
   router.write("POST /", queue_command)
   router.read("GET /plan", plan_alone)
+  router.with(commands.time_to_move_up, group => {
+    group.write("POST /plan/cancel", cancel_command)
+    group.write("POST /plan/cancel-axis", cancel_axis)
+    group.write("POST /plan/cancel-all", cancel_all)
+  })
+
   router.stream("GET /plan/events", watch)
   router.read("GET /plan.js", (_: Anyone) => http.asset("text/javascript; charset=utf-8", script))
   router.with(members.slow, group => group.write("POST /sign-in", sign_in))
@@ -31,6 +38,15 @@ pub fn add_routes(edit router: http.Router<Text>) {
 type Seconds = Int where 1 <= it <= 1_000_000_000
 data Zoom is http.Query { ahead: Seconds? }
 
+// The value of `ahead` in a form's address. An empty one is read as none.
+fn Zoom.text(self) -> Text {
+  if @ahead is some(seconds) { "{seconds}" } else { "" }
+}
+
+fn Zoom.back_to_plan(self) -> Response {
+  if @ahead is some(seconds) { http.redirect("/?ahead={seconds}") } else { http.redirect("/") }
+}
+
 fn home(visitor: IfSignedIn<Text>, request: Request, zoom: Zoom) -> Response {
   claim if visitor.caller is none { plan_view.render never called }
 
@@ -39,7 +55,7 @@ fn home(visitor: IfSignedIn<Text>, request: Request, zoom: Zoom) -> Response {
     if visitor.caller is none {
       sign_in_page(none)
     } else {
-      plan_page(request, zoom, command_form(none, none))
+      plan_page(request, zoom, command_form(zoom, none, none))
     },
   )
 }
@@ -82,11 +98,7 @@ fn queue_command(
   command = sent.read().command() catch e { return refusal(request, zoom, none, e) }
   database.write(request, caller, (state, tx) => {
     _ = commands.accept(edit state, tx, caller, command)
-    if zoom.ahead is some(seconds) {
-      http.redirect("/?ahead={seconds}")
-    } else {
-      http.redirect("/")
-    }
+    zoom.back_to_plan()
   }) catch e {
     refusal(request, zoom, command, e)
   }
@@ -94,7 +106,57 @@ fn queue_command(
 
 fn refusal(request: Request, zoom: Zoom, typed: NewCommand?, failure: error.Error) -> Response {
   if failure.status is not 400 | 409 | 422 { fail failure }
-  form = command_form(typed, "Not queued: {failure.public_message()}.")
+  form = command_form(zoom, typed, "Not queued: {failure.public_message()}.")
+  page.html(failure.status, plan_page(request, zoom, form))
+}
+
+data CancelForm is http.Form { id: Int }
+data AxisForm is http.Form { axis: VisibleAxisName }
+
+fn cancel_command(
+  caller: SignedIn<Text>,
+  request: Request,
+  zoom: Zoom,
+  sent: CancelForm,
+) -> Response {
+  database.write(request, caller, (state, tx) => {
+    _ = commands.cancel_one(edit state, edit tx, caller, sent.id)
+    zoom.back_to_plan()
+  }) catch e {
+    not_canceled(request, zoom, e)
+  }
+}
+
+// The name is typed, so a slip mustn't look as if the motor had stopped.
+fn cancel_axis(
+  caller: SignedIn<Text>,
+  request: Request,
+  zoom: Zoom,
+  sent: http.Later<AxisForm>,
+) -> Response {
+  axis = sent.read().axis catch e { return not_canceled(request, zoom, e) }
+  database.write(request, caller, (state, tx) => {
+    ids = commands.cancel_many(edit state, edit tx, caller, :axis(key_of_axis(axis)))
+    if ids.is_empty() {
+      fail error.conflict("nothing is queued or running on an axis of that name")
+    }
+
+    zoom.back_to_plan()
+  }) catch e {
+    not_canceled(request, zoom, e)
+  }
+}
+
+fn cancel_all(caller: SignedIn<Text>, request: Request, zoom: Zoom) -> Response {
+  database.write(request, caller, (state, tx) => {
+    _ = commands.cancel_many(edit state, edit tx, caller, :all)
+    zoom.back_to_plan()
+  })
+}
+
+fn not_canceled(request: Request, zoom: Zoom, failure: error.Error) -> Response {
+  if failure.status is not 400 | 404 | 409 { fail failure }
+  form = command_form(zoom, none, "Not canceled: {failure.public_message()}.")
   page.html(failure.status, plan_page(request, zoom, form))
 }
 
@@ -140,10 +202,9 @@ fn sign_in_page(problem: Str?) -> Html {
     """)
 }
 
-// With no action, it's sent to the page's own address, which keeps the zoom.
-fn command_form(typed: NewCommand?, problem: Str?) -> Html {
+fn command_form(zoom: Zoom, typed: NewCommand?, problem: Str?) -> Html {
   """
-    <form class="fields" method="post">
+    <form class="fields" method="post" action="/?ahead={zoom.text()}">
     <label>Axis <input name="axis" value="{typed?.axis}" maxlength="64" required></label>
     {number_field("Spike (mA)", "spike_ma", typed?.spike_ma, 0, max_milliamps)}
     {number_field("Spike length (ms)", "spike_ms", typed?.spike_ms, 0, max_length_ms)}
@@ -158,6 +219,18 @@ fn command_form(typed: NewCommand?, problem: Str?) -> Html {
 fn number_field(label: Str, name: Literal, value: Int?, low: Int, high: Int) -> Html {
   """
     <label>{label} <input name="{name}" type="number" value="{value}" min="{low}" max="{high}" required></label>
+    """
+}
+
+fn stop_forms(zoom: Zoom) -> Html {
+  """
+    <div class="fields stops">
+    <form class="fields" method="post" action="/plan/cancel-axis?ahead={zoom.text()}">
+    <label>Axis to stop <input name="axis" required></label>
+    <button>Stop axis</button>
+    </form>
+    <form method="post" action="/plan/cancel-all?ahead={zoom.text()}"><button>Stop everything</button></form>
+    </div>
     """
 }
 
@@ -176,10 +249,13 @@ fn plan_page(request: Request, zoom: Zoom, form: Html) -> Html {
     <form method="post" action="/sign-out"><button>Sign out</button></form>
     </header>
     {form}
+    {stop_forms(zoom)}
     <nav class="note">Show the next <a href="/?ahead=2">2 s</a> · <a href="/?ahead=10">10 s</a> ·
     <a href="/?ahead=60">minute</a> · <a href="/?ahead=3600">hour</a>, or <a href="/">the whole plan</a></nav>
     <p id="offline" class="problem" role="alert" hidden>The server isn't answering, so this plan may be out of date.</p>
+    <form id="rows" method="post" action="/plan/cancel?ahead={zoom.text()}">
     <main id="plan">{current_plan(request, zoom)}</main>
+    </form>
     <script type="module" src="/plan.js"></script>
     """)
 }

@@ -82,6 +82,91 @@ test "the page says why a command was refused, and another site's form can't que
   })
 }
 
+// The address that a page's form is sent to, given some text inside that form.
+fn action_of(body: Str, inside: Str) -> Text {
+  form = body.cut_text(inside).0.split_text("<form").last() else panic("there's no such form")
+  action = form.cut_text(`action="`).1 else panic("the form has no action")
+  action.cut('"').0
+}
+
+// Sends what a browser would for a row's button.
+fn press(edit browser: BrowserClient, label: Str) -> scenarios.Reply {
+  body = browser.get("/?ahead=10").body
+  (before, after) = body.cut_text(`" aria-label="` + label + `"`)
+  expect after is not none
+  id = before.split_text(`name="id" value="`).last() else panic("the button has no value")
+  browser.post(action_of(body, label), "id={id}")
+}
+
+test "case 8: a row's button cancels or stops its command, and another open page follows" {
+  with_server(() => {
+    _ = scenes.add_operator("ann")
+    ann = log_in("ann")
+    for _ in 0..2 { _ = post_command(ann, "a", (0, 0), (6000, 3_600_000)) }
+    live = ann.stream("/plan/events")
+    expect live.read_for(3s).size == 1
+
+    var browser = signed_in_browser()
+    expect press(edit browser, "Cancel command 2").contains("1 running, 0 queued")
+    expect live.read_for(1s).size == 1
+    expect press(edit browser, "Stop command 1").status() == 200 and browser.path == "/?ahead=10"
+    expect live.read_for(1s).size == 1
+
+    plan = ann.get("/plan").body
+    finished = plan.cut_text("Recently finished").1 else panic("there's no such table")
+    expect finished.contains("<td>1</td><td>a</td><td>stopped</td>")
+    expect finished.contains("<td>2</td><td>a</td><td>canceled</td>")
+    expect finished.count("<td>ann</td><td>admin</td>") == 2
+    expect plan.count("<rect") == 1 and plan.contains("<title>#1 on a")
+    expect plan.contains("Drawing <b>0 A</b>") and not plan.contains("<button")
+  })
+}
+
+test "the page stops an axis or everything, and says so if no axis has the name" {
+  with_server(() => {
+    for axis in ["x", "x", "y", "z"] {
+      _ = post_command(log_in("admin"), axis, (0, 0), (1, 60_000))
+    }
+
+    var browser = signed_in_browser()
+    body = browser.get("/").body
+    (axis, all) = (action_of(body, "Stop axis"), action_of(body, "Stop everything"))
+    for (typed, status) in [("xx", 409), ("+", 400)] {
+      refused = browser.post(axis, "axis={typed}")
+      expect refused.status() == status and refused.contains("Not canceled: ")
+      expect refused.contains("3 running, 1 queued")
+    }
+
+    expect browser.post(axis, "axis=+X").contains("2 running, 0 queued") and browser.path == "/"
+    expect browser.post(all, "").contains("0 running, 0 queued")
+  })
+}
+
+test "a press that comes too late is told so, on a page whose forms still work" {
+  with_server(() => {
+    _ = post_command(log_in("admin"), "x", (0, 0), (1, 1000))
+    wait(2s)
+    var browser = signed_in_browser()
+    late = browser.post("/plan/cancel?ahead=10", "id=1")
+    expect late.status() == 409 and late.contains("Not canceled: that command has already finished")
+    expect browser.post(action_of(late.body, "Queue command"), form(1)).contains("1 running")
+    expect browser.path == "/?ahead=10"
+  })
+}
+
+test "neither a stranger nor another site's form can cancel anything" {
+  with_server(() => {
+    _ = post_command(log_in("admin"), "x", (0, 0), (1, 60_000))
+    var browser = signed_in_browser()
+    for path in ["/plan/cancel", "/plan/cancel-axis", "/plan/cancel-all", "/commands/1/cancel"] {
+      expect browser.post_cross_site(path, "id=1&axis=x").status() == 403
+      expect anonymous().post(path, "id=1&axis=x", :form).status() == 401
+    }
+
+    expect browser.get("/").contains("1 running")
+  })
+}
+
 // The replies to a command on `axis`, as JSON and from the form, without the plan.
 fn replies_to(client: TestClient, axis: Str) -> List<(Int, Text)> {
   as_json = post_command(client, axis, (0, 0), (1, 1))

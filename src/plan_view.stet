@@ -95,12 +95,18 @@ fn command_row(id: Int, entry: Entry) -> Html {
     <tr class="{entry.status.name}"><td>{id}</td><td>{command.axis}</td><td>{entry.status.name}</td>
     <td>{start}</td><td>{amps(command.spike_ma)} for {length(command.spike_ms)}</td>
     <td>{amps(command.running_ma)} for {length(command.duration_ms)}</td>
-    <td>{run.passed_over}</td><td>{name_of(entry.submitted_by)}</td><td>{last_cell(entry)}</td></tr>
+    <td>{run.passed_over}</td><td>{name_of(entry.submitted_by)}</td><td>{last_cell(id, entry)}</td></tr>
     """
 }
 
-fn last_cell(entry: Entry) -> Html {
-  if entry.cancellation is some(cancellation) { "{name_of(cancellation.by)}" } else { "" }
+// A button sends the form that the page has round the plan.
+fn last_cell(id: Int, entry: Entry) -> Html {
+  if entry.cancellation is some(cancellation) { return "{name_of(cancellation.by)}" }
+  if entry.status is :finished { return "" }
+  label = if entry.status is :running { "Stop" } else { "Cancel" }
+  """
+    <button id="cancel-{id}" name="id" value="{id}" aria-label="{label} command {id}">{label}</button>
+    """
 }
 
 fn name_of(by: Submitter) -> Text {

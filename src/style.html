@@ -11,12 +11,16 @@
   .problem { color: var(--alarm); font-weight: 600; }
   nav { margin-top: 16px; }
   .fields { display: flex; flex-wrap: wrap; align-items: end; gap: 10px; }
+  .stops { justify-content: space-between; margin-top: 14px; }
+  .stops button { color: var(--alarm); font-weight: 600; }
   label { display: grid; gap: 2px; }
   input, button { font: 15px system-ui, sans-serif; padding: 5px 10px; }
   input { width: 8em; }
   table { width: 100%; border-collapse: collapse; font-variant-numeric: tabular-nums; }
   th, td { padding: 3px 10px 3px 0; border-bottom: 1px solid var(--rule); text-align: left; }
   th { color: var(--faint); font-size: 13px; font-weight: 500; }
+  th:last-child, td:last-child { padding-right: 0; text-align: right; }
+  td button { width: 5.5em; padding: 1px 0; font-size: 13px; }
   tr.running { color: var(--running); font-weight: 600; }
   svg { display: block; width: 100%; }
   svg text { font-size: 12px; fill: var(--faint); }
