@@ -4,12 +4,15 @@ const offline = document.getElementById("offline");
 let events = null;
 let isLoading = false;
 let isStale = false;
+let heldUntil = 0;
+
+const pause = ms => new Promise(resolve => setTimeout(resolve, ms));
 
 async function load() {
   const response = await fetch("/plan" + location.search, { signal: AbortSignal.timeout(10000) });
   if (response.status === 401) return location.assign("/");
   if (!response.ok) throw new Error(`the server answered ${response.status}`);
-  plan.innerHTML = await response.text();
+  return response.text();
 }
 
 // One request at a time, and at most five a second, however busy the rig is.
@@ -19,11 +22,63 @@ async function refresh() {
   isLoading = true;
   while (isStale) {
     isStale = false;
-    offline.hidden = await load().then(() => true, () => false);
-    await new Promise(resolve => setTimeout(resolve, 200));
+    const html = await load().catch(() => null);
+    while (performance.now() < heldUntil) await pause(50);
+    draw(html);
+    await pause(200);
   }
   isLoading = false;
 }
+
+// The focus stays on the same command's button, and its row stays under the pointer.
+function draw(html) {
+  const focusedId = plan.querySelector(":focus")?.id;
+  const aimedId = plan.querySelector("tr:hover [id]")?.id;
+  const aimed = rowOf(aimedId);
+  const [index, box] = [aimed?.rowIndex, aimed?.getBoundingClientRect()];
+
+  offline.hidden = html !== null;
+  if (html) plan.innerHTML = html;
+  if (focusedId) document.getElementById(focusedId)?.focus({ preventScroll: true });
+  plan.style.paddingTop = plan.style.paddingBottom = "";
+  if (aimed) keepAt(box, rowOf(aimedId) ?? addGap(aimedId, index, box.height));
+}
+
+function rowOf(id) {
+  return id && document.getElementById(id)?.closest("tr");
+}
+
+// Scrolls `row` to where `box` is. The padding makes up for what the page can't scroll.
+function keepAt(box, row) {
+  const middle = ({ top, height }) => top + height / 2;
+  const drift = () => middle(row.getBoundingClientRect()) - middle(box);
+  plan.style.paddingBottom = "100vh";
+  scrollBy(0, drift());
+  plan.style.paddingTop = `${Math.max(-drift(), 0)}px`;
+}
+
+// Stands in for a row that has gone from under the pointer, so that no other button comes there.
+function addGap(id, index, height) {
+  const list = document.getElementById("unfinished");
+  const table = list.querySelector("table") ?? list.appendChild(document.createElement("table"));
+  const row = table.insertRow(Math.min(index, table.rows.length));
+  row.style.height = `${height}px`;
+  const textContent = "This command has left the list.";
+  Object.assign(row.insertCell(), { id, colSpan: 9, className: "note", textContent });
+  return row;
+}
+
+// A button that's replaced during a press never gets its click, which may come a moment after the
+// release. The hold ends by itself, in case the page never hears of a release.
+for (const name of ["pointerdown", "keydown"]) {
+  plan.addEventListener(name, () => { heldUntil = performance.now() + 10000; });
+}
+for (const name of ["pointerup", "pointercancel", "keyup", "contextmenu", "blur"]) {
+  addEventListener(name, () => { heldUntil = Math.min(heldUntil, performance.now() + 300); });
+}
+
+// By the second half of a double click, another command's button may be there.
+plan.addEventListener("click", event => { if (event.detail > 1) event.preventDefault(); });
 
 // A browser allows few connections to one server, so a hidden tab gives its stream up.
 function listen() {

@@ -41,7 +41,7 @@ pub fn render(state: State, ahead_ms: Int?) -> Html {
     <h2>Total current</h2>
     {charts.current(runs, state.limit_ma, window)}
     <h2>Running and queued</h2>
-    {command_table(unfinished.first_items(max_unfinished_rows), "")}
+    <div id="unfinished">{command_table(unfinished.first_items(max_unfinished_rows), "")}</div>
     {left_out(unfinished.size - max_unfinished_rows)}
     <h2>Recently finished</h2>
     {command_table(finished, "Canceled by")}

@@ -2,6 +2,7 @@
   :root { --ink: #1c2430; --faint: #5d6878; --rule: #dde2e9; --alarm: #c0262d;
           --queued: #9dbbe4; --running: #2563c4; --finished: #c3c9d2; --stopped: #d99a9d;
           --spike: #e8830c; }
+  html { scrollbar-gutter: stable; }
   body { font: 15px/1.45 system-ui, sans-serif; color: var(--ink); background: #fff;
          max-width: 1040px; margin: 0 auto; padding: 16px 20px 48px; }
   header { display: flex; flex-wrap: wrap; align-items: baseline; justify-content: space-between; }

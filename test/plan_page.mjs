@@ -5,6 +5,7 @@ import { spawn } from "node:child_process";
 import { once } from "node:events";
 import { setTimeout as sleep } from "node:timers/promises";
 import vm from "node:vm";
+import { Plan } from "./plan_element.mjs";
 
 const site = `http://127.0.0.1:${process.env.PORT}`;
 const password = "a long password";
@@ -74,10 +75,15 @@ async function openPage({ search = "", hidden = false } = {}) {
     elements[id] = { hidden: / hidden\b/.test(rest), innerHTML: "", form: new EventTarget() };
   }
 
+  const plan = elements.plan = new Plan(elements.offline);
   const window = new EventTarget();
-  const document = Object.assign(new EventTarget(), { hidden, getElementById: id => elements[id] ?? null });
+  const document = Object.assign(new EventTarget(), {
+    hidden,
+    getElementById: id => plan.find(id) ?? elements[id] ?? null,
+    createElement: () => plan.table,
+  });
   const page = {
-    ...elements, window, requests: [], pauses: [], timeouts: [],
+    ...elements, window, requests: [], pauses: [], timeouts: [], now: 0,
     post: (path, body) => post(cookie, path, body),
     submit: (axis, duration_ms) => page.post("/commands", { axis, spike_ma: 0, spike_ms: 0, running_ma: 1, duration_ms }),
     shows: text => elements.plan.innerHTML.includes(text),
@@ -89,6 +95,8 @@ async function openPage({ search = "", hidden = false } = {}) {
     document,
     location: { search, assign: path => { page.leftFor = path; } },
     addEventListener: window.addEventListener.bind(window),
+    performance: { now: () => page.now },
+    scrollBy: (_, pixels) => plan.scrollBy(pixels),
     setInterval: tick => { page.tick = tick; },
     setTimeout: (end, ms) => page.holdsPauses ? page.pauses.push({ end, ms }) : setImmediate(end),
     fetch: (path, options) => { page.requests.push(path); return (page.answer ?? get)(path, options); },
@@ -98,6 +106,21 @@ async function openPage({ search = "", hidden = false } = {}) {
     },
   });
   return page;
+}
+
+// Opens the page on a rig that has just one command on each of `axes`, and returns their ids too.
+async function openWithRows(axes) {
+  const page = await openPage();
+  await page.post("/cancel", { all: true });
+  for (const axis of axes) await page.submit(axis, 3_600_000);
+  await until(() => page.shows(`${axes.length} running, 0 queued`) && page.shows(`<td>${axes.at(-1)}</td>`));
+  return [page, page.plan.rows.map(row => row.control.id.replace("cancel-", ""))];
+}
+
+// Cancels a command as another operator would, and waits until the page has drawn that.
+async function cancelElsewhere(page, id) {
+  await page.post(`/commands/${id}/cancel`, {});
+  await until(() => !page.shows(`"cancel-${id}"`));
 }
 
 const tests = {
@@ -198,6 +221,72 @@ const tests = {
     assert.equal(page.queue.disabled, true);
     page.window.dispatchEvent(new Event("pageshow"));
     assert.equal(page.queue.disabled, false);
+  },
+
+  async "a button isn't replaced while it's pressed, or before its click has come"() {
+    for (const [press, release] of [["pointerdown", "pointerup"], ["keydown", "keyup"], ["pointerdown", "lost"]]) {
+      const [page, [first]] = await openWithRows(["a", `${press} ${release}`]);
+      const rows = page.plan.rows;
+      page.plan.dispatchEvent(new Event(press));
+      await page.post(`/commands/${first}/cancel`, {});
+      page.now += 5000;
+      await sleep(200);
+      page.window.dispatchEvent(new Event(release));
+      page.now += 100;
+      await sleep(50);
+      assert.equal(page.plan.rows, rows);
+
+      page.now += release === "lost" ? 5000 : 200;
+      await until(() => page.shows("1 running, 0 queued"));
+    }
+  },
+
+  async "the button under the pointer stays there, whatever comes or goes above it"() {
+    const [page, [first, second, aimed]] = await openWithRows(["a", "b", "c", "d"]);
+    page.plan.pointAt(`cancel-${aimed}`);
+    for (const change of [
+      () => cancelElsewhere(page, first),
+      async () => { await page.submit("new lane", 3_600_000); await until(() => page.shows("new lane")); },
+      () => cancelElsewhere(page, second),
+      async () => { page.answer = Promise.reject.bind(Promise); page.tick(); await until(() => !page.offline.hidden); },
+    ]) {
+      await change();
+      assert.equal(page.plan.buttonUnderPointer(), `cancel-${aimed}`);
+    }
+
+    page.plan.pointerY = null;
+    page.answer = null;
+    page.tick();
+    await until(() => !page.plan.style.paddingTop && !page.plan.style.paddingBottom);
+  },
+
+  async "no other button takes the place of one that goes from under the pointer"() {
+    const [page, [aimed, other]] = await openWithRows(["e", "f"]);
+    page.plan.pointAt(`cancel-${aimed}`);
+    for (const id of [aimed, other]) {
+      await cancelElsewhere(page, id);
+      assert.equal(page.plan.buttonUnderPointer(), undefined);
+    }
+
+    await page.submit("e", 3_600_000);
+    await until(() => page.shows("1 running, 0 queued"));
+    assert.equal(page.plan.buttonUnderPointer(), undefined);
+    assert.equal(page.plan.querySelector("tr:hover [id]").id, `cancel-${aimed}`);
+  },
+
+  async "the focus stays with its command, and doesn't pass to another"() {
+    const [page, [first, focused]] = await openWithRows(["g", "h", "i"]);
+    page.plan.find(`cancel-${focused}`).focus();
+    await cancelElsewhere(page, first);
+    assert.equal(page.plan.querySelector(":focus").id, `cancel-${focused}`);
+    await cancelElsewhere(page, focused);
+    assert.equal(page.plan.querySelector(":focus"), null);
+  },
+
+  async "the second half of a double click presses nothing"() {
+    const page = await openPage({ hidden: true });
+    const isPressed = detail => page.plan.dispatchEvent(Object.assign(new Event("click", { cancelable: true }), { detail }));
+    assert.deepEqual([0, 1, 2].map(isPressed), [true, true, false]);
   },
 };
 
