@@ -1,7 +1,7 @@
 // Canceling and stopping commands through the JSON routes. The cases are the ticket's.
 import tasks
 import server/scenarios {
-  Reply, TestClient, anonymous, kill, move_clock, set_disk_fault, start, wait,
+  Reply, TestClient, anonymous, kill, move_clock, power_loss, set_disk_fault, start, wait,
 }
 import ./scenes {
   add_operator, create_key, log_in, post_command, script_with, time_at, with_server,
@@ -286,5 +286,39 @@ test "no other body cancels anything, and nor does a stranger" {
     expect admin.post("/cancel", "all=true", :form).status() == 400
     expect anonymous().post("/cancel", `{"all": true}`).status() == 401
     expect status(admin, 1) == "running"
+  })
+}
+
+test "callers who cancel and submit at the same time leave no overlap, and no gap" {
+  with_server(() => {
+    admin = log_in("admin")
+    for axis in ["a", "b", "c"] { send(admin, axis, 6000, 3_600_000) }
+    _ = simulate(only: [], () => tasks.map_index(3, i => match i {
+      0 => cancel(admin, 1)
+      1 => admin.post("/cancel", `{"axis": "b"}`)
+      else => post_command(admin, "d", (0, 0), (6000, 3_600_000))
+    }))
+
+    expect listed(admin, "/commands") == [3, 4] and status(admin, 3) == "running"
+    expect start_of(admin, 3) == max(end_of(admin, 1), time_of(admin, 2, "canceled_at"))
+    expect start_of(admin, 4) == end_of(admin, 3)
+  })
+}
+
+// This runs many times, with a crash, a power loss or a bad disk at each write and sync in turn.
+test "whatever fails, a cancel and its moves are saved together, and are kept once I'm told" {
+  set_time_limit(120s)
+  with_server(() => {
+    admin = log_in("admin")
+    send(admin, "a", 6000, 3_600_000, count: 2)
+    send(admin, "b", 6000, 3_600_000, count: 2)
+    before = admin.get("/commands").body
+    reply = simulate(() => admin.post("/cancel", `{"axis": "a"}`))
+    power_loss()
+    start([])
+
+    if reply.end is not :status(200) and admin.get("/commands").body == before { return }
+    expect [1, 2, 3, 4].map(id => status(admin, id)) == ["stopped", "canceled", "running", "queued"]
+    expect start_of(admin, 3) == end_of(admin, 1) and start_of(admin, 4) == end_of(admin, 3)
   })
 }

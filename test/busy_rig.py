@@ -1,5 +1,6 @@
 #!/usr/bin/env python3
-"""Runs the built server in real time, and then with a long queue, which has to survive a kill.
+"""Runs the built server in real time, and then with a long queue, which has to survive a kill
+and move up quickly after a cancel.
 
 The plan that it reports is checked against the spec here, with none of the server's code.
 An argument sets the number of commands.
@@ -65,16 +66,24 @@ def whole_queue(headers):
     return entries
 
 
-def check_plan(entries):
+def check_passes(entries):
+    """For a plan in which nothing was canceled, since replies don't show a turn that has moved."""
     starts = [start_ms(entry) for entry in entries]
-    changes, axis_free = Counter(), {}
+    axis_free = {}
     for i, (entry, at) in enumerate(zip(entries, starts)):
         asked = entry["command"]
-        assert at >= axis_free.get(asked["axis"], 0), ("out of order", entry)
         turn = max(ms(entry["submitted_at"]), axis_free.get(asked["axis"], 0))
         axis_free[asked["axis"]] = at + asked["duration_ms"]
         passes = sum(turn <= later < at for later in starts[i + 1:])
         assert passes == entry["passed_over"] <= MAX_PASSES, ("passed over", passes, entry)
+
+
+def check_plan(entries):
+    changes, axis_free = Counter(), {}
+    for entry in entries:
+        asked, at = entry["command"], start_ms(entry)
+        assert at >= axis_free.get(asked["axis"], 0), ("out of order", entry)
+        axis_free[asked["axis"]] = at + asked["duration_ms"]
 
         # Here every spike is shorter than its command, and higher than its running current.
         changes[at] += asked["spike_ma"]
@@ -110,6 +119,26 @@ def fill_queue(script):
     return {entry["id"]: entry["starts_at"] for entry in accepted}
 
 
+def check_cancel(script, path, body, entries):
+    """Returns the queue as the cancel left it."""
+    began = time.monotonic()
+    reply, _ = call(script, path, body)
+    assert time.monotonic() - began < 5, (path, "was slow")
+    gone = set(reply["canceled"] if "canceled" in reply else [reply["id"]])
+    was = {entry["id"]: start_ms(entry) for entry in entries if entry["id"] not in gone}
+    left = whole_queue(script)
+    assert gone and [entry["id"] for entry in left] == list(was)
+    assert all(start_ms(entry) <= was[entry["id"]] for entry in left), "a start got later"
+    check_plan(left)
+    return left
+
+
+def crash_and_restart(server):
+    server.kill()
+    server.wait()
+    return start()
+
+
 server = start()
 try:
     _, headers = call({}, "/login", {"name": "admin", "password": PASSWORD})
@@ -119,13 +148,20 @@ try:
     check_real_time(script)
     promised = fill_queue(script)
 
-    server.kill()
-    server.wait()
-    server = start()
+    server = crash_and_restart(server)
     entries = whole_queue(script)
     assert {entry["id"]: entry["starts_at"] for entry in entries} == promised
     check_plan(entries)
+    check_passes(entries)
     assert f"{QUEUE_SIZE - 500:,} later commands" in call(operator, "/")[0]
+
+    entries = check_cancel(script, "/cancel", {"axis": entries[0]["command"]["axis"]}, entries)
+    entries = check_cancel(script, f"/commands/{entries[0]['id']}/cancel", {}, entries)
+    assert any(entry["starts_at"] != promised[entry["id"]] for entry in entries), "nothing moved up"
+    server = crash_and_restart(server)
+    assert whole_queue(script) == entries
+    assert check_cancel(script, "/cancel", {"all": True}, entries) == []
+    assert "Drawing <b>0 A</b>" in call(operator, "/")[0]
 
     server.terminate()
     assert server.wait(20) == 0
