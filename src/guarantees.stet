@@ -27,17 +27,30 @@ pub spec fn is_doing(run: Run, status: Status, at: Int) -> Bool {
   }
 }
 
+// Whether a command has left the queue by `at`, in the way that its status says.
+pub spec fn has_left(entry: Entry, at: Int) -> Bool {
+  cancellation =
+    entry.cancellation else return entry.status is :finished and over_at(entry.run) <= at
+  cancellation.at <= at
+    and cancellation.at < over_at(entry.run)
+    and if cancellation.at < entry.run.start {
+      entry.status is :canceled
+    } else {
+      entry.status is :stopped
+    }
+}
+
 // Each command's status is true at the rig's time, and it's in the table for that status.
 pub spec fn has_true_statuses(state: State) -> Bool {
   every id: Int {
     if state.queue.row(id) is some(entry) {
-      is_doing(entry.run, entry.status, state.rig_time) and entry.status is not :finished
+      is_doing(entry.run, entry.status, state.rig_time)
+        and entry.status is not :finished
+        and entry.cancellation is none
     }
   }
     and every id: Int {
-      if state.finished.row(id) is some(entry) {
-        is_doing(entry.run, entry.status, state.rig_time) and entry.status is :finished
-      }
+      if state.finished.row(id) is some(entry) { has_left(entry, state.rig_time) }
     }
 }
 
@@ -83,9 +96,14 @@ pub spec fn keeps_axes_in_order(state: State) -> Bool {
   }
 }
 
-// What one change may do to a valid rig. A change that queued several commands would need the last
-// three parts to cover them all.
+// What one change may do to a valid rig.
 pub spec fn follows(after: State, before: State) -> Bool {
+  keeps_to_plan(after, before) or is_cancel(after, before)
+}
+
+// A change that cancels nothing. One that queued several commands would need the last three parts
+// to cover them all.
+pub spec fn keeps_to_plan(after: State, before: State) -> Bool {
   after.rig_time >= before.rig_time
     and keeps_promises(after, before)
     and keeps_history(after, before)
@@ -101,6 +119,7 @@ pub spec fn is_as_promised(entry: Entry, was: Entry) -> Bool {
     and entry.run.turn == was.run.turn
     and entry.submitted_at == was.submitted_at
     and entry.submitted_by == was.submitted_by
+    and entry.cancellation == was.cancellation
 }
 
 // A command keeps its start, and stays in the queue until it's over.
@@ -175,6 +194,65 @@ spec fn counts_passes(after: State, before: State) -> Bool {
   }
 }
 
+// A change that really cancels or stops something, at the rig's time, and queues nothing.
+pub spec fn is_cancel(after: State, before: State) -> Bool {
+  after.rig_time >= before.rig_time
+    and after.submitted == before.submitted
+    and (any id: Int {
+      before.queue.row(id) is not none and is_canceled_now(after, id)
+    })
+    and only_moves_up(after, before)
+    and keeps_history_of_cancel(after, before)
+}
+
+pub spec fn is_canceled_now(state: State, id: Int) -> Bool {
+  state.finished.row(id) is some(entry)
+    and entry.cancellation is some(cancellation)
+    and cancellation.at == state.rig_time
+}
+
+pub spec fn is_same_request(entry: Entry, was: Entry) -> Bool {
+  entry.run.command == was.run.command
+    and entry.submitted_at == was.submitted_at
+    and entry.submitted_by == was.submitted_by
+}
+
+// A running command stays as it is. A queued one's start and turn may come earlier, as far as
+// `now`.
+pub spec fn has_moved_up(run: Run, was: Run, now: Int) -> Bool {
+  if was.start <= now { return run == was }
+  run.command == was.command
+    and run.axis_key == was.axis_key
+    and now <= run.start <= was.start
+    and min(now, was.turn) <= run.turn <= was.turn
+}
+
+// A command stays in the queue until it's over or canceled, and none joins it.
+pub spec fn only_moves_up(after: State, before: State) -> Bool {
+  every id: Int {
+    if after.queue.row(id) is some(entry) {
+      before.queue.row(id) is some(was)
+        and is_same_request(entry, was)
+        and has_moved_up(entry.run, was.run, after.rig_time)
+    } else if before.queue.row(id) is some(was) {
+      over_at(was.run) <= after.rig_time or is_canceled_now(after, id)
+    }
+  }
+}
+
+// A command leaves the queue with its run as it stood, and one that had left isn't edited.
+pub spec fn keeps_history_of_cancel(after: State, before: State) -> Bool {
+  every id: Int {
+    if after.finished.row(id) is some(entry) {
+      (before.queue.row(id) else before.finished.row(id)) is some(was)
+        and is_same_request(entry, was)
+        and entry.run == was.run
+        and (entry.cancellation == was.cancellation
+          or (before.queue.row(id) is not none and is_canceled_now(after, id)))
+    }
+  }
+}
+
 pub spec fn is_over_limit(command: Command, limit_ma: Int) -> Bool {
   any at: Int { drawn(command, 0, at) > limit_ma }
 }
@@ -220,11 +298,39 @@ pub proof fn no_motor_is_driven_twice(state: State, one: Int, other: Int, at: In
   }
 }
 
-// Nor does a motor draw current while its command is shown as queued or finished.
+// What a command draws, allowing for a cancel.
+pub spec fn drawn_by(entry: Entry, at: Int) -> Int {
+  is_cut_off = entry.cancellation is some(cancellation) and cancellation.at <= at
+  if is_cut_off { 0 } else { drawn(entry.run.command, entry.run.start, at) }
+}
+
+// Nor does a motor draw current while its command is shown as anything but running.
 pub proof fn only_running_commands_draw(state: State, id: Int) {
   require is_valid(state)
   claim if (state.queue.row(id) else state.finished.row(id)) is some(entry) {
-    entry.status is :running or drawn(entry.run.command, entry.run.start, state.rig_time) == 0
+    entry.status is :running or drawn_by(entry, state.rig_time) == 0
+  }
+}
+
+// Nor does a command that has left the queue come back, or have its cancel undone or put off.
+pub proof fn a_cancel_is_final(after: State, before: State, id: Int) {
+  require is_valid(before), follows(after, before)
+  require id <= before.submitted and before.queue.row(id) is none
+  claim id <= after.submitted and after.queue.row(id) is none
+  claim if after.finished.row(id) is some(entry) {
+    before.finished.row(id) is some(was) and entry.cancellation == was.cancellation
+  }
+}
+
+// Nor is a command that nobody cancels put off, cut short or dropped.
+pub proof fn no_command_is_put_off(after: State, before: State, id: Int) {
+  require follows(after, before)
+  claim if before.queue.row(id) is some(was) and not is_canceled_now(after, id) {
+    if after.queue.row(id) is some(entry) {
+      entry.run.command == was.run.command and entry.run.start <= was.run.start
+    } else {
+      over_at(was.run) <= after.rig_time
+    }
   }
 }
 

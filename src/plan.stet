@@ -3,7 +3,7 @@
 // milliseconds since 1970.
 import ./command { Command, Milliamps, Run, max_passes }
 import ./guarantees { over_at }
-import ./supply { Span, drawn, end_of, total_drawn }
+import ./supply { Span, drawn, end_of, is_profile, total_drawn }
 
 // The command would overload the supply with nothing else running.
 pub data OverLimit { needs_ma: Int, limit_ma: Int }
@@ -13,13 +13,13 @@ pub fn check_limit(command: Command, limit_ma: Milliamps) {
 }
 
 // Whether the supply can carry `command` from `start`, on top of `runs`.
-spec fn fits(runs: [Run], command: Command, start: Int, limit_ma: Int) -> Bool {
+pub spec fn fits(runs: [Run], command: Command, start: Int, limit_ma: Int) -> Bool {
   every at in start..start + max(command.spike_ms, command.duration_ms) {
     total_drawn(runs, at) + drawn(command, start, at) <= limit_ma
   }
 }
 
-spec fn is_within_limit(runs: [Run], from: Int, limit_ma: Int) -> Bool {
+pub spec fn is_within_limit(runs: [Run], from: Int, limit_ma: Int) -> Bool {
   every at: Int {
     if at >= from { total_drawn(runs, at) <= limit_ma }
   }
@@ -129,7 +129,7 @@ fn turn_of(runs: [Run], command: Command, now: Int) -> Int {
 // doesn't include `to`.
 pub data Closed { from: Int, to: Int }
 
-spec fn is_in(stretches: [Closed], at: Int) -> Bool {
+pub spec fn is_in(stretches: [Closed], at: Int) -> Bool {
   any stretch in stretches { stretch.from <= at < stretch.to }
 }
 
@@ -137,7 +137,7 @@ spec fn is_closed(runs: [Run], at: Int) -> Bool {
   any run in runs { run.passed_over >= 10 and passes(at, run) }
 }
 
-spec fn is_in_order(stretches: [Closed]) -> Bool {
+pub spec fn is_in_order(stretches: [Closed]) -> Bool {
   every j in 0..stretches.size {
     every i in 0..j { stretches[i].from <= stretches[j].from }
   }
@@ -204,11 +204,19 @@ pub fn first_fit(
   limit_ma: Milliamps,
   runs: ProofOnly<List<Run>>,
 ) -> Int {
+  spec origin = if spans.size == 0 { from } else { spans[0].from }
+  proved require origin <= from and is_profile(spans, runs, origin)
+  proved require is_in_order(closed) and command.peak_ma() <= limit_ma
+  claim result >= from and fits(runs, command, result, limit_ma) and not is_in(closed, result)
+  claim every earlier in from..result {
+    not fits(runs, command, earlier, limit_ma) or is_in(closed, earlier)
+  }
+
   var behind = 0
   var start = first_open(closed, edit behind, from)
   for done, span in spans {
     invariant from <= start
-    invariant every at in start..end_of(spans[..done], from) {
+    invariant every at in start..end_of(spans[..done], origin) {
       if at < start + command.length_ms() {
         total_drawn(runs, at) + drawn(command, start, at) <= limit_ma
       }

@@ -30,6 +30,13 @@ pub spec fn traces(spans: [Span], runs: [Run], from: Int) -> Bool {
   }
 }
 
+// Whether `spans` also go on for as long as `runs` draw anything.
+pub spec fn is_profile(spans: [Span], runs: [Run], from: Int) -> Bool {
+  traces(spans, runs, from) and every at: Int {
+    if at >= end_of(spans, from) { total_drawn(runs, at) == 0 }
+  }
+}
+
 // A rise or a fall in the total current.
 data Step { at: Int, change_ma: Int }
 
@@ -56,10 +63,7 @@ fn steps_of(runs: [Run]) -> List<Step> {
 
 // The total current from `from` until the last run ends.
 pub fn profile(runs: [Run], from: Int) -> List<Span> {
-  claim traces(result, runs, from)
-  claim every at: Int {
-    if at >= end_of(result, from) { total_drawn(runs, at) == 0 }
-  }
+  claim is_profile(result, runs, from)
 
   var steps = steps_of(runs)
   steps.sort_by_int(step => step.at)
@@ -93,19 +97,68 @@ proof fn only_steps_so_far_count(steps: [Step], done: Int, at: Int) {
   claim total_after(steps, at) == steps[..done].sum(step => step.change_ma)
 }
 
-// Adds `run` to a profile that begins at `from`, which is much quicker than making it again.
-pub fn add(edit spans: List<Span>, from: Int, run: Run) {
+// Adds `run` to the profile of `runs`, which is much quicker than making it again.
+pub fn add(edit spans: List<Span>, from: Int, run: Run, runs: ProofOnly<List<Run>>) {
+  proved require is_profile(spans, runs, from)
+  claim is_profile(spans, runs + [run], from)
+
   command = run.command
-  first = split_at(edit spans, from, run.start)
-  _ = split_at(edit spans, from, run.start + min(command.spike_ms, command.duration_ms))
-  end = split_at(edit spans, from, run.end())
+  first = split_at(edit spans, from, run.start, runs)
+  _ = split_at(edit spans, from, run.start + min(command.spike_ms, command.duration_ms), runs)
+  end = split_at(edit spans, from, run.end(), runs)
+  spec split = spans
+  prove every i in 0..split.size {
+    every at in split[i].from..split[i].to {
+      drawn(command, run.start, at)
+        == if first <= i < end { drawn(command, run.start, split[i].from) } else { 0 }
+    }
+  }
+
   for i in first..end {
+    invariant spans.size == split.size
+    invariant every j in 0..spans.size {
+      spans[j].from == split[j].from
+        and spans[j].to == split[j].to
+        and spans[j].total_ma
+          == split[j].total_ma
+            + (if first <= j < i { drawn(command, run.start, split[j].from) } else { 0 })
+    }
+
     spans[i].total_ma += command.draw_after(spans[i].from - run.start)
+  }
+
+  prove every at: Int {
+    total_drawn(runs + [run], at) == total_drawn(runs, at) + drawn(command, run.start, at)
+  }
+}
+
+// Whether the spans reach `at`, with the first `before` of them before it, and the rest after it.
+spec fn is_split_at(spans: [Span], from: Int, at: Int, before: Int) -> Bool {
+  0 <= before <= spans.size and end_of(spans, from) >= at and every i in 0..spans.size {
+    if i < before { spans[i].to <= at } else { spans[i].from >= at }
+  }
+}
+
+proof fn spans_are_in_order(spans: [Span], runs: [Run], from: Int) {
+  require traces(spans, runs, from)
+  claim every j in 0..spans.size {
+    every i in 0..j { spans[i].to <= spans[j].from }
   }
 }
 
 // Makes the spans reach `at`, with none across it, and returns how many are before it.
-fn split_at(edit spans: List<Span>, from: Int, at: Int) -> Int {
+fn split_at(edit spans: List<Span>, from: Int, at: Int, runs: ProofOnly<List<Run>>) -> Int {
+  proved require is_profile(spans, runs, from)
+  claim is_profile(spans, runs, from) and is_split_at(spans, from, at, result)
+  claim every earlier: Int {
+    every count: Int {
+      if earlier <= at and is_split_at(old spans, from, earlier, count) {
+        is_split_at(spans, from, earlier, count)
+      }
+    }
+  }
+
+  proof spans_are_in_order(spans, runs, from)
   before = spans.partition_point(span => span.to <= at)
   next = spans.get(before) else {
     end = spans.last()?.to else from

@@ -45,8 +45,8 @@ test "adding runs one at a time gives the profile of them all" (shapes: [Shape; 
       (shape.spike.0, shape.spike.1),
       (shape.running.0, shape.running.1 + 1),
     )
+    add(edit spans, from, run, proof_only(runs))
     runs.push(run)
-    add(edit spans, from, run)
     expect spans == profile(runs, from)
   }
 }
