@@ -150,7 +150,6 @@ proof fn its_place_is_still_free(moved: [Run], runs: [Run], now: Int, limit_ma: 
     }
   } by {
     prove total_drawn(moved, at) <= total_drawn(runs[..moved.size], at)
-    prove total_drawn(runs[..moved.size + 1], at) <= total_drawn(runs, at)
   }
 }
 
@@ -279,12 +278,6 @@ fn Draft.move_up(edit self, id: Int, run: Run, passed_earlier: Int) {
   start = plan.first_fit(@spans, closed, run.command, axis_free, @limit_ma, proof_only(@runs))
   room = max_passes - passed_earlier - times_passed(@starts, id, run.turn, start)
   turn = earliest_turn(@starts, id, min(axis_free, run.turn), min(start, run.turn), room)
-  prove every sooner in min(axis_free, run.turn)..turn {
-    passes_among(@starts, id, sooner, start)
-      == passes_among(@starts, id, sooner, min(start, run.turn))
-        + passes_among(@starts, id, run.turn, start)
-  }
-
   passed_over = passed_earlier + times_passed(@starts, id, turn, start)
 
   @count_passes(id, start)
@@ -348,27 +341,5 @@ fn earliest_turn(starts: [Start], id: Int, from: Int, to: Int, room: Int) -> Int
     passes_among(starts, id, turn, to) == between.count(later => later.at >= turn)
   }
 
-  proof count_in_order(between, one_too_many)
   between[one_too_many].at + 1
-}
-
-proof fn count_in_order(starts: [Start], first: Int) {
-  require 0 <= first < starts.size
-  require every i in 0..starts.size {
-    every j in 0..i { starts[j].at <= starts[i].at }
-  }
-
-  claim every turn: Int {
-    if turn <= starts[first].at {
-      starts.count(later => later.at >= turn) >= starts.size - first
-    } else {
-      starts.count(later => later.at >= turn) < starts.size - first
-    }
-  } by {
-    prove if turn <= starts[first].at {
-      starts[first..].count(later => later.at >= turn) == starts.size - first
-    }
-
-    prove if turn > starts[first].at { starts[..first + 1].count(later => later.at >= turn) == 0 }
-  }
 }

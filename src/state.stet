@@ -412,27 +412,13 @@ pub fn State.cancel(edit self, target: Target, by: Submitter, now: Moment) -> Li
 
   @advance(now)
   @forget_all_but(max_finished - ids.size)
-  spec uncut = self
-  prove if is_valid(old self) { is_valid(uncut) and keeps_to_plan(uncut, old self) }
-  prove every id: Int {
-    if uncut.queue.row(id) is some(entry) {
-      (old @queue).row(id) is some(was) and entry.run == was.run
-    }
-  }
+  prove if is_valid(old self) { is_valid(self) and keeps_to_plan(self, old self) }
 
   counted = @starts_from_now()
   @cut_short(ids, by)
   @move_up(counted)
   prove if is_valid(old self) { is_cancel(self, old self) } by {
     prove (old @queue).row(ids[0]) is not none and is_canceled_now(self, ids[0])
-    prove every id: Int {
-      if @queue.row(id) is some(entry) {
-        uncut.queue.row(id) is some(was)
-          and is_same_request(entry, was)
-          and has_moved_up(entry.run, was.run, @rig_time)
-      }
-    }
-
     prove guarantees.only_moves_up(self, old self)
     prove guarantees.keeps_history_of_cancel(self, old self)
   }

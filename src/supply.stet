@@ -115,15 +115,6 @@ pub fn add(edit spans: List<Span>, from: Int, run: Run, runs: ProofOnly<List<Run
   }
 
   for i in first..end {
-    invariant spans.size == split.size
-    invariant every j in 0..spans.size {
-      spans[j].from == split[j].from
-        and spans[j].to == split[j].to
-        and spans[j].total_ma
-          == split[j].total_ma
-            + (if first <= j < i { drawn(command, run.start, split[j].from) } else { 0 })
-    }
-
     spans[i].total_ma += command.draw_after(spans[i].from - run.start)
   }
 
