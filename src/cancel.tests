@@ -322,3 +322,14 @@ test "whatever fails, a cancel and its moves are saved together, and are kept on
     expect start_of(admin, 3) == end_of(admin, 1) and start_of(admin, 4) == end_of(admin, 3)
   })
 }
+
+test "open pages are told of a start and an end at the times that they've moved to" {
+  with_server(() => {
+    admin = log_in("admin")
+    send(admin, "a", 6000, 3_600_000)
+    send(admin, "a", 6000, 5000, count: 2)
+    _ = cancel(admin, 1)
+    live = admin.stream("/plan/events")
+    expect [4s, 2s, 3s, 2s].map(time => live.read_for(time).size) == [1, 1, 0, 1]
+  })
+}
