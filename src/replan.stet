@@ -219,12 +219,10 @@ fn Draft.add(edit self, id: Int, run: Run) {
     total_drawn(@runs, at) == total_drawn(old @runs, at) + drawn(run.command, run.start, at)
   }
 
-  claim if (old self).has_axis_ends() and not (old self).is_axis_busy(run.axis_key, run.start) {
-    @has_axis_ends()
-  }
+  claim if (old self).has_axis_ends() { @has_axis_ends() }
 
   supply.add(edit @spans, @now, run, proof_only(@runs))
-  @axis_ends[run.axis_key] = run.end()
+  @axis_ends[run.axis_key] = max(run.end(), @axis_ends.get(run.axis_key) else run.end())
   @ids.push(id)
   @runs.push(run)
 }
@@ -234,6 +232,8 @@ fn Draft.move_up(edit self, id: Int, run: Run, passed_earlier: Int) {
   require run.command.peak_ma() <= @limit_ma
   proved require @is_sound()
   spec size = (old @runs).size
+  spec was_safe =
+    (old self).has_axis_ends() and (old self).has_room_for(run) and run.start >= old @now
   claim @is_sound() and @ids == old @ids + [id] and @now == old @now and @limit_ma == old @limit_ma
   claim @runs[size].command == run.command and @runs[size].axis_key == run.axis_key
   claim @runs[size].start >= @now and min(@now, run.turn) <= @runs[size].turn <= run.turn
@@ -244,7 +244,7 @@ fn Draft.move_up(edit self, id: Int, run: Run, passed_earlier: Int) {
   }
 
   claim if is_within_limit(old @runs, @now, @limit_ma) { is_within_limit(@runs, @now, @limit_ma) }
-  claim if (old self).has_axis_ends() {
+  claim if was_safe {
     @has_axis_ends() and not (old self).is_axis_busy(run.axis_key, @runs[size].start)
   }
 
@@ -252,7 +252,7 @@ fn Draft.move_up(edit self, id: Int, run: Run, passed_earlier: Int) {
   claim @starts == old @starts + [Start { id, at: @runs[size].start }]
   claim @runs[size].passed_over
     == passed_earlier + passes_among(@starts, id, @runs[size].turn, @runs[size].start)
-  claim if (old self).has_axis_ends() {
+  claim if was_safe {
     (@runs[size].turn == run.turn or not (old self).is_axis_busy(run.axis_key, @runs[size].turn))
       and every sooner in @now..@runs[size].turn {
         (old self).is_axis_busy(run.axis_key, sooner)
@@ -261,7 +261,7 @@ fn Draft.move_up(edit self, id: Int, run: Run, passed_earlier: Int) {
   }
 
   // It waits no longer than it has to.
-  claim if (old self).has_axis_ends() {
+  claim if was_safe {
     every sooner in @now..@runs[size].start {
       not fits(old @runs, run.command, sooner, @limit_ma)
         or (old self).is_axis_busy(run.axis_key, sooner)
@@ -269,11 +269,11 @@ fn Draft.move_up(edit self, id: Int, run: Run, passed_earlier: Int) {
     }
   }
 
-  claim if (old self).has_axis_ends() and (old self).has_room_for(run) and run.start >= @now {
-    @runs[size].start <= run.start
-  }
+  claim if was_safe { @runs[size].start <= run.start }
 
-  axis_free = max(@now, @axis_ends.get(run.axis_key) else @now)
+  // An upgrade of the axis keys can leave two commands side by side on one axis. Their starts were
+  // promised, so neither is put off.
+  axis_free = max(@now, min(@axis_ends.get(run.axis_key) else @now, run.start))
   closed = @closed_to(id)
   start = plan.first_fit(@spans, closed, run.command, axis_free, @limit_ma, proof_only(@runs))
   room = max_passes - passed_earlier - times_passed(@starts, id, run.turn, start)

@@ -61,7 +61,8 @@ fn enforce_moves(before: State, after: State, edit tx: Tx) {
   tx.guard_rule("no cancel is made in the past", now >= tx.now.ms())
   peak_ma = supply.peak_ma(after.unfinished_runs(), now)
   tx.guard_rule("the supply is never overloaded", peak_ma <= after.limit_ma)
-  tx.guard_rule("an axis runs its commands in order", has_axes_in_order(after))
+  keeps_order = out_of_order(before).has_all(out_of_order(after))
+  tx.guard_rule("an axis runs its commands in order", keeps_order)
 
   just_left = after.finished.all_by(it => it.end).from(now).to_list()
   stopped = just_left.filter(((_, entry)) => entry.status is :stopped)
@@ -128,13 +129,17 @@ fn waits_for_its_axis(state: State, id: Int, entry: Entry) -> Bool {
     and earlier.all(row => row.value().run.end() <= entry.run.start)
 }
 
-fn has_axes_in_order(state: State) -> Bool {
-  var ends = Map<Text, Int>()
-  for run in state.unfinished_runs() {
-    if ends.put(run.axis_key, run.end()) is some(end) and run.start < end { return false }
+// The commands that start before an earlier one on their axis ends. An upgrade may have left some.
+fn out_of_order(state: State) -> Set<Int> {
+  var ids = Set<Int>(), ends = Map<Text, Int>()
+  for (id, entry) in state.queue.all().to_list() {
+    run = entry.run
+    edit end = ends.get_or_insert(run.axis_key, run.start)
+    if run.start < end { ids.add(id) }
+    end = max(end, run.end())
   }
 
-  true
+  ids
 }
 
 fn has_true_turn(state: State, id: Int, entry: Entry) -> Bool {

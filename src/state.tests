@@ -298,6 +298,34 @@ test "the safeguards refuse a move without a cancel, and a cancel behind the clo
     == "no cancel is made in the past"
 }
 
+// An upgrade gave some names one axis key, after their commands had been planned side by side.
+test "saved commands that overlap on one axis don't prevent a cancel, and none gets later" {
+  var before = rig()
+  for (axis, running_ma, duration_ms) in [
+    ("z", 6, 30),
+    ("x", 1, 100),
+    ("x1", 1, 60),
+    ("x2", 6, 20),
+    ("x", 1, 5),
+    ("w", 1, 99),
+  ] {
+    _ = before.submit(steady(axis, running_ma, duration_ms), ann, at(0))
+  }
+
+  for id in 1..=6 {
+    _ = before.queue.update(id, entry => {
+      entry.run.turn = 0
+      entry.run.passed_over = [0, 0, 0, 1, 1, 0][id - 1]
+      if id is 3 | 4 { entry.run.axis_key = "x" }
+    })
+  }
+
+  expect rule_broken_from(before, 10, "ann", state => {
+    _ = state.cancel(:one(1), ann, at(10))
+    expect state.unfinished_runs().map(run => run.start) == [0, 0, 30, 100, 0]
+  }) is none
+}
+
 test "the safeguards refuse to put a canceled command back in the queue" {
   var before = busy_rig()
   queued = before.find(2) else panic("it's queued")
