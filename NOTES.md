@@ -72,6 +72,11 @@ None.
 - The page's tables show the next 100 commands and the last 20 finished. Its timeline shows the next
   500, and looks back over 200 at most, not counting canceled ones. The current chart counts every
   command in view, and each of its pixels shows the peak of that stretch of time.
+- While a row's button is pressed, the page holds its refresh, for 10 s at most. A refresh keeps the
+  row that's under the pointer in place, and leaves a gap if that row has gone. The second half of a
+  double click is ignored.
+- The page stops an axis by its typed name, and says so if nothing is queued or running on it. No
+  button asks for confirmation.
 - The pictures show a stopped command up to its stop, and a canceled one not at all.
 - Each lane of the timeline has its axis's whole name above its bars, in lower case and without
   invisible characters. A bar's tooltip has the name as it was typed.

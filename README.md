@@ -9,9 +9,9 @@ commands before it. A live page shows the timeline and the current drawn.
     stet build
     SUPPLY_LIMIT_MA=10000 ADMIN_NAME=admin ADMIN_PASSWORD='a long password' tmp/main
 
-Open http://127.0.0.1:8080 and sign in, to watch the plan and queue commands. `SUPPLY_LIMIT_MA` is
-always needed, and the admin's two settings only to add an admin. `HOST`, `PORT` and `DATA` (a
-folder, `data` by default) are optional.
+Open http://127.0.0.1:8080 and sign in, to watch the plan, and to queue and cancel commands.
+`SUPPLY_LIMIT_MA` is always needed, and the admin's two settings only to add an admin. `HOST`, `PORT`
+and `DATA` (a folder, `data` by default) are optional.
 
 To give a script a key, log in and ask for one. It's shown only once.
 
@@ -30,12 +30,34 @@ The reply has the command's `id`, `status` (`queued`, `running` or `finished`), 
 | Route | Who | Does |
 |-|-|-|
 | `POST /commands` | operator, script | Queues a command |
+| `POST /commands/:id/cancel` | operator, script | Cancels or stops one, whoever sent it |
+| `POST /cancel` | operator, script | Does so for `{"axis": "x"}`, or for `{"all": true}` |
 | `GET /commands/:id` | operator, script | Shows one |
 | `GET /commands` | operator, script | Lists the unfinished ones, or with `?finished=true` the others. Takes `limit`, and a reply's `next` as `from` |
 | `POST /keys`, `GET /keys`, `DELETE /keys/:id` | operator | Manages their scripts' keys |
 | `POST /login`, `POST /logout` | operator | Begins or ends a session, which is a cookie |
 | `POST /password` | operator | Takes `password` and `new_password` |
 | `POST /operators`, `GET /operators`, `DELETE /operators/:id` | admin | Manages operators, and removes earlier admins. A new operator has a `name` and a `password` |
+
+### Canceling
+
+    curl -H "Authorization: Bearer $KEY" -X POST 127.0.0.1:8080/commands/1/cancel
+    curl -H "Authorization: Bearer $KEY" 127.0.0.1:8080/cancel --json '{"axis": "x"}'
+
+The first replies with the command. A queued one becomes `canceled`, with null for `starts_at` and
+`ends_at`, and a running one becomes `stopped` and ends at once. Either gains `canceled_at` and
+`canceled_by`, and is listed with the finished ones. A repeat gets the same reply, and a command that
+has finished gets 409 `already_finished`. The second replies with `{"canceled": [ids]}`, which may be
+empty. On the page, each row has a button, and two more stop an axis or everything.
+
+If you write scripts:
+
+- **A start can come sooner than you were told,** even at once, since any cancel moves the queued
+  commands up. It never comes later. So poll a command's `status`, and don't sleep until `starts_at`
+  or use another command's length as a delay.
+- **Canceling one move leaves the axis's later ones to run,** and they may start that very moment.
+  If they depend on it, cancel the whole axis.
+- Anyone may cancel your command, so stop waiting on `canceled` and `stopped` as well as `finished`.
 
 ### Replacing an admin
 
@@ -60,22 +82,31 @@ NOTES.md has the rules, and the choices made where the spec is silent.
 - From the rig's time on, the total current is within the limit at every instant, with each spike
   counted for its whole length. No command is added in the rig's past.
 - A command starts only after the earlier ones on its axis have ended, so no motor is driven by two.
-- A command's turn is the rig's time as it's submitted, or the end of the one before it on its axis,
-  if that's later. Its `passed_over` counts just the later commands that start from its turn until
-  its own start, and never goes over 10.
-- A command keeps what was asked, its turn, its start and its submitter, and stays in the queue until
-  it ends.
+- A new command's turn is the rig's time, or the end of the one before it on its axis, if that's
+  later. Its `passed_over` never goes over 10. Outside a cancel, that goes up just when a new command
+  starts from its turn until its own start.
+- A command keeps what was asked and its submitter, and stays in the queue until it ends or is
+  canceled. Once it has left, it never comes back, and its cancel isn't undone.
+- Its turn and its start change only while it's queued, in a change that cancels something. They only
+  get earlier, and aren't moved into the rig's past.
 - Its status is `queued` before its start, `running` until its end and `finished` from then on, by
-  the rig's time. That time never goes back, and is never moved past the clock.
+  the rig's time. If it's canceled first, it's `canceled` or `stopped`, by whether it had started.
+  The rig's time never goes back, and is never moved past the clock.
 
-**Proved of the functions that the server calls** (src/state.stet, on top of src/plan.stet and
-src/supply.stet):
+**Proved of the functions that the server calls** (src/state.stet, on top of src/plan.stet,
+src/replan.stet and src/supply.stet):
 
 - A command that's over the limit on its own is refused for that reason, however full the queue is,
   and isn't queued. Any other is accepted, unless the queue or its axis is full, and is then refused
   for a reason that's true.
 - It's stored as it was asked for, with the first start that the rules above allow. So a command
   that only waits for its own axis holds it up by nothing but the current that it draws.
+- A cancel takes just the unfinished commands that it's for out of the queue, all at one moment, and
+  records who did it. If there are none, it changes nothing.
+- As a command is moved up, it gets the first start that's allowed beside those that were taken before
+  it, and then the first turn that its axis and the bound of 10 allow. Each count loses the passes
+  that were planned, and gains those of the new plan. Listing the planned starts for that is only
+  checked and tested.
 - A new limit is refused exactly when the plan would exceed it. Only `save_limit`, which runs as the
   server starts, calls `set_limit`.
 - A read moves a copy of the rig on to the clock's time, and that copy keeps the rules above.
@@ -88,16 +119,20 @@ same axis" to be whatever `Command.axis_key` says. They don't cover reading a re
 reply.
 
 **Checked on every saved change** (src/safeguards.stet): the rules of the first list, again. Also,
-and not proved: only a caller who is signed in queues a command, no new command starts before the
-clock's time, and a finished command is kept until 100,000 others have finished.
+and not proved: only a caller who is signed in queues or cancels a command, no new start or cancel is
+before the clock's time, each `passed_over` follows the stored plan after a cancel, and a finished
+command is kept until 100,000 others have finished. That moving up never takes a command's own count
+over 10 is checked on every cancel.
 
 **Only tested:** that the saved limit is `SUPPLY_LIMIT_MA`, which names are accepted and which name
 the same axis, that replies show starts and finishes on time, that the queue stops at its size, how
 commands that were saved without a turn are counted, the JSON replies, surviving crashes, retries and
-a full disk, callers who submit at once, who may do what, that a removed admin is shut out, that no
-reply gives away the plan or another operator's keys, and the HTML and pictures of the page, with its
-notice about the clock. The stored plan is also compared with a slow model of the spec.
+a full disk, callers who submit or cancel at once, that a cancel goes through and answers within 5 s,
+who may do what, that a removed admin is shut out, that no reply gives away the plan or another
+operator's keys, and the HTML and pictures of the page, with its notice about the clock. The stored
+plan is also compared with a slow model of the spec, cancels included.
 
 The page's script, src/plan.js, is tested against the built server in a stand-in for a browser
-(test/plan_page.sh, which is skipped without Node). The timeline's labels are tested to fit and to
-cover nothing, for characters up to the width of an emoji. Nothing else tests the page's layout.
+(test/plan_page.sh, which is skipped without Node). That includes keeping a button under the pointer,
+in a rough model of the layout. The timeline's labels are tested to fit and to cover nothing, for
+characters up to the width of an emoji. Nothing else tests the page's layout.
