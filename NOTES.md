@@ -1,7 +1,11 @@
 # Notes
 
 ## Open questions about the spec
-None.
+- May an extension put off the turn of the next command on its axis? That command may be waiting for
+  current, so that the axis is idle for a while before it. Extending into that gap would either move
+  its turn later, against rule 11, or let it hold up other axes while it waits for its own, against
+  rule 8. So it's refused for now. If a turn may get later, it could be allowed, and no start would
+  move.
 
 ## Rules that must always hold
 1. The supply is never overloaded: at every instant, the total current is at or under the limit,
@@ -13,7 +17,8 @@ None.
    before it does. A canceled command passes nobody, but a stopped one did start, and counts.
 5. A command that was accepted is never lost. Unless someone cancels it, it runs in full, and never
    starts later than any time that I was told.
-6. Only the lab's operators and their scripts can queue commands, cancel them or see the plan.
+6. Only the lab's operators and their scripts can queue commands, extend or cancel them, or see the
+   plan.
 7. A command's status is what the rig is really doing: queued before its start, running until its
    end, and finished after that. One that's canceled is `canceled` if it hadn't started, and
    `stopped` if it had.
@@ -26,6 +31,9 @@ None.
 11. A start or a turn moves only when a request really cancels or stops something, and only earlier.
     A running command never moves.
 12. The page's live refresh never swallows a click, or turns it on another command.
+13. Once I'm told a command's new end, it runs until then, with no break and no second spike, even
+    after a crash, unless someone cancels it.
+14. A request that's refused changes nothing.
 
 ## Other rules
 - A command's turn comes when it's submitted, or when the command before it on its axis ends, if
@@ -49,6 +57,11 @@ None.
   at which it isn't.
 - A cancel answers within 5 s on a full queue. If the disk can't take it, it gets 507, and the command
   runs on.
+- An extension changes only its own command's duration. If the added time would overload the supply,
+  or run past the start or the turn of the next command on its axis, all of it is refused with 409
+  `cannot_extend`. Nothing is moved to make room.
+- If a command's duration has run out during a longer spike, and its running current was above the
+  spike's, it can't be extended. That current has already had a break.
 - Axes aren't declared, so a mistyped or look-alike name is another motor. A name has 1 to 64
   characters. Its case, outer spaces and invisible characters are ignored, and any run of spaces
   inside it counts as one.
@@ -64,8 +77,8 @@ None.
   the clock is over 5 s behind, the plan page says so, and until when. The JSON replies don't.
 - The server won't start with a limit that's lower than the unfinished commands need, or with a new
   one that it can't save. A higher limit doesn't bring planned commands forward.
-- Nobody can sign up. Every operator and script sees every command, may use any axis, and may cancel
-  any command.
+- Nobody can sign up. Every operator and script sees every command, may use any axis, and may extend
+  or cancel any command.
 - A key outlasts its operator's change of password, and ends when it's revoked or they're removed.
   Commands that were already queued still run.
 - An open page goes to the sign-in form as soon as its session ends, and is told of no more changes.
