@@ -111,6 +111,11 @@ pub fn Run.end(self) -> Int { @start + @command.length_ms() }
 
 pub fn Run.is_passed_by(self, later_start: Int) -> Bool { @turn <= later_start < @start }
 
+// Whether its duration ran out before `time`, and left it drawing less than its running current.
+pub fn Run.has_dropped_before(self, time: Int) -> Bool {
+  @start + @command.duration_ms < time and @command.spike_ma < @command.running_ma
+}
+
 pub Run is store.Row {
   version = 2
   fn upgrade(take old: RunV1) -> Run {

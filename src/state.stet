@@ -4,7 +4,7 @@ import error
 import server/http { Request }
 import server/saved_state { Tx }
 import server/store
-import ./command { Command, Milliamps, Run }
+import ./command { Command, Milliamps, Run, RunLength }
 import ./guarantees {
   drawn_by, follows, has_left, has_moved_up, is_cancel, is_canceled_now, is_same_request,
   keeps_to_plan, has_true_statuses, is_as_promised, is_doing, is_numbered, is_over_limit,
@@ -356,6 +356,56 @@ spec fn has_pass(row: Entry?, old_row: Entry?, start: Int) -> Bool {
     and is_as_promised(entry, was)
     and is_after_pass(entry.run, was.run, start)
     and entry.status == was.status
+}
+
+// Why a command can't be extended.
+pub type CannotExtend =
+  | unknown
+  | has_left(status: Status)
+  | too_long
+  | current_has_dropped
+  | axis_needed(by_id: Int)
+  | overloads(needs_ma: Int)
+
+// Adds `by_ms` to an unfinished command's duration, and returns the command. No other is moved to
+// make room, since their starts have been promised.
+pub fn State.extend(edit self, id: Int, by_ms: RunLength, now: Moment) -> Entry {
+  var rig = @as_of(now)
+  entry = rig.lengthen(id, by_ms)
+  self = rig
+  entry
+}
+
+// This may fail after it has changed the rig.
+fn State.lengthen(edit self, id: Int, by_ms: RunLength) -> Entry {
+  var entry = @queue.get(id) else {
+    left = @finished.get(id) else fail CannotExtend.unknown
+    fail CannotExtend.has_left(left.status)
+  }
+
+  was = copy entry.run
+  entry.run.command.duration_ms =
+    RunLength.of(was.command.duration_ms + by_ms) else fail CannotExtend.too_long
+  if was.has_dropped_before(@rig_time) { fail CannotExtend.current_has_dropped }
+  if @first_to_need_axis(was.axis_key, was.end(), entry.run.end()) is some(other) {
+    fail CannotExtend.axis_needed(other)
+  }
+
+  @queue.put(id, entry)
+  needs_ma = supply.peak_ma(@unfinished_runs(), @rig_time)
+  if needs_ma > @limit_ma { fail CannotExtend.overloads(needs_ma) }
+  entry
+}
+
+// The first command on an axis that runs between `from` and `to`, or whose turn comes then. A turn
+// can't be put off, and one that came while its axis was busy could hold up the others for nothing.
+fn State.first_to_need_axis(self, key: Text, from: Int, to: Int) -> Int? {
+  on_axis = @queue.all_with_key(it => it.axis, key).to_list()
+  (id, _) = try on_axis.first_where(((_, other)) => {
+    max(from, other.run.start) < min(to, other.run.end()) or from <= other.run.turn < to
+  })
+
+  id
 }
 
 // The commands that a cancel is for.

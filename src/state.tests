@@ -336,6 +336,91 @@ test "the safeguards refuse to put a canceled command back in the queue" {
   }) == "a command keeps its start until it has finished"
 }
 
+// A rig that was sent `commands` at time 0.
+fn rig_with(commands: [Command]) -> State {
+  var state = rig()
+  for command in commands { _ = state.submit(command, ann, at(0)) }
+  state
+}
+
+fn State.rows(self) -> List<(Int, Entry)> { @queue.all().to_list() + @finished.all().to_list() }
+
+// Why an extension is refused, if it is. Either way, nothing else may change.
+fn State.refusal(self, id: Int, by_ms: RunLength, now: Int) -> CannotExtend? {
+  var after = copy self
+  _ = after.extend(id, by_ms, at(now)) catch e {
+    expect after.rows() == @rows() and after.rig_time == @rig_time
+    return e
+  }
+
+  var expected = @as_of(at(now))
+  _ = expected.queue.update(id, entry => { entry.run.command.duration_ms += by_ms })
+  expect after.rows() == expected.rows()
+  none
+}
+
+test "a command can be extended until the millisecond that it ends, and to 30 days" {
+  state = rig_with([steady("x", 1, 100)])
+  expect state.refusal(1, 1, 99) is none
+  expect state.refusal(1, 1, 100) == :has_left(:finished)
+  expect state.refusal(2, 1, 0) == :unknown
+  expect state.refusal(1, 2_591_999_900, 0) is none
+  expect state.refusal(1, each(2_591_999_901, 2_592_000_000), 0) == :too_long
+}
+
+test "an extension may fill the supply, up to a spike that's planned later" {
+  spike = Command { ..steady("y", 1, 50), spike_ma: 5, spike_ms: 1 }
+  state = rig_with([steady("x", 6, 100), steady("y", 4, 200), spike])
+  expect state.refusal(1, 100, 50) is none
+  expect state.refusal(1, 101, 50) == :overloads(11)
+}
+
+test "an extension doesn't run into the next command on its axis, even with no current" {
+  state = rig_with([steady("x", 0, 100), steady(" X", 0, 100), steady("x", 0, 100)])
+  expect [1, 2, 3].map(id => state.refusal(id, 1, 0)) == [:axis_needed(2), :axis_needed(3), none]
+}
+
+test "a duration may grow inside its spike, if the supply has room for its current" {
+  first = Command { ..steady("x", 5, 10), spike_ma: 2, spike_ms: 100 }
+  expect rig_with([first, steady("x", 9, 5)]).refusal(1, 90, 0) is none
+  expect rig_with([first, steady("x", 9, 5)]).refusal(1, 91, 0) == :axis_needed(2)
+  expect rig_with([first, steady("y", 8, 5)]).refusal(1, 1, 0) == :overloads(13)
+}
+
+test "a running current that has dropped to a lower spike's isn't taken up again" {
+  spike_ma = each(0, 4, 5, 6)
+  state = rig_with([Command { ..steady("x", 5, 10), spike_ma, spike_ms: 100 }])
+  expect state.refusal(1, 200, 10) is none
+  expect state.refusal(1, 200, 11) == if spike_ma < 5 { :current_has_dropped } else { none }
+}
+
+// Command 3 has its turn at 100, and waits for current until 200.
+fn rig_with_gap() -> State {
+  rig_with([steady("x", 1, 100), steady("y", 6, 200), steady("x", 6, 10)])
+}
+
+test "an extension may reach the next command's turn, but not pass it" {
+  var state = rig_with_gap()
+  expect state.refusal(1, 1, 0) == :axis_needed(3)
+
+  _ = state.queue.update(3, entry => { entry.run.turn = 150 })  // A cancel can leave it so.
+  expect state.refusal(1, 50, 0) is none and state.refusal(1, 51, 0) == :axis_needed(3)
+}
+
+test "an extension may reach the start of a command that was saved without a turn" {
+  var state = rig_with_gap()
+  _ = state.queue.update(3, entry => { entry.run.turn = 0 })
+  expect state.refusal(1, 100, 0) is none and state.refusal(1, 101, 0) == :axis_needed(3)
+}
+
+test "saved commands that overlap on one axis can't be made to overlap more" {
+  var state = rig_with([steady("x", 1, each(50, 150)), steady("y", 1, 100)])
+  _ = state.queue.update(2, entry => { entry.run.axis_key = "x" })
+  (shorter, longer) = if state.find(1)?.end() == 50 { (1, 2) } else { (2, 1) }
+  expect state.refusal(shorter, 1, 0) == :axis_needed(longer)
+  expect state.refusal(longer, 1, 0) is none
+}
+
 // A slow model of the spec, which steps through time a millisecond at a time. It calls none of the
 // code, and forgets no command. One that's cut short has only the draws that it made.
 data Planned {
