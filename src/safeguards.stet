@@ -1,6 +1,7 @@
 // The rules that every saved change has to pass as the server runs. Most are also proved, as
 // guarantees.stet words them. These are written apart from that, and don't assume a valid start.
 import server/saved_state { Tx }
+import ./command { Command }
 import ./state { Entry, State, max_finished }
 import ./supply
 
@@ -20,13 +21,16 @@ pub fn enforce(before: State, after: State, edit tx: Tx) {
 
   cancels = has_new_cancel(before, after)
   tx.guard_rule("only a caller who is signed in cancels a command", not cancels or tx.user_id != "")
+  extends = after.extensions > before.extensions
+  tx.guard_rule("only a caller who is signed in extends a command", not extends or tx.user_id != "")
   tx.guard_rule(
     "a command keeps its start until it has finished",
-    keeps_promises(before, after, cancels),
+    keeps_promises(before, after, cancels, extends),
   )
   tx.guard_rule("a finished command is kept as it was", keeps_history(before, after))
   enforce_plan(before, after, edit tx)
   if cancels { enforce_moves(before, after, edit tx) }
+  if extends { enforce_extensions(before, after, edit tx) }
   tx.guard_rule("a command's status is what the rig is doing", has_true_statuses(before, after))
 }
 
@@ -70,7 +74,37 @@ fn enforce_moves(before: State, after: State, edit tx: Tx) {
   tx.guard_rule("each pass is counted", kept.all((id, count) => was.get(id) == count))
 }
 
-fn keeps_promises(before: State, after: State, cancels: Bool) -> Bool {
+fn enforce_extensions(before: State, after: State, edit tx: Tx) {
+  peak_ma = supply.peak_ma(after.unfinished_runs(), after.rig_time)
+  tx.guard_rule("the supply is never overloaded", peak_ma <= after.limit_ma)
+
+  now = max(after.rig_time, tx.now.ms())
+  for (id, entry) in after.queue.all().to_list() {
+    was = before.queue.get(id)?.run else continue
+    if entry.run.command == was.command { continue }
+
+    // If the extension changes what it draws at all, it does so as the old duration runs out.
+    old_ms = was.command.duration_ms
+    keeps_past = now <= was.start + old_ms
+      or entry.run.command.draw_after(old_ms) == was.command.draw_after(old_ms)
+    tx.guard_rule("an extended command has had no break", now < was.end() and keeps_past)
+
+    (from, to) = (was.end(), entry.run.end())
+    if from == to { continue }
+    for (other_id, other) in after.queue.all_with_key(it => it.axis, was.axis_key).to_list() {
+      is_clear = other_id == id or other.run.end() <= from or to <= other.run.start
+      tx.guard_rule("an axis runs its commands in order", is_clear)
+      tx.guard_rule("a turn comes once the axis is free", not (from <= other.run.turn < to))
+    }
+  }
+}
+
+fn is_extension_of(command: Command, was: Command) -> Bool {
+  command.duration_ms > was.duration_ms
+    and command == Command { ..was, duration_ms: command.duration_ms }
+}
+
+fn keeps_promises(before: State, after: State, cancels: Bool, extends: Bool) -> Bool {
   after.queue.all_changes(before.queue, (id, old_entry, new_entry) => {
     // A new command has to come after all the others, or `enforce_plan` wouldn't see it.
     was = old_entry else return before.submitted < id <= after.submitted
@@ -85,7 +119,10 @@ fn keeps_promises(before: State, after: State, cancels: Bool) -> Bool {
     }
 
     has_its_place
-      and kept.run.command == was.run.command
+      and (kept.run.command == was.run.command
+        or (extends
+          and new_entry is not none
+          and is_extension_of(kept.run.command, was.run.command)))
       and kept.run.axis_key == was.run.axis_key
       and kept.submitted_at == was.submitted_at
       and kept.submitted_by == was.submitted_by

@@ -86,6 +86,7 @@ pub type State {
   // Those that have finished, or were canceled or stopped.
   pub readonly finished: store.Table<Int, Entry, store.InMemory, FinishedIndexes> = store.Table(),
   pub readonly submitted: Int = 0,
+  pub readonly extensions: Int = 0,  // How many there have been, of any command.
   pub readonly limit_ma: Milliamps = 0,
 
   // The time that the statuses are true of, in milliseconds since 1970. It doesn't follow a clock
@@ -392,6 +393,7 @@ fn State.lengthen(edit self, id: Int, by_ms: RunLength) -> Entry {
   }
 
   @queue.put(id, entry)
+  @extensions += 1
   needs_ma = supply.peak_ma(@unfinished_runs(), @rig_time)
   if needs_ma > @limit_ma { fail CannotExtend.overloads(needs_ma) }
   entry

@@ -345,7 +345,8 @@ fn rig_with(commands: [Command]) -> State {
 
 fn State.rows(self) -> List<(Int, Entry)> { @queue.all().to_list() + @finished.all().to_list() }
 
-// Why an extension is refused, if it is. Either way, nothing else may change.
+// Why an extension is refused, if it is. Either way, nothing else may change. The safeguards have
+// to allow one that isn't.
 fn State.refusal(self, id: Int, by_ms: RunLength, now: Int) -> CannotExtend? {
   var after = copy self
   _ = after.extend(id, by_ms, at(now)) catch e {
@@ -356,6 +357,8 @@ fn State.refusal(self, id: Int, by_ms: RunLength, now: Int) -> CannotExtend? {
   var expected = @as_of(at(now))
   _ = expected.queue.update(id, entry => { entry.run.command.duration_ms += by_ms })
   expect after.rows() == expected.rows()
+  expect rule_broken_from(self, now, "ann", state => { _ = state.extend(id, by_ms, at(now)) })
+    is none
   none
 }
 
@@ -419,6 +422,41 @@ test "saved commands that overlap on one axis can't be made to overlap more" {
   (shorter, longer) = if state.find(1)?.end() == 50 { (1, 2) } else { (2, 1) }
   expect state.refusal(shorter, 1, 0) == :axis_needed(longer)
   expect state.refusal(longer, 1, 0) is none
+}
+
+fn State.force_extension(edit self, id: Int, by_ms: Int) {
+  _ = @queue.update(id, entry => { entry.run.command.duration_ms += by_ms })
+  @extensions += 1
+}
+
+test "the safeguards refuse an extension that's unsafe, unfair or too late" {
+  dropped = Command { ..steady("x", 5, 10), spike_ma: 4, spike_ms: 100 }
+  for (before, now, rule) in [
+    (rig_with([steady("x", 6, 100), steady("y", 5, 1)]), 0, "the supply is never overloaded"),
+    (rig_with([steady("x", 1, 100), steady("x", 1, 1)]), 0, "an axis runs its commands in order"),
+    (rig_with_gap(), 0, "a turn comes once the axis is free"),
+    (rig_with([steady("x", 1, 100)]), 100, "an extended command has had no break"),
+    (rig_with([dropped]), 11, "an extended command has had no break"),
+  ] {
+    expect rule_broken_from(before, now, "ann", state => state.force_extension(1, 1)) == rule
+  }
+
+  expect rule_broken_from(busy_rig(), 50, "", state => state.force_extension(2, 1))
+    == "only a caller who is signed in extends a command"
+}
+
+test "the safeguards refuse any other change to what was asked, and an extension that isn't counted" {
+  rule = "a command keeps its start until it has finished"
+  expect broken_rule(state => state.force_extension(2, -1)) == rule
+  expect broken_rule(state => {
+    state.force_extension(2, 1)
+    _ = state.queue.update(2, entry => { entry.run.command.spike_ms += 1 })
+  }) == rule
+
+  expect broken_rule(state => {
+    state.force_extension(2, 1)
+    state.extensions -= 1
+  }) == rule
 }
 
 // A slow model of the spec, which steps through time a millisecond at a time. It calls none of the
