@@ -5,10 +5,10 @@ import server/http { Created, Reply, Request, Response, SignedIn }
 import server/jobs
 import server/saved_state { Tx }
 import server/verbs { Verbs }
-import ./command { Command, NewCommand, VisibleAxisName, key_of_axis }
+import ./command { Command, NewCommand, RunLength, VisibleAxisName, key_of_axis }
 import ./keys
 import ./plan { OverLimit }
-import ./state { Entry, NoRoom, State, Status, Submitter, Target, database, read_rig }
+import ./state { CannotExtend, Entry, NoRoom, State, Status, Submitter, Target, database, read_rig }
 
 // For the routes that cancel. A change usually gets 1 s, which moving a full queue up can exceed on
 // a slow machine, and that mustn't keep a motor running.
@@ -19,6 +19,7 @@ pub fn add_routes(edit router: http.Router<Text>) {
     group.write("POST /commands", submit)
     group.read("GET /commands", list)
     group.read("GET /commands/:id", show)
+    group.write("POST /commands/:id/extend", extend)
     group.with(time_to_move_up, slow => {
       slow.write("POST /commands/:id/cancel", cancel)
       slow.write("POST /cancel", cancel_axis_or_all)
@@ -85,6 +86,32 @@ pub fn accept(edit state: State, tx: Tx, caller: SignedIn<Text>, new: NewCommand
         error.conflict("that axis has too many commands waiting", code: "axis_full")
     }
   }
+}
+
+data Extension is Json { by_ms: RunLength }
+
+fn extend(caller: SignedIn<Text>, request: Request, id: Int, extension: Extension) -> Response {
+  database.write(request, caller, (state, tx) => {
+    entry = state.extend(id, extension.by_ms, tx.now) catch e {
+      fail not_extended(e, state.limit_ma)
+    }
+
+    http.json_of(200, view(id, entry))
+  })
+}
+
+fn not_extended(reason: CannotExtend, limit_ma: Int) -> error.Error {
+  message: error.Sentence = match reason {
+    :unknown => return error.not_found()
+    :has_left(:finished) => "that command has already finished"
+    :has_left(status) => "that command was {status}"
+    :too_long => "the command would last more than 30 days in all"
+    :current_has_dropped => "the command's running current has ended, and only its spike is left"
+    :axis_needed(other) => "the axis is promised to command {other} before the new end"
+    :overloads(needs_ma) => "the plan would then draw {needs_ma} mA, and the limit is {limit_ma} mA"
+  }
+
+  error.conflict(message, code: "cannot_extend")
 }
 
 fn cancel(caller: SignedIn<Text>, request: Request, id: Int) -> Response {

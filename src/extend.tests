@@ -1,0 +1,203 @@
+// Extending commands through the JSON route. The cases are the ticket's.
+import server/scenarios { Reply, TestClient, anonymous, kill, set_disk_fault, start, wait }
+import ./scenes {
+  add_operator, create_key, log_in, post_command, script_with, time_at, with_server,
+}
+
+with scenarios
+
+// Queues a command that has no spike, and returns its start.
+fn send(client: TestClient, axis: Str, running_ma: Int, duration_ms: Int) -> Moment {
+  time_at(post_command(client, axis, (0, 0), (running_ma, duration_ms)), "starts_at")
+}
+
+fn extend(client: TestClient, id: Int, by_ms: Int) -> Reply {
+  client.post("/commands/{id}/extend", "\{\"by_ms\": {by_ms}}")
+}
+
+// A command's status, start, duration and end.
+fn timing(reply: Reply) -> (Text, Moment, Int, Moment) {
+  (
+    reply.text_at("status"),
+    time_at(reply, "starts_at"),
+    reply.int_at("command.duration_ms"),
+    time_at(reply, "ends_at"),
+  )
+}
+
+fn every_command(client: TestClient) -> Text {
+  client.get("/commands").body + client.get("/commands?finished=true").body
+}
+
+// The message of an extension that has to get 409, and change nothing.
+fn refusal(client: TestClient, id: Int, by_ms: Int) -> Text {
+  before = every_command(client)
+  reply = extend(client, id, by_ms)
+  expect reply.status() == 409 and reply.text_at("error") == "cannot_extend"
+  expect every_command(client) == before
+  reply.text_at("message")
+}
+
+// `wait` drops any part of a millisecond, so this counts in whole ones.
+fn wait_until(time: Moment) { wait(Duration.from_ms(time.ms() - Clock.now().ms())) }
+
+test "case 1: a running command runs on to its new end with no second spike, even after a crash" {
+  with_server(() => {
+    admin = log_in("admin")
+    script = script_with(create_key(admin, "scan"))
+    sent = post_command(admin, "a", (8000, 200), (2000, 60_000))
+    s = time_at(sent, "starts_at")
+    wait(2s)
+
+    reply = extend(script, 1, 30_000)
+    expect reply.status() == 200 and timing(reply) == ("running", s, 90_000, s + 90s)
+    expect reply.json_at("command") == sent.json_at("command").replace("60000", "90000")
+    for field in ["id", "passed_over", "submitted_at", "submitted_by"] {
+      expect reply.json_at(field) == sent.json_at(field)
+    }
+
+    for _ in 0..2 {
+      expect admin.get("/commands/1").body == reply.body
+      expect admin.get("/").contains("Drawing <b>2 A</b> of 10 A, with a planned peak of\n2 A")
+      kill()
+      start([])
+    }
+
+    for (time, status) in [(70s, "running"), (89.9s, "running"), (90s, "finished")] {
+      wait_until(s + time)
+      expect timing(admin.get("/commands/1")) == (status, s, 90_000, s + 90s)
+    }
+  })
+}
+
+test "case 2: another operator extends a queued command twice" {
+  with_server(() => {
+    _ = add_operator("ann")
+    (admin, ann) = (log_in("admin"), log_in("ann"))
+    s = send(admin, "a", 1000, 60_000)
+    _ = send(admin, "a", 1000, 60_000)
+    expect extend(ann, 2, 5000).status() == 200
+
+    reply = extend(ann, 2, 5000)
+    expect timing(reply) == ("queued", s + 60s, 70_000, s + 130s)
+    expect reply.json_at("submitted_by") == `{"operator":"admin"}`
+    expect send(admin, "a", 1000, 1000) == s + 130s
+  })
+}
+
+test "case 3: an extended command is waited for, and stopped, like any other" {
+  with_server(() => {
+    admin = log_in("admin")
+    s = send(admin, "a", 6000, 60_000)
+    expect extend(admin, 1, 60_000).status() == 200
+    expect send(admin, "b", 6000, 1000) == s + 120s
+
+    wait_until(s + 70s)
+    stopped = admin.post("/commands/1/cancel", "")
+    moment = time_at(stopped, "canceled_at")
+    expect timing(stopped) == ("stopped", s, 120_000, moment) and 70s <= moment - s < 71s
+    expect time_at(admin.get("/commands/2"), "starts_at") == moment
+  })
+}
+
+test "case 4: the end changes only once the duration outgrows the spike" {
+  with_server(() => {
+    admin = log_in("admin")
+    s = time_at(post_command(admin, "a", (3000, 60_000), (1000, 10_000)), "starts_at")
+    expect timing(extend(admin, 1, 20_000)) == ("running", s, 30_000, s + 60s)
+    expect timing(extend(admin, 1, 40_000)) == ("running", s, 70_000, s + 70s)
+  })
+}
+
+test "case 5: a command lasts at most 30 days in all" {
+  with_server(() => {
+    admin = log_in("admin")
+    _ = send(admin, "a", 1000, 2_591_999_000)
+    expect refusal(admin, 1, each(1001, 2_592_000_000)).contains("more than 30 days")
+    expect extend(admin, 1, 1000).int_at("command.duration_ms") == 2_592_000_000
+  })
+}
+
+test "case 6: a command that's over, a bad body and a stranger are refused, and nothing changes" {
+  with_server(() => {
+    admin = log_in("admin")
+    for (axis, duration_ms) in [("a", 100), ("b", 60_000), ("b", 60_000), ("c", 60_000)] {
+      _ = send(admin, axis, 1000, duration_ms)
+    }
+
+    wait(1s)
+    for id in [3, 2] { _ = admin.post("/commands/{id}/cancel", "") }
+    before = every_command(admin)
+    expect [1, 2, 3].map(id => refusal(admin, id, 1000))
+      == ["has already finished", "was stopped", "was canceled"].map(why => "that command {why}")
+    expect extend(admin, 99, 1000).status() == 404
+
+    for body in [
+      `{}`,
+      `{"by_ms": 0}`,
+      `{"by_ms": -5}`,
+      `{"by_ms": 1.5}`,
+      `{"by_ms": 2592000001}`,
+      `{"by_ms": "5"}`,
+      `{"by_ms": null}`,
+      `{"by_ms": 5, "running_ma": 1}`,
+      "5",
+      "",
+    ] {
+      expect admin.post("/commands/4/extend", body).status() == 400
+    }
+
+    expect admin.post("/commands/4/extend", "by_ms=5", :form).status() == 400
+    expect extend(anonymous(), 4, 1000).status() == 401
+    expect every_command(admin) == before
+  })
+}
+
+test "a command keeps its passed_over, and isn't extended into current that's promised to another" {
+  with_server(() => {
+    admin = log_in("admin")
+    s = send(admin, "a", 6000, 60_000)
+    _ = send(admin, "b", 6000, 60_000)
+    _ = send(admin, "c", 1000, 1000)
+    expect refusal(admin, 1, 1) == "the plan would then draw 12000 mA, and the limit is 10000 mA"
+
+    reply = extend(admin, 2, 1000)
+    expect timing(reply) == ("queued", s + 60s, 61_000, s + 121s)
+    expect reply.int_at("passed_over") == 1
+  })
+}
+
+test "a command can't be extended past the next one's turn, until that one is canceled" {
+  with_server(() => {
+    admin = log_in("admin")
+    _ = send(admin, "a", 1000, 60_000)
+    _ = send(admin, "b", each(1000, 6000), 120_000)  // Command 3 may have to wait for this too.
+    _ = send(admin, "a", 6000, 60_000)
+    expect refusal(admin, 1, 1) == "the axis is promised to command 3 before the new end"
+
+    _ = admin.post("/commands/3/cancel", "")
+    expect extend(admin, 1, 1).status() == 200
+  })
+}
+
+test "a motor that has come to rest inside its spike isn't started again" {
+  with_server(() => {
+    admin = log_in("admin")
+    _ = post_command(admin, "a", (0, 60_000), (6000, 1000))
+    _ = send(admin, "b", 6000, 1000)
+    wait(5s)
+    expect refusal(admin, 1, 90_000).contains("running current has ended")
+  })
+}
+
+test "an extension that can't be saved is refused, and the command ends as planned" {
+  with_server(() => {
+    admin = log_in("admin")
+    s = send(admin, "a", 1000, 5000)
+    set_disk_fault(:full)
+    expect extend(admin, 1, 60_000).status() == 507
+    wait(6s)
+    expect timing(admin.get("/commands/1")) == ("finished", s, 5000, s + 5s)
+    expect refusal(admin, 1, 60_000) == "that command has already finished"
+  })
+}
