@@ -1,5 +1,7 @@
 // Extending commands through the JSON route. The cases are the ticket's.
-import server/scenarios { Reply, TestClient, anonymous, kill, set_disk_fault, start, wait }
+import server/scenarios {
+  Reply, TestClient, anonymous, kill, move_clock, set_disk_fault, start, wait,
+}
 import ./scenes {
   add_operator, create_key, log_in, post_command, script_with, time_at, with_server,
 }
@@ -150,6 +152,42 @@ test "case 6: a command that's over, a bad body and a stranger are refused, and 
     expect admin.post("/commands/4/extend", "by_ms=5", :form).status() == 400
     expect extend(anonymous(), 4, 1000).status() == 401
     expect every_command(admin) == before
+  })
+}
+
+test "case 7: a retry adds nothing, and an open page follows the command to its new end" {
+  with_server(() => {
+    admin = log_in("admin")
+    s = send(admin, "a", 1000, 60_000)
+    live = admin.stream("/plan/events")
+    expect live.read_for(1s).size == 1
+
+    keyed = admin.with_header("idempotency-key", "longer")
+    for events in [1, 0] {
+      expect timing(extend(keyed, 1, 60_000)) == ("running", s, 120_000, s + 120s)
+      expect live.read_for(1s).size == events
+    }
+
+    // Each pixel is a second. Now is at 290, so S is in pixel 285, and S + 120 s is in 405.
+    wait_until(s + 4.5s)
+    plan = admin.get("/plan?ahead=720").body
+    expect plan.contains("class='running' x='285' y='41' width='119'")
+    expect plan.contains("H285V194H406V212H1010") and plan.contains("<td>1 A for 2 min</td>")
+    expect [110s, 10s].map(time => live.read_for(time).size) == [0, 1]
+  })
+}
+
+test "open pages hear of each extension while the rig's time stands still, and of no refusal" {
+  with_server(() => {
+    admin = log_in("admin")
+    _ = send(admin, "a", 1000, 60_000)
+    move_clock(-4m)
+    live = admin.stream("/plan/events")
+    expect live.read_for(1s).size == 1
+    for (by_ms, events) in [(1, 1), (1, 1), (2_592_000_000, 0)] {
+      _ = extend(admin, 1, by_ms)
+      expect live.read_for(1s).size == events
+    }
   })
 }
 

@@ -109,11 +109,11 @@ pub fn read_rig<T: Copy + Owned>(
 
 pub fn saved_limit_ma() -> Milliamps { database.state().limit_ma }
 
-// Changes whenever a new command, a start, a finish or a cancel is saved. A cancel may leave the
-// rig's time as it was, but it shortens the queue.
-pub fn revision() -> (Int, Int, Int) {
+// Changes whenever a new command, an extension, a start, a finish or a cancel is saved. A cancel
+// may leave the rig's time as it was, but it shortens the queue.
+pub fn revision() -> (Int, Int, Int, Int) {
   saved = database.state()
-  (saved.submitted, saved.rig_time, saved.queue.size())
+  (saved.submitted, saved.extensions, saved.rig_time, saved.queue.size())
 }
 
 pub proof fn a_new_rig_is_valid() { claim is_valid(State {}) }

@@ -137,6 +137,12 @@ const tests = {
     assert.ok(page.offline.hidden);
   },
 
+  async "the plan follows a command that's extended"() {
+    const [page, [id]] = await openWithRows(["spindle"]);
+    await page.post(`/commands/${id}/extend`, { by_ms: 3_600_000 });
+    await until(() => page.shows("<td>0.001 A for 2 h</td>"));
+  },
+
   async "changes that come during a request cause one more, after a pause"() {
     const page = await openPage();
     const replies = [];
