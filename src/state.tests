@@ -462,6 +462,7 @@ test "the safeguards refuse any other change to what was asked, and an extension
 // A slow model of the spec, which steps through time a millisecond at a time. It calls none of the
 // code, and forgets no command. One that's cut short has only the draws that it made.
 data Planned {
+  asked: Command,
   axis: Int,
   draws: List<Int>,
   turn: Int,
@@ -543,6 +544,24 @@ fn cancel_where(
   gone.map(i => i + 1)
 }
 
+// Returns whether the command, which is `by_ms` longer if so, still keeps every rule.
+fn extend_if_legal(edit history: List<Planned>, i: Int, by_ms: Int, now: Int) -> Bool {
+  var trial = copy history
+  trial[i].asked.duration_ms += by_ms
+  trial[i].draws = draws_of(trial[i].asked)
+  (was, longer) = (history[i], trial[i])
+  elapsed = max(now - was.start, 0)
+  is_allowed = was.status(now) is :queued | :running
+    and longer.draws.first_items(elapsed) == was.draws.first_items(elapsed)
+    and is_legal(trial, i, 10)
+    and trial[i + 1..].all(later => {
+      later.axis != was.axis or later.never_runs() or longer.end() <= later.turn
+    })
+
+  if is_allowed { history = trial }
+  is_allowed
+}
+
 type Axis = Int where 0 <= it <= 3
 type Current = Int where 0 <= it <= 11
 type Length = Int where 1 <= it <= 24
@@ -559,11 +578,11 @@ data Burst {
   duration_ms: Length,
 }
 
-fn Burst.draws(self) -> List<Int> {
-  var draws = List.filled(@duration_ms, Int(@running_ma))
-  for i in 0..(@spike_ms else 0) {
+fn draws_of(asked: Command) -> List<Int> {
+  var draws = List.filled(asked.duration_ms, Int(asked.running_ma))
+  for i in 0..asked.spike_ms {
     if i == draws.size { draws.push(0) }
-    draws[i] = max(draws[i], @spike_ma)
+    draws[i] = max(draws[i], asked.spike_ma)
   }
 
   draws
@@ -591,14 +610,15 @@ fn Pair.pause(edit self, pause: Int) {
 
 fn Pair.submit(edit self, burst: Burst) {
   @pause(burst.pause)
-  if burst.draws().any(draw => draw > 10) {
+  asked = burst.command()
+  if draws_of(asked).any(draw => draw > 10) {
     expect @state.submit(burst.command(), ann, at(@clock)) fails plan.OverLimit { .. }
     return
   }
 
   for _ in 0..burst.repeats {
     turn = axis_free(@history, burst.axis, @now)
-    @history.push(Planned { axis: burst.axis, draws: burst.draws(), turn, start: @now })
+    @history.push(Planned { asked, axis: burst.axis, draws: draws_of(asked), turn, start: @now })
     give_first_start(edit @history, @history.size - 1, @now)
     expect rule_broken_from(@state, @clock, "ann", after => {
       _ = after.submit(burst.command(), ann, at(@clock))
@@ -626,13 +646,20 @@ fn Pair.cancel(edit self, target: Target) {
   @compare()
 }
 
+fn Pair.extend(edit self, id: Int, by_ms: RunLength) {
+  is_allowed = extend_if_legal(edit @history, id - 1, by_ms, @now)
+  expect (@state.refusal(id, by_ms, @clock) is none) == is_allowed
+  if is_allowed { _ = @state.extend(id, by_ms, at(@clock)) }
+  @compare()
+}
+
 fn Pair.compare(self) {
   for i, planned in @history {
     entry = @state.find(i + 1) else panic("a command is lost")
     expect (entry.run.turn, entry.run.start, entry.end())
       == (planned.turn, planned.start, planned.end())
     expect entry.run.passed_over == times_passed(@history, i)
-    expect entry.status == planned.status(@now)
+    expect entry.status == planned.status(@now) and entry.run.command == planned.asked
   }
 }
 
@@ -671,6 +698,29 @@ test "whatever is canceled, the rest move up as in a slow model" (seed: u64) {
         3..=9 => :one(1 + rng.below(pair.history.size))
         else => :one(rng.choice(pair.state.queue.all().limit(4).keys()) else 0)
       })
+    }
+  }
+}
+
+test "an extension is allowed just when a slow model finds every rule kept" (seed: u64) {
+  set_time_limit(120s)
+  var pair = Pair {}, rng = random.new(seed)
+  for _ in 0..8 {
+    for _ in 0..2 {
+      var burst = crowded_burst(edit rng)
+      if rng.below(3) == 0 {
+        burst = Burst { ..burst, repeats: 1, spike_ms: 24, duration_ms: 1 + rng.below(6) }
+      }
+
+      pair.submit(burst)
+    }
+
+    for _ in 0..4 {
+      pair.pause(rng.below(9) - 3)
+      any_id = 1 + rng.below(pair.history.size)
+      oldest = pair.state.queue.all().limit(if rng.below(2) == 0 { 3 } else { 99 }).keys()
+      id = rng.choice(oldest + [any_id]) else any_id
+      if rng.below(6) == 0 { pair.cancel(:one(id)) } else { pair.extend(id, 1 + rng.below(8)) }
     }
   }
 }
