@@ -1,6 +1,7 @@
 // Extending commands through the JSON route. The cases are the ticket's.
+import tasks
 import server/scenarios {
-  Reply, TestClient, anonymous, kill, move_clock, set_disk_fault, start, wait,
+  Reply, TestClient, anonymous, kill, move_clock, power_loss, set_disk_fault, start, wait,
 }
 import ./scenes {
   add_operator, create_key, log_in, post_command, script_with, time_at, with_server,
@@ -237,5 +238,62 @@ test "an extension that can't be saved is refused, and the command ends as plann
     wait(6s)
     expect timing(admin.get("/commands/1")) == ("finished", s, 5000, s + 5s)
     expect refusal(admin, 1, 60_000) == "that command has already finished"
+  })
+}
+
+test "callers who extend one command at the same time each add their time" {
+  with_server(() => {
+    admin = log_in("admin")
+    s = send(admin, "a", 1000, 3_600_000)
+    replies = simulate(only: [], () => tasks.map_index(3, _ => extend(admin, 1, 3_600_000)))
+    expect replies.map(reply => time_at(reply, "ends_at")).sorted() == [s + 2h, s + 3h, s + 4h]
+    expect timing(admin.get("/commands/1")) == ("running", s, 14_400_000, s + 4h)
+  })
+}
+
+test "an extension and a new command that come at the same time aren't given the same current" {
+  with_server(() => {
+    admin = log_in("admin")
+    s = send(admin, "a", 6000, 3_600_000)
+    replies = simulate(only: [], () => tasks.map_index(2, i => {
+      if i == 0 { extend(admin, 1, 3_600_000) } else { post_command(admin, "b", (0, 0), (6000, 1)) }
+    }))
+
+    end = time_at(admin.get("/commands/1"), "ends_at")
+    expect (replies[0].status(), end - s) == (200, 2h)
+      or (replies[0].status(), end - s) == (409, 1h)
+    expect time_at(replies[1], "starts_at") == end
+  })
+}
+
+test "an extension that comes at the same time as a stop doesn't keep the motor running" {
+  with_server(() => {
+    admin = log_in("admin")
+    _ = send(admin, "a", 1000, 3_600_000)
+    replies = simulate(only: [], () => tasks.map_index(2, i => {
+      if i == 0 { extend(admin, 1, 3_600_000) } else { admin.post("/commands/1/cancel", "") }
+    }))
+
+    (status, _, duration_ms, _) = timing(replies[1])
+    expect status == "stopped" and admin.get("/commands/1").body == replies[1].body
+    expect (replies[0].status(), duration_ms) is (200, 7_200_000) | (409, 3_600_000)
+  })
+}
+
+// This runs many times, with a crash, a power loss or a bad disk at each write and sync in turn.
+test "whatever fails, an extension is kept once I'm told, and a retry doesn't add it twice" {
+  set_time_limit(120s)
+  with_server(() => {
+    admin = log_in("admin")
+    s = send(admin, "a", 1000, 3_600_000)
+    keyed = admin.with_header("idempotency-key", "longer")
+    reply = simulate(() => extend(keyed, 1, 3_600_000))
+    power_loss()
+    start([])
+
+    extended = ("running", s, 7_200_000, s + 2h)
+    if reply.end is :status(200) { expect timing(admin.get("/commands/1")) == extended }
+    expect timing(extend(keyed, 1, 3_600_000)) == extended
+    expect timing(admin.get("/commands/1")) == extended
   })
 }

@@ -1,6 +1,6 @@
 #!/usr/bin/env python3
-"""Runs the built server in real time, and then with a long queue, which has to survive a kill
-and move up quickly after a cancel.
+"""Runs the built server in real time, and then with a long queue, which has to survive a kill,
+take an extension, and move up quickly after a cancel.
 
 The plan that it reports is checked against the spec here, with none of the server's code.
 An argument sets the number of commands.
@@ -133,6 +133,19 @@ def check_cancel(script, path, body, entries):
     return left
 
 
+def check_extend(script, entries):
+    """Returns the queue once its last command has been extended, and its first has been refused."""
+    refused, _ = call(script, f"/commands/{entries[0]['id']}/extend", {"by_ms": 2_000_000_000}, 409)
+    assert refused["error"] == "cannot_extend"
+    last = max(entries, key=lambda entry: ms(entry["ends_at"]))
+    longer, _ = call(script, f"/commands/{last['id']}/extend", {"by_ms": 2_000_000_000})
+    assert ms(longer["ends_at"]) == ms(last["ends_at"]) + 2_000_000_000
+    left = whole_queue(script)
+    assert left == [longer if entry is last else entry for entry in entries]
+    check_plan(left)
+    return left
+
+
 def crash_and_restart(server):
     server.kill()
     server.wait()
@@ -155,6 +168,7 @@ try:
     check_passes(entries)
     assert f"{QUEUE_SIZE - 500:,} later commands" in call(operator, "/")[0]
 
+    entries = check_extend(script, entries)
     entries = check_cancel(script, "/cancel", {"axis": entries[0]["command"]["axis"]}, entries)
     entries = check_cancel(script, f"/commands/{entries[0]['id']}/cancel", {}, entries)
     assert any(entry["starts_at"] != promised[entry["id"]] for entry in entries), "nothing moved up"
