@@ -98,11 +98,13 @@ pub spec fn keeps_axes_in_order(state: State) -> Bool {
 
 // What one change may do to a valid rig.
 pub spec fn follows(after: State, before: State) -> Bool {
-  keeps_to_plan(after, before) or is_cancel(after, before)
+  keeps_to_plan(after, before)
+    or is_cancel(after, before)
+    or any id: Int { is_extension(after, before, id) }
 }
 
-// A change that cancels nothing. One that queued several commands would need the last three parts
-// to cover them all.
+// A change that cancels and extends nothing. One that queued several commands would need the last
+// three parts to cover them all.
 pub spec fn keeps_to_plan(after: State, before: State) -> Bool {
   after.rig_time >= before.rig_time
     and keeps_promises(after, before)
@@ -253,6 +255,86 @@ pub spec fn keeps_history_of_cancel(after: State, before: State) -> Bool {
   }
 }
 
+// A change that gives one unfinished command more time, and queues and moves nothing.
+pub spec fn is_extension(after: State, before: State, id: Int) -> Bool {
+  after.rig_time >= before.rig_time
+    and after.submitted == before.submitted
+    and before.queue.row(id) is some(was)
+    and after.queue.row(id) is some(entry)
+    and is_extended(entry, was, after.rig_time)
+    and every other: Int {
+      if other != id
+          and after.queue.row(other) is some(next)
+          and next.run.axis_key == was.run.axis_key {
+        is_clear_of(next.run, over_at(was.run), over_at(entry.run))
+      }
+    }
+    and keeps_the_others(after, before, id)
+    and keeps_history(after, before)
+}
+
+pub spec fn is_same_or_longer(command: Command, was: Command) -> Bool {
+  command.duration_ms >= was.duration_ms
+    and command == Command { ..was, duration_ms: command.duration_ms }
+}
+
+// Only its duration has changed, before it was over, and not what it had drawn by `now`.
+spec fn is_extended(entry: Entry, was: Entry, now: Int) -> Bool {
+  is_same_or_longer(entry.run.command, was.run.command)
+    and entry.run == Run { ..was.run, command: entry.run.command }
+    and entry.submitted_at == was.submitted_at
+    and entry.submitted_by == was.submitted_by
+    and now < over_at(was.run)
+    and every at: Int {
+      if at < now { drawn_by(entry, at) == drawn_by(was, at) }
+    }
+}
+
+// Whether `run` neither runs nor has its turn come from `from` until `to`.
+pub spec fn is_clear_of(run: Run, from: Int, to: Int) -> Bool {
+  not (from <= run.turn < to) and (to <= from or to <= run.start or over_at(run) <= from)
+}
+
+spec fn keeps_the_others(after: State, before: State, id: Int) -> Bool {
+  every other: Int {
+    if after.queue.row(other) is some(entry) {
+      other == id
+        or (before.queue.row(other) is some(was)
+          and is_as_promised(entry, was)
+          and entry.run.passed_over == was.run.passed_over)
+    } else if before.queue.row(other) is some(was) {
+      over_at(was.run) <= after.rig_time
+    }
+  }
+}
+
+// What `run` would draw at an instant on top of what it does, if its duration were `by_ms` longer.
+pub spec fn added_draw(run: Run, by_ms: Int, at: Int) -> Int {
+  old_end = run.start + run.command.duration_ms
+  if not (old_end <= at < old_end + by_ms) { return 0 }
+  max(run.command.running_ma - drawn(run.command, run.start, at), 0)
+}
+
+// Whether the rules let command `id` have `by_ms` more, at the rig's time.
+pub spec fn may_extend(state: State, id: Int, by_ms: Int) -> Bool {
+  run = state.queue.row(id)?.run else return false
+  duration_ms = run.command.duration_ms + by_ms
+  end = run.start + max(run.command.spike_ms, duration_ms)
+  duration_ms <= 2_592_000_000
+    and every at: Int {
+      if at < state.rig_time {
+        added_draw(run, by_ms, at) == 0
+      } else {
+        load(state, at) + added_draw(run, by_ms, at) <= state.limit_ma
+      }
+    }
+    and every other: Int {
+      if state.queue.row(other) is some(entry) and entry.run.axis_key == run.axis_key {
+        is_clear_of(entry.run, over_at(run), end)
+      }
+    }
+}
+
 pub spec fn is_over_limit(command: Command, limit_ma: Int) -> Bool {
   any at: Int { drawn(command, 0, at) > limit_ma }
 }
@@ -327,9 +409,31 @@ pub proof fn no_command_is_put_off(after: State, before: State, id: Int) {
   require follows(after, before)
   claim if before.queue.row(id) is some(was) and not is_canceled_now(after, id) {
     if after.queue.row(id) is some(entry) {
-      entry.run.command == was.run.command and entry.run.start <= was.run.start
+      is_same_or_longer(entry.run.command, was.run.command) and entry.run.start <= was.run.start
     } else {
       over_at(was.run) <= after.rig_time
+    }
+  }
+}
+
+// Nor does a motor that's running spike again, or pick up after a break, whatever is changed.
+pub proof fn no_motor_starts_twice(after: State, before: State, id: Int, past: Int, to_come: Int) {
+  require is_valid(before), is_valid(after), follows(after, before)
+  claim if before.queue.row(id) is some(was) and after.queue.row(id) is some(entry) {
+    if was.run.start <= past < after.rig_time <= to_come {
+      drawn_by(entry, to_come) <= drawn_by(was, past)
+    }
+  }
+}
+
+// Nor does an extension leave a command waiting for its own axis once its turn has come.
+pub proof fn no_turn_is_overrun(after: State, before: State, id: Int, next_id: Int) {
+  require is_extension(after, before, id), next_id != id
+  claim if before.queue.row(id) is some(was)
+      and after.queue.row(id) is some(entry)
+      and after.queue.row(next_id) is some(next) {
+    if next.run.axis_key == entry.run.axis_key and over_at(was.run) <= next.run.turn {
+      over_at(entry.run) <= next.run.turn
     }
   }
 }
