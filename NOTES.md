@@ -33,7 +33,7 @@
 12. The page's live refresh never swallows a click, or turns it on another command.
 13. Once I'm told a command's new end, it runs until then, with no break and no second spike, even
     after a crash, unless someone cancels it.
-14. A request that's refused changes nothing.
+14. A request to extend a command changes nothing if it's refused.
 
 ## Other rules
 - A command's turn comes when it's submitted, or when the command before it on its axis ends, if
@@ -57,11 +57,8 @@
   at which it isn't.
 - A cancel answers within 5 s on a full queue. If the disk can't take it, it gets 507, and the command
   runs on.
-- An extension changes only its own command's duration. If the added time would overload the supply,
-  or run past the start or the turn of the next command on its axis, all of it is refused with 409
-  `cannot_extend`. Nothing is moved to make room.
-- If a command's duration has run out during a longer spike, and its running current was above the
-  spike's, it can't be extended. That current has already had a break.
+- An extension is granted whole or not at all. A command that was saved before turns were recorded
+  holds its axis against one only from its start.
 - Axes aren't declared, so a mistyped or look-alike name is another motor. A name has 1 to 64
   characters. Its case, outer spaces and invisible characters are ignored, and any run of spaces
   inside it counts as one.

@@ -30,6 +30,7 @@ The reply has the command's `id`, `status` (`queued`, `running` or `finished`), 
 | Route | Who | Does |
 |-|-|-|
 | `POST /commands` | operator, script | Queues a command |
+| `POST /commands/:id/extend` | operator, script | Adds `{"by_ms": 30000}` to one's duration, whoever sent it |
 | `POST /commands/:id/cancel` | operator, script | Cancels or stops one, whoever sent it |
 | `POST /cancel` | operator, script | Does so for `{"axis": "x"}`, or for `{"all": true}` |
 | `GET /commands/:id` | operator, script | Shows one |
@@ -38,6 +39,22 @@ The reply has the command's `id`, `status` (`queued`, `running` or `finished`), 
 | `POST /login`, `POST /logout` | operator | Begins or ends a session, which is a cookie |
 | `POST /password` | operator | Takes `password` and `new_password` |
 | `POST /operators`, `GET /operators`, `DELETE /operators/:id` | admin | Manages operators, and removes earlier admins. A new operator has a `name` and a `password` |
+
+### Extending
+
+    curl -H "Authorization: Bearer $KEY" 127.0.0.1:8080/commands/1/extend --json '{"by_ms": 30000}'
+
+This adds 1 ms to 30 days to a queued or running command, with no second spike, and replies with the
+command. The duration still counts from the start, so `ends_at` changes only once it outgrows the
+spike. Send an `Idempotency-Key`, or a retry adds the time again.
+
+No other command is put off to make room. You get 409 `cannot_extend`, and nothing changes, if:
+
+- the command is over, or would last more than 30 days in all
+- the added time would overload the supply, given what's already planned
+- the next command on its axis starts, or has its turn, before the new end. Its turn is usually the
+  old end, even if it then waits for current, so **extend a command before you queue the next**
+- its duration has run out during a longer, lower spike, so that its running current has ended
 
 ### Canceling
 
@@ -85,8 +102,12 @@ NOTES.md has the rules, and the choices made where the spec is silent.
 - A new command's turn is the rig's time, or the end of the one before it on its axis, if that's
   later. Its `passed_over` never goes over 10. Outside a cancel, that goes up just when a new command
   starts from its turn until its own start.
-- A command keeps what was asked and its submitter, and stays in the queue until it ends or is
-  canceled. Once it has left, it never comes back, and its cancel isn't undone.
+- A command keeps its submitter and what was asked, except that its duration may grow. It stays in the
+  queue until it ends or is canceled. Once it has left, it never comes back, and its cancel isn't
+  undone.
+- An extension changes one unfinished command's duration, and no start, turn or `passed_over`. It
+  doesn't change what that command has already drawn, or run past another's turn on its axis. No
+  change makes a running motor's current rise again.
 - Its turn and its start change only while it's queued, in a change that cancels something. They only
   get earlier, and aren't moved into the rig's past.
 - Its status is `queued` before its start, `running` until its end and `finished` from then on, by
@@ -101,6 +122,9 @@ src/replan.stet and src/supply.stet):
   for a reason that's true.
 - It's stored as it was asked for, with the first start that the rules above allow. So a command
   that only waits for its own axis holds it up by nothing but the current that it draws.
+- An extension adds just the time that was asked for. It's refused exactly when the command isn't
+  queued or running, would last over 30 days, or would break one of the rules above, and then nothing
+  changes. Which reason is given is only tested.
 - A cancel takes just the unfinished commands that it's for out of the queue, all at one moment, and
   records who did it. If there are none, it changes nothing.
 - As a command is moved up, it gets the first start that's allowed beside those that were taken before
@@ -119,18 +143,18 @@ same axis" to be whatever `Command.axis_key` says. They don't cover reading a re
 reply.
 
 **Checked on every saved change** (src/safeguards.stet): the rules of the first list, again. Also,
-and not proved: only a caller who is signed in queues or cancels a command, no new start or cancel is
-before the clock's time, each `passed_over` follows the stored plan after a cancel, and a finished
-command is kept until 100,000 others have finished. That moving up never takes a command's own count
-over 10 is checked on every cancel.
+and not proved: only a caller who is signed in queues, extends or cancels a command, no new start,
+extension or cancel is before the clock's time, each `passed_over` follows the stored plan after a
+cancel, and a finished command is kept until 100,000 others have finished. That moving up never takes
+a command's own count over 10 is checked on every cancel.
 
 **Only tested:** that the saved limit is `SUPPLY_LIMIT_MA`, which names are accepted and which name
 the same axis, that replies show starts and finishes on time, that the queue stops at its size, how
 commands that were saved without a turn are counted, the JSON replies, surviving crashes, retries and
-a full disk, callers who submit or cancel at once, that a cancel goes through and answers within 5 s,
-who may do what, that a removed admin is shut out, that no reply gives away the plan or another
-operator's keys, and the HTML and pictures of the page, with its notice about the clock. The stored
-plan is also compared with a slow model of the spec, cancels included.
+a full disk, callers who submit, extend or cancel at once, that a cancel goes through and answers
+within 5 s, who may do what, that a removed admin is shut out, that no reply gives away the plan or
+another operator's keys, and the HTML and pictures of the page, with its notice about the clock. The
+stored plan is also compared with a slow model of the spec, extensions and cancels included.
 
 The page's script, src/plan.js, is tested against the built server in a stand-in for a browser
 (test/plan_page.sh, which is skipped without Node). That includes keeping a button under the pointer,
