@@ -66,6 +66,16 @@ def whole_queue(headers):
     return entries
 
 
+def check_queue_is(script, expected):
+    """Returns the queue, in which only a command whose start has come may differ, by running."""
+    entries = whole_queue(script)
+    now = time.time() * 1000
+    assert len(entries) == len(expected)
+    for entry, was in zip(entries, expected):
+        assert entry == was or (start_ms(was) <= now and entry == was | {"status": "running"}), (entry, was)
+    return entries
+
+
 def check_passes(entries):
     """For a plan in which nothing was canceled, since replies don't show a turn that has moved."""
     starts = [start_ms(entry) for entry in entries]
@@ -140,8 +150,7 @@ def check_extend(script, entries):
     last = max(entries, key=lambda entry: ms(entry["ends_at"]))
     longer, _ = call(script, f"/commands/{last['id']}/extend", {"by_ms": 2_000_000_000})
     assert ms(longer["ends_at"]) == ms(last["ends_at"]) + 2_000_000_000
-    left = whole_queue(script)
-    assert left == [longer if entry is last else entry for entry in entries]
+    left = check_queue_is(script, [longer if entry is last else entry for entry in entries])
     check_plan(left)
     return left
 
@@ -173,7 +182,7 @@ try:
     entries = check_cancel(script, f"/commands/{entries[0]['id']}/cancel", {}, entries)
     assert any(entry["starts_at"] != promised[entry["id"]] for entry in entries), "nothing moved up"
     server = crash_and_restart(server)
-    assert whole_queue(script) == entries
+    check_queue_is(script, entries)
     assert check_cancel(script, "/cancel", {"all": True}, entries) == []
     assert "Drawing <b>0 A</b>" in call(operator, "/")[0]
 
