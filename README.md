@@ -93,26 +93,29 @@ NOTES.md has the rules, and the choices made where the spec is silent.
 
 ## What's proved, and what isn't
 
+A command's *turn* comes when it's submitted, or when the one before it on its axis ends, if that's
+later. Its `passed_over` counts the later commands that start between its turn and its own start.
+The *rig's time* follows the clock, but waits if the clock is set back.
+
 **Proved of the stored plan,** for every route and job, including any that's added later
 (src/guarantees.stet):
 
 - From the rig's time on, the total current is within the limit at every instant, with each spike
   counted for its whole length. No command is added in the rig's past.
 - A command starts only after the earlier ones on its axis have ended, so no motor is driven by two.
-- A new command's turn is the rig's time, or the end of the one before it on its axis, if that's
-  later. Its `passed_over` never goes over 10. Outside a cancel, that goes up just when a new command
-  starts from its turn until its own start.
+- A new command is given its true turn, and each new command that passes it is counted. No
+  `passed_over` goes over 10. That the counts are still true after a cancel is only checked.
 - A command keeps its submitter and what was asked, except that its duration may grow. It stays in the
   queue until it ends or is canceled. Once it has left, it never comes back, and its cancel isn't
   undone.
 - An extension changes one unfinished command's duration, and no start, turn or `passed_over`. It
-  doesn't change what that command has already drawn, or run past another's turn on its axis. No
-  change makes a running motor's current rise again.
-- Its turn and its start change only while it's queued, in a change that cancels something. They only
-  get earlier, and aren't moved into the rig's past.
-- Its status is `queued` before its start, `running` until its end and `finished` from then on, by
-  the rig's time. If it's canceled first, it's `canceled` or `stopped`, by whether it had started.
-  The rig's time never goes back, and is never moved past the clock.
+  doesn't change what that command has already drawn, or run past another's turn on its axis.
+- No change makes a running motor's current rise again.
+- A command's turn and start move only while it's queued, and only when something is canceled. They
+  only get earlier, and aren't moved into the rig's past.
+- Its stored status is `queued` before its start, `running` until its end and `finished` from then on,
+  by the rig's time. If it's canceled first, it's `canceled` or `stopped`, by whether it had started.
+- The rig's time never goes back, and is never moved past the clock.
 
 **Proved of the functions that the server calls** (src/state.stet, on top of src/plan.stet,
 src/replan.stet and src/supply.stet):
@@ -120,41 +123,55 @@ src/replan.stet and src/supply.stet):
 - A command that's over the limit on its own is refused for that reason, however full the queue is,
   and isn't queued. Any other is accepted, unless the queue or its axis is full, and is then refused
   for a reason that's true.
-- It's stored as it was asked for, with the first start that the rules above allow. So a command
-  that only waits for its own axis holds it up by nothing but the current that it draws.
+- An accepted command is stored as it was asked for, with the first start that the rules above allow.
+  So a command that only waits for its own axis delays other axes only by the current that it draws.
 - An extension adds just the time that was asked for. It's refused exactly when the command isn't
   queued or running, would last over 30 days, or would break one of the rules above, and then nothing
   changes. Which reason is given is only tested.
 - A cancel takes just the unfinished commands that it's for out of the queue, all at one moment, and
   records who did it. If there are none, it changes nothing.
-- As a command is moved up, it gets the first start that's allowed beside those that were taken before
-  it, and then the first turn that its axis and the bound of 10 allow. Each count loses the passes
-  that were planned, and gains those of the new plan. Listing the planned starts for that is only
-  checked and tested.
-- A new limit is refused exactly when the plan would exceed it. Only `save_limit`, which runs as the
-  server starts, calls `set_limit`.
-- A read moves a copy of the rig on to the clock's time, and that copy keeps the rules above.
+- The step that moves one command up after a cancel finds its earliest start and turn, given the
+  commands that were planned ahead of it. That a cancel does this for every queued command, and
+  stores the new times, is only tested.
+- A new limit is refused exactly when the plan would exceed it. The limit is set only as the server
+  starts.
+- Bringing a copy of the stored plan up to the clock's time, as each read does, keeps the rules above.
 - The home page never draws the plan for a stranger.
 
-**Where the proofs stop.** They begin from an empty store, so they don't cover an upgrade of saved
-commands, and they take the store's word for what it saves and finds. They cover the calls that
-return, and a change that panics saves nothing. They take "the limit" to be the saved one, and "the
-same axis" to be whatever `Command.axis_key` says. They don't cover reading a request or writing its
-reply.
+**Where the proofs stop.**
 
-**Checked on every saved change** (src/safeguards.stet): the rules of the first list, again. Also,
-and not proved: only a caller who is signed in queues, extends or cancels a command, no new start,
-extension or cancel is before the clock's time, each `passed_over` follows the stored plan after a
-cancel, and a finished command is kept until 100,000 others have finished. That moving up never takes
-a command's own count over 10 is checked on every cancel.
+- **They don't say that one reply agrees with the next.** While a cancel or an extension is being
+  saved, replies follow the old plan. So a command can show as `finished`, and then as `canceled`,
+  `stopped` or `running` (bug 1 in REVIEWS.md).
+- They don't cover reading a request, finding who sent it, or writing its reply.
+- They begin from an empty store, so they don't cover a plan that an earlier release saved.
+- They take the store's word for what it saves and finds.
+- They don't say that a call ends, or how soon. A change that panics saves nothing.
+- They take "the limit" to be the saved one, and "the same axis" to be whatever `Command.axis_key`
+  says.
 
-**Only tested:** that the saved limit is `SUPPLY_LIMIT_MA`, which names are accepted and which name
-the same axis, that replies show starts and finishes on time, that the queue stops at its size, how
-commands that were saved without a turn are counted, the JSON replies, surviving crashes, retries and
-a full disk, callers who submit, extend or cancel at once, that a cancel goes through and answers
-within 5 s, who may do what, that a removed admin is shut out, that no reply gives away the plan or
-another operator's keys, and the HTML and pictures of the page, with its notice about the clock. The
-stored plan is also compared with a slow model of the spec, extensions and cancels included.
+**Checked on every saved change** (src/safeguards.stet), which is refused if a check fails: most of
+the first list again, and these, which aren't proved:
+
+- Only a caller who is signed in queues, extends or cancels a command.
+- No new start, extension or cancel is before the clock's time.
+- After a cancel, each `passed_over` agrees with the new plan. The move itself checks that it takes no
+  command's own count over 10.
+- A finished command is kept until 100,000 others have finished.
+
+**Only tested:**
+
+- Who may do what, that a removed admin is shut out, and that no reply gives away the plan or another
+  operator's keys.
+- Surviving crashes, retries and a full disk, and callers who submit, extend or cancel at once.
+- That a cancel goes through, and that one on its own answers within 5 s. Many at once can take longer
+  (bug 2 in REVIEWS.md).
+- That the saved limit is `SUPPLY_LIMIT_MA`, and that the queue stops at its size.
+- Which names are accepted, and which name the same axis.
+- How commands that were saved without a turn are counted.
+- The JSON replies, that they show starts and finishes on time, and the page's HTML and pictures, with
+  its notice about the clock.
+- That the stored plan agrees with a slow model of the spec, extensions and cancels included.
 
 The page's script, src/plan.js, is tested against the built server in a stand-in for a browser
 (test/plan_page.sh, which is skipped without Node). That includes keeping a button under the pointer,
