@@ -81,3 +81,66 @@ NOTES.md or README.md names each of these, so they aren't counted as bugs. Each 
   stream after a logout, new admins among 130 operators, and data from two earlier releases.
 
 There was no browser, so the page was read as HTML, and its script was read but not run.
+
+## 2027-01-07, of bd226eb
+
+A second look at the same code, where the first didn't go. One more bug, a small one. Bugs 1 and 2
+weren't tried again.
+
+### Bug 3: every ordinary restart says that the admin's account doesn't work
+
+**Input.** Start the server with README.md's line, stop it, and start it with the same line:
+
+    SUPPLY_LIMIT_MA=10000 ADMIN_NAME=admin ADMIN_PASSWORD='a long password' tmp/main
+
+**The right answer.** No warning, since `admin` can still log in and add operators. It isn't just the
+library's way of starting: a build of 3869892 gives none for the same steps.
+
+**What it did.** It logged this, as it does at each restart under a replacement admin's name too:
+
+    app: WARNING: no working admin has the admin's name. A member has it or once had it, so it isn't added again. To add an admin, give a new name
+
+That's false, and tells the owner to add an admin whom they don't need. The very same line is the only
+warning when replacing an admin really fails, as when `ADMIN_NAME` is an operator's name.
+
+### For the owner to decide
+
+The first three are the server library's ways, so they aren't counted as bugs. Each was seen in the
+built server, and neither README.md nor NOTES.md mentions it.
+
+- **Should an `Idempotency-Key` ever keep a motor from stopping?** A script sent 100,000 commands with
+  one each, which is a day's work at 1.2 a second. Its stop of (big, 0, 0, 6000, 600000) and its
+  `{"all": true}`, each with the header, then got 429, and the motor ran on. `Retry-After` was nearly
+  a day, and the limit outlasted a restart. With memory full (`STET_MEMORY=128M`, and the longest
+  names), such a stop sometimes got 507. Without the header, a stop worked in both cases.
+- **Should a retry be safe across a change of script key?** One command with one `Idempotency-Key`,
+  sent with each of an operator's two keys, was queued twice.
+- **Should the server start on a data file that was cut short?** Stop (a, 0, 0, 6000, 3600000), kill
+  the server, and cut the last 100 bytes of records off data/state.1, as a bad copy might. The server
+  starts, with a line in its log, and the command is `running` again.
+- **Should the page show what "Stop everything" stopped?** After 25 of (z, 0, 0, 6000, 60000), its
+  last 20 finished are all `canceled`. The one move that was cut off midway has no row.
+
+Two more need a real browser, and there was none:
+
+- **Can a tap on a touch screen stop the wrong command?** A refresh keeps a row in place only under a
+  hovering pointer. In the tests' stand-in with no hover, someone else's cancel put command 3's button
+  where 2's had been.
+- **Can a double click on a row's button press "Stop everything"?** This is from reading alone. The
+  first click loads the page again, presumably scrolled to its top, and both buttons are at the right
+  edge. The second half of a double click is ignored only inside the plan, which that button isn't.
+
+### Tried, with nothing found
+
+- 114,000 submissions, extensions and cancels from 16 scripts at once, most of commands a few ms long,
+  with retries through 19 kills and shutdowns. None was lost or done twice, and none started later
+  than it was told. What ran kept to the limit and to each axis's order at every millisecond.
+- 250 random plans at five zooms. The current drawn, each pixel of the chart, and which commands have
+  a bar or a button all agreed with a model built from the JSON replies.
+- A full history of 100,000, with 10,000 more that were canceled together, or that finished while
+  nothing could be saved. Four more shapes of full queue, with up to 9,991 axes or with nearly every
+  command passed over 10 times, where a cancel took 0.5 s at most.
+- Revoking a key or removing an operator while they queue, cancel and make keys, and a new password.
+- A second server on the same data, and data that was damaged, linked, or replaced while in use.
+- A lower and a higher limit under a running plan, odd text in the forms, other sites' cookies, a
+  list's `next` after a restart, and the timing of the page's events after a cancel and an extension.
