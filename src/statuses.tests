@@ -1,7 +1,8 @@
 // A status that a caller has been told is never taken back.
 import tasks
-import server/scenarios { Reply, TestClient, set_disk_fault, wait }
+import server/scenarios { DiskFault, Reply, TestClient, kill, set_disk_fault, start, wait }
 import ./scenes { log_in, post_command, with_server }
+import ./state { Status }
 
 with scenarios
 
@@ -42,5 +43,120 @@ test "a command that's stopped or extended just before its end is never said to 
     (action, body) = each(("cancel", ""), ("extend", `{"by_ms": 60000}`))
     (reply, told) = change_and_poll(admin, 1, action, body)
     expect reply.status() == 200 and not told.has("finished")
+  })
+}
+
+// What one reply said of one command.
+data Told { id: Int, status: Status, asked: Moment, answered: Moment }
+
+table may_become(earlier: Status, later: Status) -> Bool {
+  :queued   | _                                 => true
+  :running  | :running or :finished or :stopped => true
+  :finished | :finished                         => true
+  :stopped  | :stopped                          => true
+  :canceled | :canceled                         => true
+  _         | _                                 => false
+}
+
+const command_count = 3
+
+// Every status in a reply, whether it's JSON or a page.
+fn told_by(send: fn() -> Reply) -> List<Told> {
+  asked = Clock.now()
+  body = send().body
+  var told = List<Told>()
+  for id in 1..=command_count {
+    for status in Status.all {
+      if body.contains("\"id\":{id},\"status\":\"{status}\"")
+          or body.contains("<tr class=\"{status}\"><td>{id}</td>") {
+        told.push(Told { id, status, asked, answered: Clock.now() })
+      }
+    }
+  }
+
+  told
+}
+
+const views: List<Text> = [
+  "/commands/1",
+  "/commands/2",
+  "/commands/3",
+  "/commands",
+  "/commands?finished=true",
+  "/plan",
+  "/",
+]
+
+fn watch(client: TestClient, path: Str) -> List<Told> {
+  var told = List<Told>()
+  end = Clock.now() + 2s
+  while Clock.now() < end {
+    told.append(told_by(() => client.with_timeout(1s).get(path)))
+    wait(200ms)
+  }
+
+  told
+}
+
+type Id = Int where 1 <= it <= command_count
+type Tenths = Int where 0 <= it <= 12
+type Action = extend | cancel | cancel_axis | cancel_all | press | press_axis | press_all
+data Change { action: Action, id: Id, after: Tenths }
+
+fn send(client: TestClient, change: Change) -> Reply {
+  Change { action, id, after } = change
+  wait(100ms * after)
+  axis = if id == 3 { "b" } else { "a" }
+  match action {
+    :extend => client.post("/commands/{id}/extend", `{"by_ms": 700}`)
+    :cancel => client.post("/commands/{id}/cancel", "")
+    :cancel_axis => client.post("/cancel", "\{\"axis\": \"{axis}\"}")
+    :cancel_all => client.post("/cancel", `{"all": true}`)
+    :press => client.post("/plan/cancel", "id={id}", :form)
+    :press_axis => client.post("/plan/cancel-axis", "axis={axis}", :form)
+    :press_all => client.post("/plan/cancel-all", "", :form)
+  }
+}
+
+// A change whose sync fails is answered with "unsure", and a restart may find that it was saved.
+type Saving = slow | failing | full
+
+test "no reply takes back what another has said, whatever changes are under way" (
+  changes: [Change; 2],
+  saving: Saving,
+) {
+  set_time_limit(120s)
+  with_server(() => {
+    admin = log_in("admin")
+    for (axis, duration_ms) in [("a", 750), ("a", 300), ("b", 1250)] {
+      _ = post_command(admin, axis, (0, 0), (1000, duration_ms))
+    }
+
+    fault: DiskFault = match saving {
+      :slow => :slow(600ms)
+      :failing => :error
+      :full => :full
+    }
+
+    set_disk_fault(fault)
+    (watched, replies) = tasks.all(
+      () => tasks.map(views, path => watch(admin, path)),
+      () => tasks.map(changes, change => told_by(() => send(admin, change))),
+    )
+
+    kill()
+    set_disk_fault(:ok)
+    start([])
+    at_last = told_by(() => admin.get("/"))
+    expect at_last.size == command_count
+
+    told = watched.join([]) + replies.join([]) + at_last
+    for one in told {
+      for other in told.filter(it => it.id == one.id) {
+        overlap = other.asked <= one.answered
+        expect may_become(one.status, other.status)
+          or (overlap and may_become(other.status, one.status))
+      }
+    }
   })
 }
