@@ -34,6 +34,9 @@
 13. Once I'm told a command's new end, it runs until then, with no break and no second spike, even
     after a crash, unless someone cancels it.
 14. A request to extend a command changes nothing if it's refused.
+15. A status that I've been told is never taken back. Once I've read `running`, a command is never
+    `queued` or `canceled`, and `finished`, `stopped` and `canceled` are final. The one exception is
+    a clock that's set back, as below.
 
 ## Other rules
 - A command's turn comes when it's submitted, or when the command before it on its axis ends, if
@@ -57,6 +60,10 @@
   at which it isn't.
 - A cancel answers within 5 s on a full queue. If the disk can't take it, it gets 507, and the command
   runs on.
+- A read that would show a start or an end that isn't saved yet first waits for the cancels and
+  extensions that are under way. One that got 503 `unsure` counts as under way until something else
+  is saved. After 30 s, the read gets 504.
+- A repeat of an `Idempotency-Key` gets the first reply, so its status is from that time.
 - An extension is granted whole or not at all. A command that was saved before turns were recorded
   holds its axis against one only from its start.
 - Axes aren't declared, so a mistyped or look-alike name is another motor. A name has 1 to 64

@@ -140,9 +140,8 @@ src/replan.stet and src/supply.stet):
 
 **Where the proofs stop.**
 
-- **They don't say that one reply agrees with the next.** While a cancel or an extension is being
-  saved, replies follow the old plan. So a command can show as `finished`, and then as `canceled`,
-  `stopped` or `running` (bug 1 in REVIEWS.md).
+- They don't say that one reply agrees with the next. That rests on reads waiting for the cancels
+  and extensions that are under way, which is only tested.
 - They don't cover reading a request, finding who sent it, or writing its reply.
 - They begin from an empty store, so they don't cover a plan that an earlier release saved.
 - They take the store's word for what it saves and finds.
@@ -166,6 +165,7 @@ the first list again, and these, which aren't proved:
 - Surviving crashes, retries and a full disk, and callers who submit, extend or cancel at once.
 - That a cancel goes through, and that one on its own answers within 5 s. Many at once can take longer
   (bug 2 in REVIEWS.md).
+- That no reply or page takes back a status that another gave.
 - That the saved limit is `SUPPLY_LIMIT_MA`, and that the queue stops at its size.
 - Which names are accepted, and which name the same axis.
 - How commands that were saved without a turn are counted.

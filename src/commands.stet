@@ -8,6 +8,7 @@ import server/verbs { Verbs }
 import ./command { Command, NewCommand, RunLength, VisibleAxisName, key_of_axis }
 import ./keys
 import ./plan { OverLimit }
+import ./revisions { revise }
 import ./state { CannotExtend, Entry, NoRoom, State, Status, Submitter, Target, database, read_rig }
 
 // For the routes that cancel. A change usually gets 1 s, which moving a full queue up can exceed on
@@ -91,13 +92,13 @@ pub fn accept(edit state: State, tx: Tx, caller: SignedIn<Text>, new: NewCommand
 data Extension is Json { by_ms: RunLength }
 
 fn extend(caller: SignedIn<Text>, request: Request, id: Int, extension: Extension) -> Response {
-  database.write(request, caller, (state, tx) => {
+  revise(() => database.write(request, caller, (state, tx) => {
     entry = state.extend(id, extension.by_ms, tx.now) catch e {
       fail not_extended(e, state.limit_ma)
     }
 
     http.json_of(200, view(id, entry))
-  })
+  }))
 }
 
 fn not_extended(reason: CannotExtend, limit_ma: Int) -> error.Error {
@@ -115,8 +116,8 @@ fn not_extended(reason: CannotExtend, limit_ma: Int) -> error.Error {
 }
 
 fn cancel(caller: SignedIn<Text>, request: Request, id: Int) -> Response {
-  database.write(request, caller, (state, tx) => {
-    http.json_of(200, view(id, cancel_one(edit state, edit tx, caller, id)))
+  write_cancel(request, caller, :one(id), (state, _) => {
+    http.json_of(200, view(id, canceled_entry(state, id)))
   })
 }
 
@@ -132,15 +133,12 @@ fn cancel_axis_or_all(caller: SignedIn<Text>, request: Request, selection: Selec
     else => fail error.bad_request("send either an axis, or all as true")
   }
 
-  database.write(request, caller, (state, tx) => {
-    http.json_of(200, Canceled { canceled: cancel_many(edit state, edit tx, caller, target) })
-  })
+  write_cancel(request, caller, target, (_, ids) => http.json_of(200, Canceled { canceled: ids }))
 }
 
-// Cancels or stops a command, unless that's already been done, or fails with a refusal that's
-// worded for the caller.
-pub fn cancel_one(edit state: State, edit tx: Tx, caller: SignedIn<Text>, id: Int) -> Entry {
-  _ = cancel_many(edit state, edit tx, caller, :one(id))
+// A command that was canceled or stopped, just now or earlier. For any other, it fails with a
+// refusal that's worded for the caller.
+pub fn canceled_entry(state: State, id: Int) -> Entry {
   entry = error.found(state.find(id))
   if entry.cancellation is none {
     fail error.conflict("that command has already finished", code: "already_finished")
@@ -149,14 +147,19 @@ pub fn cancel_one(edit state: State, edit tx: Tx, caller: SignedIn<Text>, id: In
   entry
 }
 
-pub fn cancel_many(
-  edit state: State,
-  edit tx: Tx,
+// Cancels or stops the target's commands. `respond` is given the rig as that leaves it, and their
+// numbers.
+pub fn write_cancel(
+  request: Request,
   caller: SignedIn<Text>,
   target: Target,
-) -> List<Int> {
-  tx.allow_when_full()  // A motor has to stop even if memory is too short to queue a command.
-  state.cancel(target, keys.submitter(tx.members, caller), tx.now)
+  respond: pure fn(State, List<Int>) -> Response fails error.Error,
+) -> Response {
+  revise(() => database.write(request, caller, (state, tx) => {
+    tx.allow_when_full()  // A motor has to stop even if memory is too short to queue a command.
+    ids = state.cancel(target, keys.submitter(tx.members, caller), tx.now)
+    respond(state, ids)
+  }))
 }
 
 type PageSize = Int where 1 <= it <= 1000

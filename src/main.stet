@@ -15,10 +15,15 @@ import ./command { Milliamps, max_milliamps }
 import ./commands
 import ./keys
 import ./pages
+import ./revisions
 import ./state { LimitTooLow, database, saved_limit_ma }
 
 // A plan that's within the saved limit is only safe if that's the supply's, so no route sets it.
 claim never uses state.State.set_limit except [save_limit]
+
+// A read only knows to wait for a cancel or an extension that's made in `revise`.
+claim before state.State.cancel inside revisions.revise { true }
+claim before state.State.extend inside revisions.revise { true }
 
 fn add_routes(edit router: http.Router<Text>) {
   accounts.add_routes(edit router)

@@ -119,8 +119,8 @@ fn cancel_command(
   zoom: Zoom,
   sent: CancelForm,
 ) -> Response {
-  database.write(request, caller, (state, tx) => {
-    _ = commands.cancel_one(edit state, edit tx, caller, sent.id)
+  commands.write_cancel(request, caller, :one(sent.id), (state, _) => {
+    _ = commands.canceled_entry(state, sent.id)
     zoom.back_to_plan()
   }) catch e {
     not_canceled(request, zoom, e)
@@ -135,8 +135,7 @@ fn cancel_axis(
   sent: http.Later<AxisForm>,
 ) -> Response {
   axis = sent.read().axis catch e { return not_canceled(request, zoom, e) }
-  database.write(request, caller, (state, tx) => {
-    ids = commands.cancel_many(edit state, edit tx, caller, :axis(key_of_axis(axis)))
+  commands.write_cancel(request, caller, :axis(key_of_axis(axis)), (_, ids) => {
     if ids.is_empty() {
       fail error.conflict("nothing is queued or running on an axis of that name")
     }
@@ -148,10 +147,7 @@ fn cancel_axis(
 }
 
 fn cancel_all(caller: SignedIn<Text>, request: Request, zoom: Zoom) -> Response {
-  database.write(request, caller, (state, tx) => {
-    _ = commands.cancel_many(edit state, edit tx, caller, :all)
-    zoom.back_to_plan()
-  })
+  commands.write_cancel(request, caller, :all, (_, _) => zoom.back_to_plan())
 }
 
 fn not_canceled(request: Request, zoom: Zoom, failure: error.Error) -> Response {

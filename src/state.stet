@@ -1,6 +1,7 @@
 // The stored data, which is the simulated rig. Each change is synced to disk before its response is
 // sent.
 import error
+import tasks
 import server/http { Request }
 import server/saved_state { Tx }
 import server/store
@@ -13,6 +14,7 @@ import ./guarantees {
 }
 import ./plan { passes }
 import ./replan { Start }
+import ./revisions
 import ./safeguards
 import ./supply { drawn, total_drawn }
 
@@ -99,13 +101,24 @@ pub State is store.Tables
 
 pub const database = saved_state.Database<State>.new()
 
-// Reads the rig as it is now, even if the latest starts and finishes haven't been saved.
+// Reads the rig as it is now, even if the latest starts and finishes haven't been saved. If a
+// cancel or an extension that's under way could still prevent one of those, it waits for that.
 pub fn read_rig<T: Copy + Owned>(
   request: Request,
   read: pure fn(State) -> T fails error.Error,
 ) -> T {
-  now = Clock.now()
-  database.read(request, saved => read(saved.as_of(now)))
+  begun = revisions.so_far()
+  now = begun.time
+  loop {
+    // The state is read again after this, so that it has the revisions that were just settled.
+    is_settled = begun.are_settled(database.state().rig_time)
+    saved = database.state()
+    if is_settled or not saved.has_status_due(now) {
+      return saved_state.read(request, saved, state => read(state.as_of(now)))
+    }
+
+    if tasks.sleep(2ms) is not :woke { fail error.unavailable("a change is still being saved") }
+  }
 }
 
 pub fn saved_limit_ma() -> Milliamps { database.state().limit_ma }
@@ -204,6 +217,10 @@ pub fn State.advance(edit self, now: Moment, keep_finished: Size = max_finished)
 fn State.forget_all_but(edit self, keep_finished: Int) {
   excess = @finished.size() - keep_finished
   if excess > 0 { _ = @finished.remove_range_by(it => it.end, :all, excess) }
+}
+
+fn State.has_status_due(self, now: Moment) -> Bool {
+  @queue.all_by(it => it.next_status.index).through(now).limit(1).count() > 0
 }
 
 fn State.as_of(self, now: Moment) -> State {

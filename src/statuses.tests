@@ -118,7 +118,6 @@ fn send(client: TestClient, change: Change) -> Reply {
   }
 }
 
-// A change whose sync fails is answered with "unsure", and a restart may find that it was saved.
 type Saving = slow | failing | full
 
 test "no reply takes back what another has said, whatever changes are under way" (
@@ -158,5 +157,27 @@ test "no reply takes back what another has said, whatever changes are under way"
           or (overlap and may_become(other.status, one.status))
       }
     }
+  })
+}
+
+test "after a stop that may have been saved, its command's end isn't shown until that's known" {
+  with_server(() => {
+    admin = log_in("admin")
+    _ = post_command(admin, "a", (0, 0), (1000, 2000))
+    set_disk_fault(:error)
+    expect admin.post("/commands/1/cancel", "").text_at("error") == "unsure"
+    expect admin.get("/commands/1").text_at("status") == "running"
+    wait(2s)
+    expect admin.with_timeout(1m).get("/commands/1").status() == 504
+
+    // The store drops the stop once the disk works.
+    set_disk_fault(:ok)
+    expect admin.with_timeout(1m).get("/commands/1").text_at("status") == "finished"
+
+    // The rig follows the clock again, even if nothing can be saved.
+    _ = post_command(admin, "a", (0, 0), (1000, 2000))
+    set_disk_fault(:full)
+    wait(2s)
+    expect admin.get("/commands/2").text_at("status") == "finished"
   })
 }
