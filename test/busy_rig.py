@@ -5,65 +5,22 @@ take an extension, and move up quickly after a cancel.
 The plan that it reports is checked against the spec here, with none of the server's code.
 An argument sets the number of commands.
 """
-import http.client
-import json
-import os
 import random
-import subprocess
 import sys
 import time
 from collections import Counter
 from concurrent.futures import ThreadPoolExecutor
-from datetime import datetime
+
+from rig import call, command, ms, sign_in, start, whole_queue
 
 LIMIT_MA = 50_000
 MAX_PASSES = 10
 MAX_QUEUE_SIZE = 10_000
 QUEUE_SIZE = int(sys.argv[1]) if len(sys.argv) > 1 else 2_000
-PASSWORD = "a long password"
-
-
-def start():
-    settings = {"SUPPLY_LIMIT_MA": str(LIMIT_MA), "ADMIN_NAME": "admin", "ADMIN_PASSWORD": PASSWORD}
-    server = subprocess.Popen([os.environ["PROGRAM"]], env=os.environ | settings,
-                              stdout=subprocess.PIPE, stderr=open("server.log", "a"))
-    assert server.stdout.readline().startswith(b"ready"), open("server.log").read()
-    return server
-
-
-def call(headers, path, body=None, status=200):
-    """Returns the response's body, parsed if it's JSON, and its headers."""
-    connection = http.client.HTTPConnection("127.0.0.1", int(os.environ["PORT"]), timeout=60)
-    if body is None:
-        connection.request("GET", path, headers=headers)
-    else:
-        connection.request("POST", path, json.dumps(body), headers | {"content-type": "application/json"})
-    response = connection.getresponse()
-    text = response.read().decode()
-    connection.close()
-    assert response.status == status, (path, response.status, text)
-    return json.loads(text) if "json" in response.headers["content-type"] else text, response.headers
-
-
-def command(axis, spike_ma, spike_ms, running_ma, duration_ms):
-    return dict(axis=axis, spike_ma=spike_ma, spike_ms=spike_ms, running_ma=running_ma, duration_ms=duration_ms)
-
-
-def ms(stamp):
-    return round(datetime.fromisoformat(stamp.replace("Z", "+00:00")).timestamp() * 1000)
 
 
 def start_ms(entry):
     return ms(entry["starts_at"])
-
-
-def whole_queue(headers):
-    entries, cursor = [], ""
-    while cursor is not None:
-        page, _ = call(headers, f"/commands?limit=1000&from={cursor}")
-        entries += page["commands"]
-        cursor = page["next"]
-    return entries
 
 
 def check_queue_is(script, expected):
@@ -158,15 +115,12 @@ def check_extend(script, entries):
 def crash_and_restart(server):
     server.kill()
     server.wait()
-    return start()
+    return start(LIMIT_MA)
 
 
-server = start()
+server = start(LIMIT_MA)
 try:
-    _, headers = call({}, "/login", {"name": "admin", "password": PASSWORD})
-    operator = {"cookie": headers["set-cookie"].split(";")[0]}
-    key, _ = call(operator, "/keys", {"label": "scan", "password": PASSWORD}, 201)
-    script = {"authorization": "Bearer " + key["key"]}
+    operator, script = sign_in()
     check_real_time(script)
     promised = fill_queue(script)
 
