@@ -5,4 +5,4 @@ set -e
 tests="$(dirname "$0")/../test"
 DATA=busy_rig "$tests/busy_rig.py" 10000
 DATA=last_moment "$tests/last_moment.py" 9997
-DATA=many_cancels "$tests/many_cancels.py" 10000 100
+"$tests/many_cancels.py" 10000 100

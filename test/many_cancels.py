@@ -1,16 +1,19 @@
 #!/usr/bin/env python3
-"""Sends the built server many cancels at once, and a stop behind them. All have 5 s to answer.
+"""Sends the built server many changes at once, and a stop behind them, which has 5 s to answer.
 
-Arguments set the number of commands in the queue, and of cancels in a flood.
+Arguments set the number of commands in the queue, and of requests in a flood.
 """
 import random
+import shutil
 import sys
 import time
 from concurrent.futures import ThreadPoolExecutor
 
-from rig import call, send, sign_in, start, submit, whole_queue
+from rig import call, command, send, sign_in, start, submit, whole_queue
 
 QUEUE_SIZE, FLOOD_SIZE = map(int, sys.argv[1:] or [3_000, 300])
+LAST = QUEUE_SIZE - FLOOD_SIZE
+FLOODED = range(LAST - FLOOD_SIZE + 1, LAST + 1)
 
 
 def in_time(headers, path, body):
@@ -57,19 +60,71 @@ def check_case_3(script):
     with ThreadPoolExecutor(10) as pool:
         assert [status for status, _, _ in pool.map(cancel, range(first, first + 10))] == [200] * 10
 
-    first = QUEUE_SIZE - 2 * FLOOD_SIZE
+    first = QUEUE_SIZE - 3 * FLOOD_SIZE
     check_flood(script, range(first, first + FLOOD_SIZE), cancel, stop_first)
-    check_flood(script, range(first + FLOOD_SIZE, QUEUE_SIZE), cancel, stop_all)
+    check_flood(script, range(first + FLOOD_SIZE, first + 2 * FLOOD_SIZE), cancel, stop_all)
     assert whole_queue(script) == []
 
 
-server = start()
-try:
-    _, script = sign_in()
+def fill_queue(script):
+    """Leaves room for a flood of new commands. Each of those in FLOODED has an axis to itself."""
     rng = random.Random(1)
-    for _ in range(QUEUE_SIZE):
-        submit(script, f"m{rng.randrange(12)}", rng.randint(1000, 9000), rng.randint(50, 500),
+    for id in range(1, LAST + 1):
+        axis = "first" if id == 1 else f"own {id}" if id in FLOODED else f"m{rng.randrange(12)}"
+        submit(script, axis, rng.randint(1000, 9000), rng.randint(50, 500),
                rng.randint(200, 3000), rng.randint(3_600_000, 7_200_000))
+
+
+def check_stop_behind(caller, flood, stop):
+    with ThreadPoolExecutor(FLOOD_SIZE) as pool:
+        for id in FLOODED:
+            pool.submit(send, caller, *flood(id))
+        time.sleep(0.5)
+        try:
+            assert in_time(caller, *stop)[0] in (200, 303)
+            assert status_of(caller, 1) == "stopped"
+        finally:
+            server.kill()
+
+
+def restart_on_filled_queue():
+    server.kill()
+    server.wait()
+    shutil.rmtree("copy", ignore_errors=True)
+    shutil.copytree("filled", "copy")
+    return start(DATA="copy")
+
+
+# Each route that changes the plan, and each way to stop command 1.
+floods = {
+    "cancels": lambda id: (f"/commands/{id}/cancel", {}),
+    "presses": lambda id: ("/plan/cancel", f"id={id}"),
+    "axes": lambda id: ("/cancel", {"axis": f"own {id}"}),
+    "extensions": lambda id: (f"/commands/{id}/extend", {"by_ms": 1}),
+    "commands": lambda id: ("/commands", command(f"new {id}", 0, 0, 1000, 60_000)),
+}
+stops = {
+    "one": ("/commands/1/cancel", {}),
+    "axis": ("/cancel", {"axis": "first"}),
+    "all": ("/cancel", {"all": True}),
+    "press": ("/plan/cancel", "id=1"),
+}
+
+server = start(DATA="filled")
+try:
+    operator, script = sign_in()
+    fill_queue(script)
+    for flood in floods:
+        for stop in stops:
+            # Stops of one kind wait for each other.
+            if (flood, stop) != ("axes", "axis"):
+                print(flood, stop, flush=True)
+                server = restart_on_filled_queue()
+                check_stop_behind(operator, floods[flood], stops[stop])
+
+    server = restart_on_filled_queue()
+    for id in range(FLOOD_SIZE):
+        submit(script, f"m{id % 12}", 9000, 500, 3000, 3_600_000)
     check_case_3(script)
 finally:
     server.kill()
