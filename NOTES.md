@@ -37,6 +37,7 @@
 15. A status that I've been told is never taken back. Once I've read `running`, a command is never
     `queued` or `canceled`, and `finished`, `stopped` and `canceled` are final. The one exception is
     a clock that's set back, as below.
+16. However busy my script has been, it can still stop a motor.
 
 ## Other rules
 - A command's turn comes when it's submitted, or when the command before it on its axis ends, if
@@ -58,8 +59,10 @@
 - Its turn then comes forward to the end of the command now before it on its axis, but not to before
   the cancel. If it would then be passed over more than 10 times, its turn is the first millisecond
   at which it isn't.
-- A cancel answers within 5 s on a full queue. If the disk can't take it, it gets 507, and the command
-  runs on.
+- If the disk can't take a cancel, it gets 507, and the command runs on.
+- A cancel counts toward the ten that may be under way if its command is queued as it arrives. The
+  page's buttons count too, and the page says so if one is refused. A stop may go ahead of changes
+  that were sent before it.
 - A read that would show a start or an end that isn't saved yet first waits for the cancels and
   extensions that are under way. One that got 503 `unsure` counts as under way until something else
   is saved. After 30 s, the read gets 504.

@@ -76,6 +76,15 @@ If you write scripts:
   If they depend on it, cancel the whole axis.
 - Anyone may cancel your command, so stop waiting on `canceled` and `stopped` as well as `finished`.
 
+### Limits for a busy script
+
+- **Ten cancels of queued commands may be under way at once,** counting everyone's. Each is answered
+  within 5 s, even on a full queue. One more gets 429 `too_many_cancels` with `Retry-After`, and
+  changes nothing. To drop many commands, cancel their axis.
+- **Stopping a running command, an axis or everything is never refused for that,** and answers within
+  5 s however many cancels are sent. Stops of one of those three kinds do wait for each other, so to
+  stop many motors quickly, stop everything.
+
 ### Replacing an admin
 
 1. Restart the server with a new `ADMIN_NAME` and `ADMIN_PASSWORD`. No account may have that name,
@@ -163,8 +172,7 @@ the first list again, and these, which aren't proved:
 - Who may do what, that a removed admin is shut out, and that no reply gives away the plan or another
   operator's keys.
 - Surviving crashes, retries and a full disk, and callers who submit, extend or cancel at once.
-- That a cancel goes through, and that one on its own answers within 5 s. Many at once can take longer
-  (bug 2 in REVIEWS.md).
+- That a cancel goes through, and the limits and times that are given above for a busy script.
 - That no reply or page takes back a status that another gave.
 - That the saved limit is `SUPPLY_LIMIT_MA`, and that the queue stops at its size.
 - Which names are accepted, and which name the same axis.

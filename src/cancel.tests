@@ -333,3 +333,56 @@ test "open pages are told of a start and an end at the times that they've moved 
     expect [4s, 2s, 3s, 2s].map(time => live.read_for(time).size) == [1, 1, 0, 1]
   })
 }
+
+test "of many cancels at once, ten go through, the rest change nothing, and no stop is refused" {
+  with_server(() => {
+    admin = log_in("admin")
+    send(admin, "a", 1000, 3_600_000, count: 31)
+    send(admin, "b", 1000, 3_600_000)
+    set_disk_fault(:slow(300ms))
+    from_page = each(false, true)
+    (stop_path, stop_body) =
+      each(("/commands/32/cancel", ""), ("/cancel", `{"axis": "b"}`), ("/cancel", `{"all": true}`))
+
+    (replies, _) = tasks.all(
+      () => tasks.map_index(30, i => {
+        if from_page {
+          admin.post("/plan/cancel", "id={i + 2}", :form)
+        } else {
+          cancel(admin, i + 2)
+        }
+      }),
+      () => {
+        wait(500ms)
+        sent = Clock.now()
+        expect admin.post(stop_path, stop_body).status() == 200 and Clock.now() - sent < 2s
+      },
+    )
+
+    expect status(admin, 32) == "stopped"
+    expect 10 <= replies.count(reply => reply.status() != 429) < 30
+    for i, reply in replies {
+      if reply.status() == 429 {
+        expect reply.header("retry-after") == "1" and reply.contains("too many cancels")
+        expect status(admin, i + 2) == "queued" or stop_body.contains("all")
+      } else {
+        expect reply.status() == (if from_page { 303 } else { 200 })
+        expect status(admin, i + 2) == "canceled"
+      }
+    }
+
+    expect cancel(admin, 31).text_at("status") == "canceled"
+  })
+}
+
+test "stops that are sent at once all go through, even of commands whose start isn't saved yet" {
+  with_server(() => {
+    admin = log_in("admin")
+    send(admin, "first", 10_000, 1000)
+    for i in 0..30 { send(admin, "axis {i}", 100, 3_600_000) }
+    set_disk_fault(:slow(300ms))
+    wait(1s)
+    replies = tasks.map_index(30, i => cancel(admin.with_timeout(1m), i + 2))
+    expect replies.all(reply => reply.text_at("status") == "stopped")
+  })
+}

@@ -7,9 +7,12 @@ import server/saved_state { Tx }
 import server/verbs { Verbs }
 import ./command { Command, NewCommand, RunLength, VisibleAxisName, key_of_axis }
 import ./keys
+import ./lines { Line }
 import ./plan { OverLimit }
 import ./revisions { revise }
-import ./state { CannotExtend, Entry, NoRoom, State, Status, Submitter, Target, database, read_rig }
+import ./state {
+  CannotExtend, Entry, NoRoom, State, Status, Submitter, Target, database, is_queued, read_rig,
+}
 
 // For the routes that cancel. A change usually gets 1 s, which moving a full queue up can exceed on
 // a slow machine, and that mustn't keep a motor running.
@@ -67,10 +70,10 @@ fn view(id: Int, entry: Entry) -> CommandView {
 }
 
 fn submit(caller: SignedIn<Text>, request: Request, new: NewCommand) -> Response {
-  database.write(request, caller, (state, tx) => {
+  lines.join(:commands, () => database.write(request, caller, (state, tx) => {
     (id, entry) = accept(edit state, tx, caller, new)
     Created(view(id, entry)).respond()
-  })
+  }))
 }
 
 // Queues a command, or fails with a refusal that's worded for the caller.
@@ -92,13 +95,13 @@ pub fn accept(edit state: State, tx: Tx, caller: SignedIn<Text>, new: NewCommand
 data Extension is Json { by_ms: RunLength }
 
 fn extend(caller: SignedIn<Text>, request: Request, id: Int, extension: Extension) -> Response {
-  revise(() => database.write(request, caller, (state, tx) => {
+  lines.join(:extensions, () => revise(() => database.write(request, caller, (state, tx) => {
     entry = state.extend(id, extension.by_ms, tx.now) catch e {
       fail not_extended(e, state.limit_ma)
     }
 
     http.json_of(200, view(id, entry))
-  }))
+  })))
 }
 
 fn not_extended(reason: CannotExtend, limit_ma: Int) -> error.Error {
@@ -155,11 +158,19 @@ pub fn write_cancel(
   target: Target,
   respond: pure fn(State, List<Int>) -> Response fails error.Error,
 ) -> Response {
-  revise(() => database.write(request, caller, (state, tx) => {
+  lines.join(line_for(target), () => revise(() => database.write(request, caller, (state, tx) => {
     tx.allow_when_full()  // A motor has to stop even if memory is too short to queue a command.
     ids = state.cancel(target, keys.submitter(tx.members, caller), tx.now)
     respond(state, ids)
-  }))
+  })))
+}
+
+fn line_for(target: Target) -> Line {
+  match target {
+    :one(id) => if is_queued(id) { :queued_cancels } else { :command_stops }
+    :axis(_) => :axis_stops
+    :all => :full_stops
+  }
 }
 
 type PageSize = Int where 1 <= it <= 1000

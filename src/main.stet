@@ -14,6 +14,7 @@ import ./accounts
 import ./command { Milliamps, max_milliamps }
 import ./commands
 import ./keys
+import ./lines
 import ./pages
 import ./revisions
 import ./state { LimitTooLow, database, saved_limit_ma }
@@ -24,6 +25,11 @@ claim never uses state.State.set_limit except [save_limit]
 // A read only knows to wait for a cancel or an extension that's made in `revise`.
 claim before state.State.cancel inside revisions.revise { true }
 claim before state.State.extend inside revisions.revise { true }
+
+// Every change that a caller makes to the plan waits in a line, so that none can crowd out a stop.
+claim before state.State.submit inside lines.join { true }
+claim before state.State.extend inside lines.join { true }
+claim before state.State.cancel inside lines.join { true }
 
 fn add_routes(edit router: http.Router<Text>) {
   accounts.add_routes(edit router)

@@ -12,6 +12,7 @@ import ./command {
   max_milliamps,
 }
 import ./commands
+import ./lines
 import ./plan_view
 import ./state { database, read_rig, revision }
 
@@ -96,10 +97,10 @@ fn queue_command(
   sent: http.Later<CommandForm>,
 ) -> Response {
   command = sent.read().command() catch e { return refusal(request, zoom, none, e) }
-  database.write(request, caller, (state, tx) => {
+  lines.join(:commands, () => database.write(request, caller, (state, tx) => {
     _ = commands.accept(edit state, tx, caller, command)
     zoom.back_to_plan()
-  }) catch e {
+  })) catch e {
     refusal(request, zoom, command, e)
   }
 }
@@ -151,9 +152,11 @@ fn cancel_all(caller: SignedIn<Text>, request: Request, zoom: Zoom) -> Response 
 }
 
 fn not_canceled(request: Request, zoom: Zoom, failure: error.Error) -> Response {
-  if failure.status is not 400 | 404 | 409 { fail failure }
+  if failure.status is not 400 | 404 | 409 | 429 { fail failure }
   form = command_form(zoom, none, "Not canceled: {failure.public_message()}.")
-  page.html(failure.status, plan_page(request, zoom, form))
+  refused = page.html(failure.status, plan_page(request, zoom, form))
+  seconds = failure.retry_after() else return refused
+  refused.header("retry-after", "{seconds}")
 }
 
 // server/members limits guessing itself.

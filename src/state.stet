@@ -121,6 +121,13 @@ pub fn read_rig<T: Copy + Owned>(
   }
 }
 
+// Whether a command has yet to start, as the saved plan has it. This doesn't wait, so a cancel
+// that's under way may be about to start it.
+pub fn is_queued(id: Int) -> Bool {
+  entry = database.state().queue.get(id) else return false
+  entry.status is :queued and Clock.now().ms() < entry.run.start
+}
+
 pub fn saved_limit_ma() -> Milliamps { database.state().limit_ma }
 
 // Changes whenever a new command, an extension, a start, a finish or a cancel is saved. A cancel

@@ -42,7 +42,7 @@ def check_flood(script, ids, cancel, stop):
             assert int(headers["retry-after"]) > 0
             assert id in stopped or status_of(script, id) == "queued", id
         else:
-            assert status in (200, 303) and status_of(script, id) == "canceled", (id, status, reply)
+            assert status == 200 and status_of(script, id) == "canceled", (id, status, reply)
 
 
 def check_case_3(script):
@@ -60,7 +60,7 @@ def check_case_3(script):
     with ThreadPoolExecutor(10) as pool:
         assert [status for status, _, _ in pool.map(cancel, range(first, first + 10))] == [200] * 10
 
-    first = QUEUE_SIZE - 3 * FLOOD_SIZE
+    first = FLOODED.start - 2 * FLOOD_SIZE
     check_flood(script, range(first, first + FLOOD_SIZE), cancel, stop_first)
     check_flood(script, range(first + FLOOD_SIZE, first + 2 * FLOOD_SIZE), cancel, stop_all)
     assert whole_queue(script) == []
