@@ -214,7 +214,9 @@ pub fn first_fit(
 
   var behind = 0
   var start = first_open(closed, edit behind, from)
-  for done, span in spans {
+  proof supply.spans_are_in_order(spans, runs, origin)
+  over = spans.partition_point(span => span.to <= start)
+  for done in over..spans.size {
     invariant from <= start
     invariant every at in start..end_of(spans[..done], origin) {
       if at < start + command.length_ms() {
@@ -222,6 +224,7 @@ pub fn first_fit(
       }
     }
 
+    span = spans[done]
     if span.to <= start { continue }
     elapsed = max(span.from - start, 0)
     if elapsed < command.length_ms() and span.total_ma + command.draw_after(elapsed) > limit_ma {

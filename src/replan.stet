@@ -159,6 +159,19 @@ fn times_passed(starts: [Start], id: Int, turn: Int, start: Int) -> Int {
   starts.count(later => later.id > id and turn <= later.at < start)
 }
 
+// Just the starts that could pass command `id` between `from` and `to`, which are usually few.
+fn starts_between(starts: [Start], id: Int, from: Int, to: Int) -> List<Start> {
+  claim every turn: Int {
+    every start: Int {
+      if from <= turn and start <= to {
+        passes_among(result, id, turn, start) == passes_among(starts, id, turn, start)
+      }
+    }
+  }
+
+  starts.filter(later => later.id > id and from <= later.at < to)
+}
+
 // The part of the plan that has been gone through.
 type Draft {
   now: Int,
@@ -276,9 +289,11 @@ fn Draft.move_up(edit self, id: Int, run: Run, passed_earlier: Int) {
   axis_free = max(@now, min(@axis_ends.get(run.axis_key) else @now, run.start))
   closed = @closed_to(id)
   start = plan.first_fit(@spans, closed, run.command, axis_free, @limit_ma, proof_only(@runs))
-  room = max_passes - passed_earlier - times_passed(@starts, id, run.turn, start)
-  turn = earliest_turn(@starts, id, min(axis_free, run.turn), min(start, run.turn), room)
-  passed_over = passed_earlier + times_passed(@starts, id, turn, start)
+  soonest_turn = min(axis_free, run.turn)
+  passing = starts_between(@starts, id, soonest_turn, start)
+  room = max_passes - passed_earlier - times_passed(passing, id, run.turn, start)
+  turn = earliest_turn(passing, id, soonest_turn, min(start, run.turn), room)
+  passed_over = passed_earlier + times_passed(passing, id, turn, start)
 
   @count_passes(id, start)
   @starts.push(Start { id, at: start })
@@ -291,13 +306,25 @@ fn Draft.closed_to(self, id: Int) -> List<Closed> {
   claim is_in_order(result)
   claim every at: Int { is_in(result, at) == @is_closed_to(id, at) }
 
-  var stretches = List<Closed>()
+  // Waits that overlap are joined as they're found, which leaves few to sort.
+  var stretches = List<Closed>(), last = Closed { from: @now, to: @now }
   for i, run in @runs {
-    if run.passed_over == max_passes and @ids[i] < id {
-      stretches.push(Closed { from: run.turn, to: run.start })
+    invariant every at: Int {
+      (is_in(stretches, at) or last.from <= at < last.to) == any j in 0..i {
+        @ids[j] < id and @runs[j].passed_over >= 10 and passes(at, @runs[j])
+      }
+    }
+
+    if run.passed_over < max_passes or @ids[i] >= id { continue }
+    if run.turn <= last.to and last.from <= run.start {
+      last = Closed { from: min(last.from, run.turn), to: max(last.to, run.start) }
+    } else {
+      stretches.push(last)
+      last = Closed { from: run.turn, to: run.start }
     }
   }
 
+  stretches.push(last)
   stretches.sort_by_int(stretch => stretch.from)
   stretches
 }
