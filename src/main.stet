@@ -64,7 +64,10 @@ fn save_limit(limit_ma: Milliamps) {
   }
 }
 
-fn main() {
+fn main() { serve(max_daily_keys: 100_000) }
+
+// Each caller may use `max_daily_keys` Idempotency-Keys in a day.
+pub fn serve(max_daily_keys: Int) {
   system.private_file_modes()  // so that this machine's other users can't read what it saves
   host = settings.host("HOST") else "127.0.0.1"
   port = settings.port("PORT") else 8080
@@ -78,8 +81,11 @@ fn main() {
   // Check the settings first, since opening the data may upgrade it, and that can't be undone.
   http_config.validate(host)
 
-  // Operators use a browser, so their sessions are cookies.
-  options = saved_state.Options { members: members.Options { token_transport: :cookie } }
+  options = saved_state.Options {
+    members: members.Options { token_transport: :cookie },  // Operators use a browser.
+    max_idempotency_keys_per_caller: max_daily_keys,
+  }
+
   with saved_state.Store = database.open(options) {
     save_limit(limit_ma)
     accounts.add_admin_from_env()

@@ -4,10 +4,19 @@ import time
 import server/scenarios { Reply, TestClient, anonymous, as_user }
 import ./main
 
-pub fn with_server(scene: fn()) {
-  settings = ["SUPPLY_LIMIT_MA=10000", "ADMIN_NAME=admin", "ADMIN_PASSWORD=admin password"]
-  scenarios.run(main.main, settings: settings, scene)
+const settings = ["SUPPLY_LIMIT_MA=10000", "ADMIN_NAME=admin", "ADMIN_PASSWORD=admin password"]
+
+pub fn with_server(scene: fn()) { scenarios.run(main.main, settings: settings, scene) }
+
+pub const few_keys = 3
+
+fn main_with_few_keys() -> u8 {
+  main.serve(max_daily_keys: few_keys) catch _ { return 1 }
+  0
 }
+
+// A server that remembers only `few_keys` Idempotency-Keys for each caller.
+pub fn with_few_keys(scene: fn()) { scenarios.run(main_with_few_keys, settings: settings, scene) }
 
 pub fn log_in(name: Str) -> TestClient {
   as_user(name)
