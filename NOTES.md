@@ -66,7 +66,8 @@
 - A read that would show a start or an end that isn't saved yet first waits for the cancels and
   extensions that are under way. One that got 503 `unsure` counts as under way until something else
   is saved. After 30 s, the read gets 504.
-- A repeat of an `Idempotency-Key` gets the first reply, so its status is from that time.
+- A repeat of an `Idempotency-Key` gets the first reply, so its status is from that time. Once memory
+  is half full, a reply of over 2,000 bytes isn't kept, and its repeat gets 409 `already_done`.
 - An extension is granted whole or not at all. A command that was saved before turns were recorded
   holds its axis against one only from its start.
 - Axes aren't declared, so a mistyped or look-alike name is another motor. A name has 1 to 64

@@ -84,6 +84,10 @@ If you write scripts:
 - **Stopping a running command, an axis or everything is never refused for that,** and answers within
   5 s however many cancels are sent. Stops of one of those three kinds do wait for each other, so to
   stop many motors quickly, stop everything.
+- **Each script's key, or operator, may use 100,000 `Idempotency-Key`s in a day.** Past that, queuing
+  or extending with a new one gets 429 `too_many`. A cancel or a stop whose key can't be remembered,
+  for that reason or for lack of memory, is carried out as though it had none. So a retry of it may
+  also stop what has been queued since.
 
 ### Replacing an admin
 

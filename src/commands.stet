@@ -158,11 +158,29 @@ pub fn write_cancel(
   target: Target,
   respond: pure fn(State, List<Int>) -> Response fails error.Error,
 ) -> Response {
-  lines.join(line_for(target), () => revise(() => database.write(request, caller, (state, tx) => {
-    tx.allow_when_full()  // A motor has to stop even if memory is too short to queue a command.
-    ids = state.cancel(target, keys.submitter(tx.members, caller), tx.now)
-    respond(state, ids)
-  })))
+  lines.join(line_for(target), () => revise(() => {
+    database.write(request, caller, (state, tx) => {
+      ids = cancel_many(edit state, edit tx, caller, target)
+      respond(state, ids)
+    }) catch e {
+      // There may be no room for the request's Idempotency-Key, which mustn't keep a motor running.
+      if e.status is not 429 | 507 { fail e }
+      database.change(caller, (state, tx) => {
+        ids = cancel_many(edit state, edit tx, caller, target)
+        respond(state, ids)
+      })
+    }
+  }))
+}
+
+fn cancel_many(
+  edit state: State,
+  edit tx: Tx,
+  caller: SignedIn<Text>,
+  target: Target,
+) -> List<Int> {
+  tx.allow_when_full()  // A motor has to stop even if memory is too short to queue a command.
+  state.cancel(target, keys.submitter(tx.members, caller), tx.now)
 }
 
 fn line_for(target: Target) -> Line {
