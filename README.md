@@ -88,6 +88,8 @@ If you write scripts:
   or extending with a new one gets 429 `too_many`. A cancel or a stop whose key can't be remembered,
   for that reason or for lack of memory, is carried out as though it had none. So a retry of it may
   also stop what has been queued since.
+- **Memory is kept free for a stop,** 8 KB for each unfinished command. Queuing or extending gets 507
+  `memory` rather than use it, so give a full queue at least 256 MB.
 
 ### Replacing an admin
 

@@ -6,6 +6,7 @@ import server/jobs
 import server/saved_state { Tx }
 import server/verbs { Verbs }
 import ./command { Command, NewCommand, RunLength, VisibleAxisName, key_of_axis }
+import ./headroom
 import ./keys
 import ./lines { Line }
 import ./plan { OverLimit }
@@ -70,8 +71,10 @@ fn view(id: Int, entry: Entry) -> CommandView {
 }
 
 fn submit(caller: SignedIn<Text>, request: Request, new: NewCommand) -> Response {
+  room = headroom.measure()
   lines.join(:commands, () => database.write(request, caller, (state, tx) => {
     (id, entry) = accept(edit state, tx, caller, new)
+    room.check(state.queue.size())
     Created(view(id, entry)).respond()
   }))
 }
@@ -95,11 +98,13 @@ pub fn accept(edit state: State, tx: Tx, caller: SignedIn<Text>, new: NewCommand
 data Extension is Json { by_ms: RunLength }
 
 fn extend(caller: SignedIn<Text>, request: Request, id: Int, extension: Extension) -> Response {
+  room = headroom.measure()
   lines.join(:extensions, () => revise(() => database.write(request, caller, (state, tx) => {
     entry = state.extend(id, extension.by_ms, tx.now) catch e {
       fail not_extended(e, state.limit_ma)
     }
 
+    room.check(state.queue.size())
     http.json_of(200, view(id, entry))
   })))
 }
@@ -158,8 +163,10 @@ pub fn write_cancel(
   target: Target,
   respond: pure fn(State, List<Int>) -> Response fails error.Error,
 ) -> Response {
+  room = headroom.measure()
   lines.join(line_for(target), () => revise(() => {
     database.write(request, caller, (state, tx) => {
+      room.check(state.queue.size())
       ids = cancel_many(edit state, edit tx, caller, target)
       respond(state, ids)
     }) catch e {

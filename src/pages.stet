@@ -12,6 +12,7 @@ import ./command {
   max_milliamps,
 }
 import ./commands
+import ./headroom
 import ./lines
 import ./plan_view
 import ./state { database, read_rig, revision }
@@ -97,8 +98,10 @@ fn queue_command(
   sent: http.Later<CommandForm>,
 ) -> Response {
   command = sent.read().command() catch e { return refusal(request, zoom, none, e) }
+  room = headroom.measure()
   lines.join(:commands, () => database.write(request, caller, (state, tx) => {
     _ = commands.accept(edit state, tx, caller, command)
+    room.check(state.queue.size())
     zoom.back_to_plan()
   })) catch e {
     refusal(request, zoom, command, e)

@@ -1,4 +1,5 @@
 // Requests that have an Idempotency-Key, from a caller who may have used all of theirs.
+import runtime
 import server/scenarios { Reply, TestClient, kill, start }
 import ./scenes { few_keys, log_in, post_command, with_few_keys, with_server }
 
@@ -49,6 +50,22 @@ test "case 4: once a caller's keys are used up, each kind of stop works, and not
     expect late.post("/commands/99/cancel", "").status() == 404
     expect late.post("/commands/3/cancel", "").text_at("status") == "canceled"
     expect post_command(late, "b", (0, 0), (1, 1)).status() == 429
+  })
+}
+
+test "while memory is short, each kind of stop works, and an earlier one's repeat stops nothing" {
+  with_server(() => {
+    admin = log_in("admin")
+    expect stop(keyed(admin, "early"), :everything, 1).body == `{"canceled":[]}`
+    _ = post_command(admin, "a", (0, 0), (3000, 3_600_000))
+    runtime.simulate_memory_shortage(true)
+    expect post_command(admin, "b", (0, 0), (1, 1)).status() == 507
+    expect post_command(admin, "b", (0, 0), (10_001, 1)).status() == 422
+
+    expect stop(keyed(admin, "early"), :everything, 1).body == `{"canceled":[]}`
+    expect status(admin, 1) == "running"
+    expect stop(keyed(admin, "stop"), each(Way.all), 1).status() is 200 | 303
+    expect status(admin, 1) == "stopped"
   })
 }
 
