@@ -8,6 +8,7 @@ export class Plan extends EventTarget {
   style = {};
   rows = [];
   pointerY = null;
+  draws = 0;
   #offline;
   #html = "";
   #scrolled = 0;
@@ -19,6 +20,7 @@ export class Plan extends EventTarget {
   get innerHTML() { return this.#html; }
   set innerHTML(html) {
     this.#html = html;
+    this.draws++;
     this.#focused = null;
     this.rows = [...html.matchAll(/<button id="([^"]+)"/g)].map(([, id]) => this.#newRow({ id, isButton: true }));
     this.#hasTable = this.rows.length > 0;
@@ -40,27 +42,35 @@ export class Plan extends EventTarget {
   }
 
   querySelector(selector) {
-    const found = { ":focus": this.#focused, "tr:hover [id]": this.#hovered()?.control ?? null }[selector];
+    const found = { ":focus": this.#focused, "tr:hover [id]": this.#rowAt(this.pointerY)?.control ?? null }[selector];
     assert(found !== undefined, selector);
     return found;
   }
 
-  scrollBy(pixels) { this.#scrolled = Math.max(this.#scrollTop() + pixels, 0); }
-  pointAt(id) { this.pointerY = this.#top(this.find(id).closest()) + rowHeight / 2; }
+  querySelectorAll(selector) {
+    assert.equal(selector, "button");
+    return this.rows.map(row => row.control).filter(control => control.isButton);
+  }
 
-  buttonUnderPointer() {
-    const control = this.#hovered()?.control;
+  scrollBy(pixels) { this.#scrolled = Math.max(this.#scrollTop() + pixels, 0); }
+  middleOf(id) { return this.#top(this.find(id).closest()) + rowHeight / 2; }
+  pointAt(id) { this.pointerY = this.middleOf(id); }
+  buttonUnderPointer() { return this.buttonAt(this.pointerY); }
+
+  buttonAt(y) {
+    const control = this.#rowAt(y)?.control;
     return control?.isButton ? control.id : undefined;
   }
 
   #newRow(control) {
     const plan = this;
+    const getBoundingClientRect = () => ({ top: plan.#top(row), left: 0, height: rowHeight });
     const row = {
-      control: Object.assign(control, { closest: () => row, focus: () => { plan.#focused = control; } }),
+      control: Object.assign(control, { closest: () => row, focus: () => { plan.#focused = control; }, getBoundingClientRect }),
       style: {},
       get rowIndex() { return plan.rows.indexOf(row) + plan.#hasTable; },
       insertCell: () => control,
-      getBoundingClientRect: () => ({ top: plan.#top(row), height: rowHeight }),
+      getBoundingClientRect,
     };
     return row;
   }
@@ -73,8 +83,7 @@ export class Plan extends EventTarget {
     return above + row.rowIndex * rowHeight - this.#scrollTop();
   }
 
-  #hovered() {
-    const y = this.pointerY ?? NaN;
-    return this.rows.find(row => this.#top(row) <= y && y < this.#top(row) + rowHeight);
+  #rowAt(y) {
+    return this.rows.find(row => y !== null && this.#top(row) <= y && y < this.#top(row) + rowHeight);
   }
 }

@@ -65,8 +65,8 @@ const streams = [];
 const openStreams = () => streams.filter(stream => stream.readyState !== Stream.CLOSED);
 
 // Signs in and opens the page. Set `answer` to answer its requests in the server's place, or
-// `holdsPauses` to end each of its pauses by hand.
-async function openPage({ search = "", hidden = false } = {}) {
+// `holdsPauses` to end each of its pauses by hand. Its plan starts out empty, unless it's `asSent`.
+async function openPage({ search = "", hidden = false, asSent = false } = {}) {
   const cookie = (await post("", "/login", { name: "admin", password })).headers.get("set-cookie").split(";")[0];
   const get = (path, options) => fetch(site + path, { ...options, headers: { cookie } });
   const html = await (await get("/" + search)).text();
@@ -76,6 +76,7 @@ async function openPage({ search = "", hidden = false } = {}) {
   }
 
   const plan = elements.plan = new Plan(elements.offline);
+  if (asSent) plan.innerHTML = html.match(/<main id="plan">(.*)<\/main>/s)[1];
   const window = new EventTarget();
   const document = Object.assign(new EventTarget(), {
     hidden,
@@ -121,6 +122,26 @@ async function openWithRows(axes) {
 async function cancelElsewhere(page, id) {
   await page.post(`/commands/${id}/cancel`, {});
   await until(() => !page.shows(`"cancel-${id}"`));
+}
+
+// Waits for the page to draw the plan as it is now.
+async function redraw(page) {
+  for (let i = 0; i < 2; i++) {
+    const draws = page.plan.draws;
+    page.tick();
+    await until(() => page.plan.draws > draws);
+  }
+}
+
+// Presses the screen at `y` for `ms`, with no hover, and returns the id of the button that's sent.
+function tap(page, y, ms = 0) {
+  const target = page.plan.find(page.plan.buttonAt(y));
+  if (!target) return;
+  const event = name => Object.defineProperties(new Event(name, { cancelable: true }), { target: { value: target }, detail: { value: 1 } });
+  page.plan.dispatchEvent(event("pointerdown"));
+  page.now += ms;
+  page.window.dispatchEvent(event("pointerup"));
+  if (page.plan.dispatchEvent(event("click"))) return target.id;
 }
 
 const tests = {
@@ -287,6 +308,26 @@ const tests = {
     assert.equal(page.plan.querySelector(":focus").id, `cancel-${focused}`);
     await cancelElsewhere(page, focused);
     assert.equal(page.plan.querySelector(":focus"), null);
+  },
+
+  async "case 6: a tap on a button that has just moved does nothing, and the page says so"() {
+    const [, [first, second, third]] = await openWithRows(["a", "b", "c"]);
+    const page = await openPage({ asSent: true });
+    await redraw(page);
+    const y = page.plan.middleOf(`cancel-${second}`);
+    assert.equal(tap(page, y), `cancel-${second}`);
+    page.now += 300;
+
+    await cancelElsewhere(page, first);
+    page.now += 100;
+    assert.equal(page.plan.buttonAt(y), `cancel-${third}`);
+    assert.equal(tap(page, y), undefined);
+    assert.ok(!page.moved.hidden);
+
+    page.now += 1000;
+    await redraw(page);
+    assert.equal(tap(page, page.plan.middleOf(`cancel-${second}`)), `cancel-${second}`);
+    assert.ok(page.moved.hidden);
   },
 
   async "the second half of a double click presses nothing"() {
