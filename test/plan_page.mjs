@@ -330,6 +330,39 @@ const tests = {
     assert.ok(page.moved.hidden);
   },
 
+  async "whatever refreshes come between a look and a tap, it stops the command that was seen, or none"() {
+    let seed = 1;
+    const pick = choices => choices[(seed = seed * 48271 % 2147483647) % choices.length];
+    const [page] = await openWithRows(["j", "k", "l", "m"]);
+    const buttons = () => page.plan.querySelectorAll("button").map(button => button.id);
+    const changes = [
+      () => {},
+      () => page.submit(pick(["j", "k", `lane ${seed}`]), 3_600_000),
+      () => buttons().length > 2 && page.post(`/commands/${pick(buttons()).replace("cancel-", "")}/cancel`, {}),
+    ];
+
+    const outcomes = new Set();
+    for (let round = 0; round < 60; round++) {
+      page.now += 500;
+      const seen = pick(buttons());
+      const y = page.plan.middleOf(seen);
+      let hasStayed = true;
+      for (const ms of pick([[0], [499], [0, 499], [200, 200, 99]])) {
+        await pick(changes)();
+        await redraw(page);
+        hasStayed &&= page.plan.buttonAt(y) === seen;
+        page.now += ms;
+      }
+
+      const [hit, sent] = [page.plan.buttonAt(y), tap(page, y, pick([0, 80, 700]))];
+      assert.equal(sent, hasStayed ? seen : undefined, `round ${round}`);
+      if (hit) assert.equal(page.moved?.hidden ?? true, hasStayed);
+      outcomes.add(hasStayed ? "sent" : hit ? "ignored" : "missed");
+    }
+
+    assert.ok(outcomes.has("sent") && outcomes.has("ignored"));
+  },
+
   async "the second half of a double click presses nothing"() {
     const page = await openPage({ hidden: true });
     const isPressed = detail => page.plan.dispatchEvent(Object.assign(new Event("click", { cancelable: true }), { detail }));
