@@ -30,7 +30,8 @@
     crash. A cancel and its moves are saved together or not at all.
 11. A start or a turn moves only when a request really cancels or stops something, and only earlier.
     A running command never moves.
-12. The page's live refresh never swallows a click, or turns it on another command.
+12. The page never stops a command that I didn't aim at. Its live refresh never turns a click on
+    another command, or swallows one without saying so.
 13. Once I'm told a command's new end, it runs until then, with no break and no second spike, even
     after a crash, unless someone cancels it.
 14. A request to extend a command changes nothing if it's refused.
@@ -96,6 +97,9 @@
 - While a row's button is pressed, the page holds its refresh, for 10 s at most. A refresh keeps the
   row that's under the pointer in place, and leaves a gap if that row has gone. The second half of a
   double click is ignored.
+- A tap or a click does nothing if it begins less than half a second after a refresh brought that
+  row's button to its place, and the page says so until the next click in the plan. A button that has
+  stayed put works at once, as do a key on the focused one, "Stop axis" and "Stop everything".
 - The page stops an axis by its typed name, and says so if nothing is queued or running on it. No
   button asks for confirmation.
 - The pictures show a stopped command up to its stop, and a canceled one not at all.

@@ -255,6 +255,7 @@ fn plan_page(request: Request, zoom: Zoom, form: Html) -> Html {
     <nav class="note">Show the next <a href="/?ahead=2">2 s</a> · <a href="/?ahead=10">10 s</a> ·
     <a href="/?ahead=60">minute</a> · <a href="/?ahead=3600">hour</a>, or <a href="/">the whole plan</a></nav>
     <p id="offline" class="problem" role="alert" hidden>The server isn't answering, so this plan may be out of date.</p>
+    <p id="moved" class="problem" role="alert" hidden>That button had only just moved there, so nothing was stopped or canceled. Check its row, and press again.</p>
     <form method="post" action="/plan/cancel?ahead={zoom.text()}">
     <main id="plan">{current_plan(request, zoom)}</main>
     </form>

@@ -1,10 +1,13 @@
 // Keeps the plan page current. The server draws the plan, and says when it has changed.
 const plan = document.getElementById("plan");
 const offline = document.getElementById("offline");
+const moved = document.getElementById("moved");
 let events = null;
 let isLoading = false;
 let isStale = false;
 let heldUntil = 0;
+let pressedAt = 0;
+let arrivals = new Map();  // When a refresh brought each row's button to its place, by its id.
 
 const pause = ms => new Promise(resolve => setTimeout(resolve, ms));
 
@@ -36,12 +39,27 @@ function draw(html) {
   const aimedId = plan.querySelector("tr:hover [id]")?.id;
   const aimed = rowOf(aimedId);
   const [index, box] = [aimed?.rowIndex, aimed?.getBoundingClientRect()];
+  const places = placesOfButtons();
 
   offline.hidden = html !== null;
   if (html) plan.innerHTML = html;
   if (focusedId) document.getElementById(focusedId)?.focus({ preventScroll: true });
   plan.style.paddingTop = plan.style.paddingBottom = "";
   if (aimed) keepAt(box, rowOf(aimedId) ?? addGap(aimedId, index, box.height));
+  noteArrivals(places);
+}
+
+function placesOfButtons() {
+  return new Map([...plan.querySelectorAll("button")].map(button => [button.id, button.getBoundingClientRect()]));
+}
+
+// A scroll is rounded, so a row that's kept in place may still shift by a pixel or so.
+function noteArrivals(oldPlaces) {
+  arrivals = new Map([...placesOfButtons()].map(([id, { top, left }]) => {
+    const was = oldPlaces.get(id);
+    const hasMoved = !was || Math.abs(top - was.top) > 2 || Math.abs(left - was.left) > 2;
+    return [id, hasMoved ? performance.now() : arrivals.get(id)];
+  }));
 }
 
 function rowOf(id) {
@@ -71,14 +89,26 @@ function addGap(id, index, height) {
 // A button that's replaced during a press never gets its click, which may come a moment after the
 // release. The hold ends by itself, in case the page never hears of a release.
 for (const name of ["pointerdown", "keydown"]) {
-  plan.addEventListener(name, () => { heldUntil = performance.now() + 10000; });
+  plan.addEventListener(name, () => {
+    pressedAt = performance.now();
+    heldUntil = pressedAt + 10000;
+  });
 }
 for (const name of ["pointerup", "pointercancel", "keyup", "contextmenu", "blur"]) {
   addEventListener(name, () => { heldUntil = Math.min(heldUntil, performance.now() + 300); });
 }
 
-// By the second half of a double click, another command's button may be there.
-plan.addEventListener("click", event => { if (event.detail > 1) event.preventDefault(); });
+plan.addEventListener("click", event => {
+  // By the second half of a double click, another command's button may be there.
+  if (event.detail > 1) return event.preventDefault();
+
+  // A press on a button that had only just come was aimed at what was there before. A key, whose
+  // click has no count, is aimed by the focus.
+  const aimedAt = performance.now() < heldUntil ? pressedAt : performance.now();
+  const isTooSoon = event.detail !== 0 && aimedAt - (arrivals.get(event.target.id) ?? -Infinity) < 500;
+  moved.hidden = !isTooSoon;
+  if (isTooSoon) event.preventDefault();
+});
 
 // A browser allows few connections to one server, so a hidden tab gives its stream up.
 function listen() {

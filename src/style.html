@@ -10,6 +10,9 @@
   h2 { font-size: 16px; margin: 24px 0 6px; }
   .note, label { color: var(--faint); font-size: 13px; }
   .problem { color: var(--alarm); font-weight: 600; }
+  /* It's in view wherever the page is scrolled to, and moves no button. */
+  #moved { position: fixed; left: 20px; bottom: 0; max-width: min(32em, 55vw); padding: 8px 12px;
+           background: #fff; border: 2px solid; }
   nav { margin-top: 16px; }
   .fields { display: flex; flex-wrap: wrap; align-items: end; gap: 10px; }
   .stops { justify-content: space-between; margin-top: 14px; }

@@ -133,15 +133,18 @@ async function redraw(page) {
   }
 }
 
+function eventOn(target, name, detail = 1) {
+  return Object.defineProperties(new Event(name, { cancelable: true }), { target: { value: target }, detail: { value: detail } });
+}
+
 // Presses the screen at `y` for `ms`, with no hover, and returns the id of the button that's sent.
 function tap(page, y, ms = 0) {
   const target = page.plan.find(page.plan.buttonAt(y));
   if (!target) return;
-  const event = name => Object.defineProperties(new Event(name, { cancelable: true }), { target: { value: target }, detail: { value: 1 } });
-  page.plan.dispatchEvent(event("pointerdown"));
+  page.plan.dispatchEvent(eventOn(target, "pointerdown"));
   page.now += ms;
-  page.window.dispatchEvent(event("pointerup"));
-  if (page.plan.dispatchEvent(event("click"))) return target.id;
+  page.window.dispatchEvent(eventOn(target, "pointerup"));
+  if (page.plan.dispatchEvent(eventOn(target, "click"))) return target.id;
 }
 
 const tests = {
@@ -277,10 +280,13 @@ const tests = {
       () => cancelElsewhere(page, second),
       async () => { page.answer = Promise.reject.bind(Promise); page.tick(); await until(() => !page.offline.hidden); },
     ]) {
+      page.now += 500;
       await change();
       assert.equal(page.plan.buttonUnderPointer(), `cancel-${aimed}`);
+      assert.equal(tap(page, page.plan.pointerY), `cancel-${aimed}`);
     }
 
+    page.now += 500;
     page.plan.pointerY = null;
     page.answer = null;
     page.tick();
@@ -356,11 +362,17 @@ const tests = {
 
       const [hit, sent] = [page.plan.buttonAt(y), tap(page, y, pick([0, 80, 700]))];
       assert.equal(sent, hasStayed ? seen : undefined, `round ${round}`);
-      if (hit) assert.equal(page.moved?.hidden ?? true, hasStayed);
+      if (hit) assert.equal(page.moved.hidden, hasStayed);
       outcomes.add(hasStayed ? "sent" : hit ? "ignored" : "missed");
     }
 
     assert.ok(outcomes.has("sent") && outcomes.has("ignored"));
+  },
+
+  async "a key presses the button that has the focus, even if it has just moved"() {
+    const [page, [first, focused]] = await openWithRows(["n", "o"]);
+    await cancelElsewhere(page, first);
+    assert.ok(page.plan.dispatchEvent(eventOn(page.plan.find(`cancel-${focused}`), "click", 0)));
   },
 
   async "the second half of a double click presses nothing"() {
