@@ -1,5 +1,5 @@
 import tasks
-import server/scenarios { TestClient, anonymous, as_user, start, wait }
+import server/scenarios { TestClient, anonymous, as_user, checkpoint, start, wait }
 import ./scenes { create_key, post_command, script_with, with_server }
 
 with scenarios
@@ -32,6 +32,26 @@ test "only the admin manages operators, and the admin can't be removed" {
 
 fn restart_as(name: Str) {
   start(["ADMIN_NAME={name}", "ADMIN_PASSWORD={name} password"])
+}
+
+fn warns_at_restart_as(name: Str) -> Bool {
+  since = checkpoint()
+  restart_as(name)
+  since.was_logged("no working admin has the admin's name")
+}
+
+test "case 7: a restart warns about the admin's name only if no admin has it" {
+  with_server(() => {
+    _ = scenes.add_operator("ann")
+    for name in ["admin", "boss", "boss", "admin", "Admin"] { expect not warns_at_restart_as(name) }
+
+    boss = scenes.log_in("boss")
+    admins_id = boss.get("/operators").text_at("operators.0.id")
+    expect boss.delete("/operators/{admins_id}").status() == 204
+    left = boss.get("/operators").body
+    expect warns_at_restart_as("admin") and warns_at_restart_as("ann")
+    expect boss.get("/operators").body == left
+  })
 }
 
 fn login_status(name: Str) -> Int {
