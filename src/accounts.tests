@@ -120,10 +120,12 @@ test "an admin removes just operators and earlier admins, and whoever is removed
       admin = accounts.last_where(one => one.is_admin)?.session else panic("no admin is left")
       match step {
         :restart_as(name) => {
-          restart_as(name.name)
+          warns = warns_at_restart_as(name.name)
           if names_used.add(name) and not accounts.any(one => one.session.name == name.name) {
             accounts.push(sign_in_as(name.name, true, none))
           }
+
+          expect warns != accounts.any(one => one.is_admin and one.session.name == name.name)
         }
         :add_operator(name) => if not accounts.any(one => one.session.name == name.name) {
           body = `{"name":"NAME","password":"NAME password"}`.replace("NAME", name.name)
