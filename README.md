@@ -94,7 +94,8 @@ If you write scripts:
 ### Replacing an admin
 
 1. Restart the server with a new `ADMIN_NAME` and `ADMIN_PASSWORD`. No account may have that name,
-   and it mustn't have been `ADMIN_NAME` before.
+   and it mustn't have been `ADMIN_NAME` before. Otherwise no admin is added, and the log warns that
+   "no working admin has the admin's name".
 2. Log in under it, and find the old admin's `id` with `GET /operators`.
 3. Send `DELETE /operators/:id`. Their sessions and keys end, and what they queued still runs.
    Starting with their name again doesn't bring them back.

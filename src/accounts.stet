@@ -1,6 +1,7 @@
 // Operators' accounts. Nobody can sign up, since an account can move the rig. An admin adds and
 // removes the others.
 import json { Json }
+import settings
 import server/account
 import server/api_keys
 import server/http { Anyone, NoLimit, Request, Response, SignedIn, Staff }
@@ -14,8 +15,17 @@ pub const admin_role = 1
 // Adds the admin that the settings name, if that name is new. Staff can only remove those of a
 // lower role, so each admin gets one above all the others. Nobody can remove the newest.
 pub fn add_admin_from_env() {
-  highest = database.members().list().items.map(member => member.role).max()
-  role = (highest else 0) + 1
+  all = database.members()
+  highest = all.list().items.map(member => member.role).max()
+  named = all.by_name(settings.text("ADMIN_NAME") else return)
+
+  // The library warns unless whoever has the name has at least the role that it's given.
+  role = if named is some(admin) and admin.role >= admin_role {
+    admin.role
+  } else {
+    (highest else 0) + 1
+  }
+
   members.add_admin_from_env("ADMIN_NAME", "ADMIN_PASSWORD", database, role)
 }
 

@@ -54,6 +54,14 @@ test "case 7: a restart warns about the admin's name only if no admin has it" {
   })
 }
 
+test "nor does it warn of an admin whose name is an address, or has unusual letters or spaces" {
+  with_server(() => {
+    name = each("lab@example.com", "Zoë Smith", "ΟΔΟΣ")
+    for _ in 0..2 { expect not warns_at_restart_as(name) }
+    expect scenes.log_in("admin").get("/operators").int_at("operators.size") == 2
+  })
+}
+
 fn login_status(name: Str) -> Int {
   anonymous().post("/login", "name={name}&password={name}+password", :form).status()
 }
