@@ -82,6 +82,25 @@ test "the page says why a command was refused, and another site's form can't que
   })
 }
 
+// What's in each field of a page, in order.
+fn field_values(body: Str) -> List<Text> {
+  body.split_text("<input ").list()[1..].map(input => {
+    value = input.cut('>').0.cut_text(`value="`).1 else ""
+    "{value.cut('"').0}"
+  })
+}
+
+test "case 8: a form that's refused for a blank axis comes back as it was typed" {
+  with_server(() => {
+    var browser = signed_in_browser()
+    typed = "axis=+&spike_ma=8000&spike_ms=200&running_ma=2000&duration_ms=5000"
+    refused = browser.post("/", typed)
+    expect refused.status() == 400 and refused.contains("Not queued: axis")
+    expect field_values(refused.body) == [" ", "8000", "200", "2000", "5000", ""]
+    expect browser.get("/commands").int_at("commands.size") == 0
+  })
+}
+
 // The address that a page's form is sent to, given some text inside that form.
 fn action_of(body: Str, inside: Str) -> Text {
   form = body.cut_text(inside).0.split_text("<form").last() else panic("there's no such form")
