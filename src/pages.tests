@@ -86,7 +86,12 @@ test "the page says why a command was refused, and another site's form can't que
 fn field_values(body: Str) -> List<Text> {
   body.split_text("<input ").list()[1..].map(input => {
     value = input.cut('>').0.cut_text(`value="`).1 else ""
-    "{value.cut('"').0}"
+    var text = "{value.cut('"').0}"
+    for (entity, char) in [("&quot;", "\""), ("&lt;", "<"), ("&gt;", ">"), ("&amp;", "&")] {
+      text = text.replace(entity, char)
+    }
+
+    text
   })
 }
 
@@ -98,6 +103,39 @@ test "case 8: a form that's refused for a blank axis comes back as it was typed"
     expect refused.status() == 400 and refused.contains("Not queued: axis")
     expect field_values(refused.body) == [" ", "8000", "200", "2000", "5000", ""]
     expect browser.get("/commands").int_at("commands.size") == 0
+  })
+}
+
+table Typing | text: Str {
+  nothing    | ""
+  space      | " "
+  small      | "200"
+  padded     | "0200"
+  over_limit | "10001"
+  negative   | "-1"
+  fraction   | "1.5"
+  huge       | "99999999999999999999"
+  word       | " Gantry é "
+  markup     | "\"><b>&amp;"
+  too_long   | "12345678901234567890123456789012345678901234567890123456789012345"
+}
+
+test "whichever field is refused, and why, each form comes back as it was typed" (
+  typings: [[Typing; 5]; 10],
+) {
+  set_time_limit(120s)
+  with_server(() => {
+    admin = log_in("admin")
+    names = ["axis", "spike_ma", "spike_ms", "running_ma", "duration_ms"]
+    for typing in typings {
+      typed: List<Text> = typing.map(one => "{one.text}")
+      fields = List.filled_by(5, i => "{names[i]}={typed[i].percent_encode()}")
+      stop = admin.post("/plan/cancel-axis", fields[0], :form)
+      expect stop.status() == 303 or field_values(stop.body) == ["", "", "", "", "", typed[0]]
+
+      queue = admin.post("/", fields.join("&"), :form)
+      expect queue.status() == 303 or field_values(queue.body) == typed + [""]
+    }
   })
 }
 
