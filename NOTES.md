@@ -102,6 +102,7 @@
   stayed put works at once, as do a key on the focused one, "Stop axis" and "Stop everything".
 - The page stops an axis by its typed name, and says so if nothing is queued or running on it. No
   button asks for confirmation.
+- A form that's refused with 400, 409 or 422 comes back with the reason, and all that was typed in it.
 - The pictures show a stopped command up to its stop, and a canceled one not at all.
 - Each lane of the timeline has its axis's whole name above its bars, in lower case and without
   invisible characters. A bar's tooltip has the name as it was typed.

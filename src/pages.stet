@@ -57,7 +57,7 @@ fn home(visitor: IfSignedIn<Text>, request: Request, zoom: Zoom) -> Response {
     if visitor.caller is none {
       sign_in_page(none)
     } else {
-      plan_page(request, zoom, command_form(zoom, none, none))
+      plan_page(request, zoom, command_form(zoom, Typed {}, none))
     },
   )
 }
@@ -90,25 +90,40 @@ fn CommandForm.command(self) -> NewCommand {
   NewCommand { axis, spike_ma, spike_ms, running_ma, duration_ms }
 }
 
+// A form's fields as they were typed, whether or not they're valid.
+data Typed is http.Form {
+  axis: Text = "",
+  spike_ma: Text = "",
+  spike_ms: Text = "",
+  running_ma: Text = "",
+  duration_ms: Text = "",
+}
+
+// A body that isn't a form at all has nothing to show again.
+fn as_typed(form: http.Later<Typed>) -> Typed {
+  form.read() catch _ { Typed {} }
+}
+
 // A refusal shows the page again, with the reason beside the form.
 fn queue_command(
   caller: SignedIn<Text>,
   request: Request,
   zoom: Zoom,
+  typed: http.Later<Typed>,
   sent: http.Later<CommandForm>,
 ) -> Response {
-  command = sent.read().command() catch e { return refusal(request, zoom, none, e) }
+  command = sent.read().command() catch e { return refusal(request, zoom, as_typed(typed), e) }
   room = headroom.measure()
   lines.join(:commands, () => database.write(request, caller, (state, tx) => {
     _ = commands.accept(edit state, tx, caller, command)
     room.check(state.queue.size())
     zoom.back_to_plan()
   })) catch e {
-    refusal(request, zoom, command, e)
+    refusal(request, zoom, as_typed(typed), e)
   }
 }
 
-fn refusal(request: Request, zoom: Zoom, typed: NewCommand?, failure: error.Error) -> Response {
+fn refusal(request: Request, zoom: Zoom, typed: Typed, failure: error.Error) -> Response {
   if failure.status is not 400 | 409 | 422 { fail failure }
   form = command_form(zoom, typed, "Not queued: {failure.public_message()}.")
   page.html(failure.status, plan_page(request, zoom, form))
@@ -136,9 +151,10 @@ fn cancel_axis(
   caller: SignedIn<Text>,
   request: Request,
   zoom: Zoom,
+  typed: http.Later<Typed>,
   sent: http.Later<AxisForm>,
 ) -> Response {
-  axis = sent.read().axis catch e { return not_canceled(request, zoom, e) }
+  axis = sent.read().axis catch e { return not_canceled(request, zoom, e, as_typed(typed).axis) }
   commands.write_cancel(request, caller, :axis(key_of_axis(axis)), (_, ids) => {
     if ids.is_empty() {
       fail error.conflict("nothing is queued or running on an axis of that name")
@@ -146,7 +162,7 @@ fn cancel_axis(
 
     zoom.back_to_plan()
   }) catch e {
-    not_canceled(request, zoom, e)
+    not_canceled(request, zoom, e, as_typed(typed).axis)
   }
 }
 
@@ -154,10 +170,15 @@ fn cancel_all(caller: SignedIn<Text>, request: Request, zoom: Zoom) -> Response 
   commands.write_cancel(request, caller, :all, (_, _) => zoom.back_to_plan())
 }
 
-fn not_canceled(request: Request, zoom: Zoom, failure: error.Error) -> Response {
+fn not_canceled(
+  request: Request,
+  zoom: Zoom,
+  failure: error.Error,
+  axis_to_stop: Str = "",
+) -> Response {
   if failure.status is not 400 | 404 | 409 | 429 { fail failure }
-  form = command_form(zoom, none, "Not canceled: {failure.public_message()}.")
-  refused = page.html(failure.status, plan_page(request, zoom, form))
+  form = command_form(zoom, Typed {}, "Not canceled: {failure.public_message()}.")
+  refused = page.html(failure.status, plan_page(request, zoom, form, axis_to_stop))
   seconds = failure.retry_after() else return refused
   refused.header("retry-after", "{seconds}")
 }
@@ -204,31 +225,31 @@ fn sign_in_page(problem: Str?) -> Html {
     """)
 }
 
-fn command_form(zoom: Zoom, typed: NewCommand?, problem: Str?) -> Html {
+fn command_form(zoom: Zoom, typed: Typed, problem: Str?) -> Html {
   """
     <form class="fields" method="post" action="/?ahead={zoom.text()}">
-    <label>Axis <input name="axis" value="{typed?.axis}" maxlength="64" required></label>
-    {number_field("Spike (mA)", "spike_ma", typed?.spike_ma, 0, max_milliamps)}
-    {number_field("Spike length (ms)", "spike_ms", typed?.spike_ms, 0, max_length_ms)}
-    {number_field("Running (mA)", "running_ma", typed?.running_ma, 0, max_milliamps)}
-    {number_field("Duration (ms)", "duration_ms", typed?.duration_ms, 1, max_length_ms)}
+    <label>Axis <input name="axis" value="{typed.axis}" maxlength="64" required></label>
+    {number_field("Spike (mA)", "spike_ma", typed.spike_ma, 0, max_milliamps)}
+    {number_field("Spike length (ms)", "spike_ms", typed.spike_ms, 0, max_length_ms)}
+    {number_field("Running (mA)", "running_ma", typed.running_ma, 0, max_milliamps)}
+    {number_field("Duration (ms)", "duration_ms", typed.duration_ms, 1, max_length_ms)}
     <button id="queue">Queue command</button>
     </form>
     {problem_line(problem)}
     """
 }
 
-fn number_field(label: Str, name: Literal, value: Int?, low: Int, high: Int) -> Html {
+fn number_field(label: Str, name: Literal, value: Str, low: Int, high: Int) -> Html {
   """
     <label>{label} <input name="{name}" type="number" value="{value}" min="{low}" max="{high}" required></label>
     """
 }
 
-fn stop_forms(zoom: Zoom) -> Html {
+fn stop_forms(zoom: Zoom, axis: Str) -> Html {
   """
     <div class="fields stops">
     <form class="fields" method="post" action="/plan/cancel-axis?ahead={zoom.text()}">
-    <label>Axis to stop <input name="axis" required></label>
+    <label>Axis to stop <input name="axis" value="{axis}" required></label>
     <button>Stop axis</button>
     </form>
     <form method="post" action="/plan/cancel-all?ahead={zoom.text()}"><button>Stop everything</button></form>
@@ -244,14 +265,14 @@ fn current_plan(request: Request, zoom: Zoom) -> Html {
   "{plan_view.clock_notice(rig_time, Clock.now())}{plan}"
 }
 
-fn plan_page(request: Request, zoom: Zoom, form: Html) -> Html {
+fn plan_page(request: Request, zoom: Zoom, form: Html, axis_to_stop: Str = "") -> Html {
   document("""
     <header>
     <h1>Motor current plan</h1>
     <form method="post" action="/sign-out"><button>Sign out</button></form>
     </header>
     {form}
-    {stop_forms(zoom)}
+    {stop_forms(zoom, axis_to_stop)}
     <nav class="note">Show the next <a href="/?ahead=2">2 s</a> · <a href="/?ahead=10">10 s</a> ·
     <a href="/?ahead=60">minute</a> · <a href="/?ahead=3600">hour</a>, or <a href="/">the whole plan</a></nav>
     <p id="offline" class="problem" role="alert" hidden>The server isn't answering, so this plan may be out of date.</p>

@@ -224,11 +224,13 @@ test "neither a stranger nor another site's form can cancel anything" {
   })
 }
 
-// The replies to a command on `axis`, as JSON and from the form, without the plan.
+// The replies to a command on `axis`, as JSON and from the form, without the plan or the name.
 fn replies_to(client: TestClient, axis: Str) -> List<(Int, Text)> {
   as_json = post_command(client, axis, (0, 0), (1, 1))
   as_form = client.post("/", form(1).replace("gantry", axis.percent_encode()), :form)
-  [as_json, as_form].map(reply => (reply.status(), "{reply.body.cut_text("<main").0}"))
+  [as_json, as_form].map(reply => {
+    (reply.status(), reply.body.cut_text("<main").0.replace("value=\"{axis}\"", ""))
+  })
 }
 
 test "a name is refused like a blank one just when nothing in it can be seen" {
