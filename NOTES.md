@@ -1,11 +1,7 @@
 # Notes
 
 ## Open questions about the spec
-- May an extension put off the turn of the next command on its axis? That command may be waiting for
-  current, so that the axis is idle for a while before it. Extending into that gap would either move
-  its turn later, against rule 11, or let it hold up other axes while it waits for its own, against
-  rule 8. So it's refused for now. If a turn may get later, it could be allowed, and no start would
-  move.
+None.
 
 ## Rules that must always hold
 1. The supply is never overloaded: at every instant, the total current is at or under the limit,
@@ -39,6 +35,8 @@
     `queued` or `canceled`, and `finished`, `stopped` and `canceled` are final. The one exception is
     a clock that's set back, as below.
 16. However busy my script has been, it can still stop a motor.
+17. An extension never puts off the turn of the next command on its axis. One that would is refused,
+    even if that command then waits for current, and the axis is idle meanwhile.
 
 ## Other rules
 - A command's turn comes when it's submitted, or when the command before it on its axis ends, if
