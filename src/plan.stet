@@ -214,7 +214,6 @@ pub fn first_fit(
 
   var behind = 0
   var start = first_open(closed, edit behind, from)
-  proof supply.spans_are_in_order(spans, runs, origin)
   over = spans.partition_point(span => span.to <= start)
   for done in over..spans.size {
     invariant from <= start

@@ -130,7 +130,7 @@ spec fn is_split_at(spans: [Span], from: Int, at: Int, before: Int) -> Bool {
   }
 }
 
-pub proof fn spans_are_in_order(spans: [Span], runs: [Run], from: Int) {
+proof fn spans_are_in_order(spans: [Span], runs: [Run], from: Int) {
   require traces(spans, runs, from)
   claim every j in 0..spans.size {
     every i in 0..j { spans[i].to <= spans[j].from }
