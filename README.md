@@ -75,6 +75,8 @@ If you write scripts:
 - **Canceling one move leaves the axis's later ones to run,** and they may start that very moment.
   If they depend on it, cancel the whole axis.
 - Anyone may cancel your command, so stop waiting on `canceled` and `stopped` as well as `finished`.
+- Those three are final, and a command that's `running` is never `queued` or `canceled` afterward,
+  unless the server's clock is set back. So a read may wait for a change that's being saved.
 
 ### Limits for a busy script
 
@@ -89,7 +91,7 @@ If you write scripts:
   for that reason or for lack of memory, is carried out as though it had none. So a retry of it may
   also stop what has been queued since.
 - **Memory is kept free for a stop,** 8 KB for each unfinished command. Queuing or extending gets 507
-  `memory` rather than use it, so give a full queue at least 256 MB.
+  `memory` rather than use it, so for a full queue, don't set `STET_MEMORY` below 256M.
 
 ### Replacing an admin
 
