@@ -193,4 +193,5 @@ the first list again, and these, which aren't proved:
 The page's script, src/plan.js, is tested against the built server in a stand-in for a browser
 (test/plan_page.sh, which is skipped without Node). That includes keeping a button under the pointer,
 and ignoring a tap on one that has just moved, in a rough model of the layout. The timeline's labels
-are tested to fit and to cover nothing, for characters up to the width of an emoji. Nothing else tests the page's layout.
+are tested to fit and to cover nothing, for characters up to the width of an emoji. Nothing else
+tests the page's layout.
