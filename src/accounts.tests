@@ -18,7 +18,7 @@ test "an operator can queue commands until they're removed, and those commands s
   })
 }
 
-test "only the admin manages operators, and the admin can't be removed" {
+test "only an admin manages operators, and an admin can't remove themselves" {
   with_server(() => {
     id = scenes.add_operator("ann")
     (admin, ann) = (scenes.log_in("admin"), scenes.log_in("ann"))
@@ -40,7 +40,7 @@ fn warns_at_restart_as(name: Str) -> Bool {
   since.was_logged("no working admin has the admin's name")
 }
 
-test "case 7: a restart warns about the admin's name only if no admin has it" {
+test "a restart warns about the admin's name only if no admin has it" {
   with_server(() => {
     _ = scenes.add_operator("ann")
     for name in ["admin", "boss", "boss", "admin", "Admin"] { expect not warns_at_restart_as(name) }
@@ -54,7 +54,7 @@ test "case 7: a restart warns about the admin's name only if no admin has it" {
   })
 }
 
-test "nor does it warn of an admin whose name is an address, or has unusual letters or spaces" {
+test "a restart doesn't warn of an admin whose name is an address, or has unusual letters or spaces" {
   with_server(() => {
     name = each("lab@example.com", "Zoë Smith", "ΟΔΟΣ")
     for _ in 0..2 { expect not warns_at_restart_as(name) }

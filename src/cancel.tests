@@ -1,4 +1,4 @@
-// Canceling and stopping commands through the JSON routes. The cases are the ticket's.
+// Canceling and stopping commands through the JSON routes.
 import tasks
 import server/scenarios {
   Reply, TestClient, anonymous, kill, move_clock, power_loss, set_disk_fault, start, wait,
@@ -66,7 +66,7 @@ test "a running command is stopped at once, and stays so after a crash" {
   })
 }
 
-test "case 1: the rest move up behind a stopped command, and stay there after a crash" {
+test "the rest move up behind a stopped command, and stay there after a crash" {
   with_server(() => {
     _ = add_operator("ann")
     (admin, ann) = (log_in("admin"), log_in("ann"))
@@ -86,7 +86,7 @@ test "case 1: the rest move up behind a stopped command, and stay there after a 
   })
 }
 
-test "case 2: a queued command is canceled, and never runs" {
+test "a queued command is canceled, and never runs" {
   with_server(() => {
     admin = log_in("admin")
     script = script_with(create_key(admin, "scan"))
@@ -114,7 +114,7 @@ test "case 2: a queued command is canceled, and never runs" {
   })
 }
 
-test "case 3: a stop ends a spike" {
+test "a stop ends a spike" {
   with_server(() => {
     admin = log_in("admin")
     _ = post_command(admin, "a", (9000, 60_000), (1000, 120_000))
@@ -125,7 +125,7 @@ test "case 3: a stop ends a spike" {
   })
 }
 
-test "case 4: a command doesn't move up by pushing another later" {
+test "a command doesn't move up by pushing another later" {
   with_server(() => {
     admin = log_in("admin")
     send(admin, "a", 4000, 600_000)
@@ -139,7 +139,7 @@ test "case 4: a command doesn't move up by pushing another later" {
   })
 }
 
-test "case 5: a canceled command's pass goes to the next in line" {
+test "a canceled command's pass goes to the next in line" {
   with_server(() => {
     admin = log_in("admin")
     send(admin, "a", 6000, 600_000)
@@ -154,7 +154,7 @@ test "case 5: a canceled command's pass goes to the next in line" {
   })
 }
 
-test "case 6: a turn comes forward only as far as ten passes allow" {
+test "a turn comes forward only as far as ten passes allow" {
   with_server(() => {
     admin = log_in("admin")
     send(admin, "a", 1000, 3_600_000)
@@ -233,7 +233,7 @@ test "callers who cancel one command at the same time all get the same reply" {
   })
 }
 
-test "case 7: a whole axis is canceled at one moment, and then everything" {
+test "a whole axis is canceled at one moment, and then everything" {
   with_server(() => {
     admin = log_in("admin")
     script = script_with(create_key(admin, "scan"))

@@ -1,4 +1,4 @@
-// Extending commands through the JSON route. The cases are the ticket's.
+// Extending commands through the JSON route.
 import tasks
 import server/scenarios {
   Reply, TestClient, anonymous, kill, move_clock, power_loss, set_disk_fault, start, wait,
@@ -44,7 +44,7 @@ fn refusal(client: TestClient, id: Int, by_ms: Int) -> Text {
 // `wait` drops any part of a millisecond, so this counts in whole ones.
 fn wait_until(time: Moment) { wait(Duration.from_ms(time.ms() - Clock.now().ms())) }
 
-test "case 1: a running command runs on to its new end with no second spike, even after a crash" {
+test "a running command runs on to its new end with no second spike, even after a crash" {
   with_server(() => {
     admin = log_in("admin")
     script = script_with(create_key(admin, "scan"))
@@ -73,7 +73,7 @@ test "case 1: a running command runs on to its new end with no second spike, eve
   })
 }
 
-test "case 2: another operator extends a queued command twice" {
+test "another operator extends a queued command twice" {
   with_server(() => {
     _ = add_operator("ann")
     (admin, ann) = (log_in("admin"), log_in("ann"))
@@ -88,7 +88,7 @@ test "case 2: another operator extends a queued command twice" {
   })
 }
 
-test "case 3: an extended command is waited for, and stopped, like any other" {
+test "an extended command is waited for, and stopped, like any other" {
   with_server(() => {
     admin = log_in("admin")
     s = send(admin, "a", 6000, 60_000)
@@ -103,7 +103,7 @@ test "case 3: an extended command is waited for, and stopped, like any other" {
   })
 }
 
-test "case 4: the end changes only once the duration outgrows the spike" {
+test "the end changes only once the duration outgrows the spike" {
   with_server(() => {
     admin = log_in("admin")
     s = time_at(post_command(admin, "a", (3000, 60_000), (1000, 10_000)), "starts_at")
@@ -112,7 +112,7 @@ test "case 4: the end changes only once the duration outgrows the spike" {
   })
 }
 
-test "case 5: a command lasts at most 30 days in all" {
+test "a command lasts at most 30 days in all" {
   with_server(() => {
     admin = log_in("admin")
     _ = send(admin, "a", 1000, 2_591_999_000)
@@ -121,7 +121,7 @@ test "case 5: a command lasts at most 30 days in all" {
   })
 }
 
-test "case 6: a command that's over, a bad body and a stranger are refused, and nothing changes" {
+test "a command that's over, a bad body and a stranger are refused, and nothing changes" {
   with_server(() => {
     admin = log_in("admin")
     for (axis, duration_ms) in [("a", 100), ("b", 60_000), ("b", 60_000), ("c", 60_000)] {
@@ -156,7 +156,7 @@ test "case 6: a command that's over, a bad body and a stranger are refused, and 
   })
 }
 
-test "case 7: a retry adds nothing, and an open page follows the command to its new end" {
+test "a retry adds nothing, and an open page follows the command to its new end" {
   with_server(() => {
     admin = log_in("admin")
     s = send(admin, "a", 1000, 60_000)

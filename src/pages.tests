@@ -95,7 +95,7 @@ fn field_values(body: Str) -> List<Text> {
   })
 }
 
-test "case 8: a form that's refused for a blank axis comes back as it was typed" {
+test "a form that's refused for a blank axis comes back as it was typed" {
   with_server(() => {
     var browser = signed_in_browser()
     typed = "axis=+&spike_ma=8000&spike_ms=200&running_ma=2000&duration_ms=5000"
@@ -155,7 +155,7 @@ fn press(edit browser: BrowserClient, label: Str) -> scenarios.Reply {
   browser.post(action_of(body, label), "id={id}")
 }
 
-test "case 8: a row's button cancels or stops its command, and another open page follows" {
+test "a row's button cancels or stops its command, and another open page follows" {
   with_server(() => {
     _ = scenes.add_operator("ann")
     ann = log_in("ann")

@@ -9,7 +9,7 @@ fn keyed(client: TestClient, key: Str) -> TestClient { client.with_header("idemp
 
 fn status(client: TestClient, id: Int) -> Text { client.get("/commands/{id}").text_at("status") }
 
-test "case 5: a stop that's repeated gets the first reply, and stops nothing more" {
+test "a stop that's repeated gets the first reply, and stops nothing more" {
   with_server(() => {
     admin = log_in("admin")
     for _ in 0..2 {
@@ -36,7 +36,7 @@ fn stop(client: TestClient, way: Way, id: Int) -> Reply {
   }
 }
 
-test "case 4: once a caller's keys are used up, each kind of stop works, and nothing else does" {
+test "once a caller's keys are used up, each kind of stop works, and nothing else does" {
   with_few_keys(() => {
     admin = log_in("admin")
     for i in 0..few_keys {

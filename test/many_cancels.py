@@ -45,7 +45,7 @@ def check_flood(script, ids, cancel, stop):
             assert status == 200 and status_of(script, id) == "canceled", (id, status, reply)
 
 
-def check_case_3(script):
+def check_cancels_at_once(script):
     def cancel(id):
         return in_time(script, f"/commands/{id}/cancel", {})
 
@@ -125,6 +125,6 @@ try:
     server = restart_on_filled_queue()
     for id in range(FLOOD_SIZE):
         submit(script, f"m{id % 12}", 9000, 500, 3000, 3_600_000)
-    check_case_3(script)
+    check_cancels_at_once(script)
 finally:
     server.kill()

@@ -316,7 +316,7 @@ const tests = {
     assert.equal(page.plan.querySelector(":focus"), null);
   },
 
-  async "case 6: a tap on a button that has just moved does nothing, and the page says so"() {
+  async "a tap on a button that has just moved does nothing, and the page says so"() {
     const [, [first, second, third]] = await openWithRows(["a", "b", "c"]);
     const page = await openPage({ asSent: true });
     await redraw(page);
