@@ -4,43 +4,16 @@ import server/scenarios {
   Reply, TestClient, anonymous, kill, move_clock, power_loss, set_disk_fault, start, wait,
 }
 import ./scenes {
-  add_operator, create_key, log_in, post_command, script_with, time_at, with_server,
+  add_operator, cancel, create_key, end_of, listed, log_in, passed_over, post_command, queue_steady,
+  script_with, start_of, status_of, time_at, time_of, with_server,
 }
 
 with scenarios
-
-// Queues `count` commands that have no spike.
-fn send(client: TestClient, axis: Str, running_ma: Int, duration_ms: Int, count: Int = 1) {
-  for _ in 0..count {
-    expect post_command(client, axis, (0, 0), (running_ma, duration_ms)).status() == 201
-  }
-}
-
-fn cancel(client: TestClient, id: Int) -> Reply { client.post("/commands/{id}/cancel", "") }
-
-fn status(client: TestClient, id: Int) -> Text { client.get("/commands/{id}").text_at("status") }
-
-fn time_of(client: TestClient, id: Int, field: Str) -> Moment {
-  time_at(client.get("/commands/{id}"), field)
-}
-
-fn start_of(client: TestClient, id: Int) -> Moment { time_of(client, id, "starts_at") }
-
-fn end_of(client: TestClient, id: Int) -> Moment { time_of(client, id, "ends_at") }
-
-fn passed_over(client: TestClient, id: Int) -> Int {
-  client.get("/commands/{id}").int_at("passed_over")
-}
 
 // Waits a little, cancels a command, and returns the moment of that.
 fn cancel_soon(client: TestClient, id: Int) -> Moment {
   wait(each(2s, 8s))
   time_at(cancel(client, id), "canceled_at")
-}
-
-fn listed(client: TestClient, path: Str) -> List<Int> {
-  reply = client.get(path)
-  List.filled_by(reply.int_at("commands.size"), i => reply.int_at("commands.{i}.id"))
 }
 
 test "a running command is stopped at once, and stays so after a crash" {
@@ -71,12 +44,12 @@ test "the rest move up behind a stopped command, and stay there after a crash" {
     _ = add_operator("ann")
     (admin, ann) = (log_in("admin"), log_in("ann"))
     script = script_with(create_key(admin, "scan"))
-    send(script, "a", 6000, 2_592_000_000)
-    send(script, "a", 6000, 60_000)
-    send(script, "b", 6000, 60_000)
+    queue_steady(script, "a", 6000, 2_592_000_000)
+    queue_steady(script, "a", 6000, 60_000)
+    queue_steady(script, "b", 6000, 60_000)
     moment = cancel_soon(ann, 1)
     for _ in 0..2 {
-      expect [1, 2, 3].map(id => status(admin, id)) == ["stopped", "running", "queued"]
+      expect [1, 2, 3].map(id => status_of(admin, id)) == ["stopped", "running", "queued"]
       expect end_of(admin, 1) == moment and time_of(admin, 1, "canceled_at") == moment
       expect admin.get("/commands/1").text_at("canceled_by.operator") == "ann"
       expect start_of(admin, 2) == moment and start_of(admin, 3) == moment + 60s
@@ -90,7 +63,7 @@ test "a queued command is canceled, and never runs" {
   with_server(() => {
     admin = log_in("admin")
     script = script_with(create_key(admin, "scan"))
-    send(admin, "a", 1000, 60_000, count: 3)
+    queue_steady(admin, "a", 1000, 60_000, count: 3)
     wait(3s)
 
     canceled = cancel(script, 2)
@@ -105,7 +78,7 @@ test "a queued command is canceled, and never runs" {
     again = cancel(admin, 2)
     expect again.status() == 200 and again.body == canceled.body
     expect cancel(admin, 99).status() == 404
-    expect cancel(anonymous(), 1).status() == 401 and status(admin, 1) == "running"
+    expect cancel(anonymous(), 1).status() == 401 and status_of(admin, 1) == "running"
 
     wait(60s)
     late = cancel(admin, 1)
@@ -128,10 +101,10 @@ test "a stop ends a spike" {
 test "a command doesn't move up by pushing another later" {
   with_server(() => {
     admin = log_in("admin")
-    send(admin, "a", 4000, 600_000)
-    send(admin, "b", 8000, 60_000)
-    send(admin, "c", 1000, 60_000)
-    send(admin, "c", 5000, 120_000)
+    queue_steady(admin, "a", 4000, 600_000)
+    queue_steady(admin, "b", 8000, 60_000)
+    queue_steady(admin, "c", 1000, 60_000)
+    queue_steady(admin, "c", 5000, 120_000)
     expect start_of(admin, 2) == end_of(admin, 1) and start_of(admin, 4) == end_of(admin, 3)
     _ = cancel_soon(admin, 1)
     expect start_of(admin, 4) == end_of(admin, 3) and start_of(admin, 2) == end_of(admin, 4)
@@ -142,9 +115,9 @@ test "a command doesn't move up by pushing another later" {
 test "a canceled command's pass goes to the next in line" {
   with_server(() => {
     admin = log_in("admin")
-    send(admin, "a", 6000, 600_000)
-    send(admin, "b", 6000, 60_000)
-    send(admin, "x", 1000, 10_000, count: 12)
+    queue_steady(admin, "a", 6000, 600_000)
+    queue_steady(admin, "b", 6000, 60_000)
+    queue_steady(admin, "x", 1000, 10_000, count: 12)
     was = List.filled_by(15, id => start_of(admin, max(id, 1)))
     expect was[13] == was[2]
     _ = cancel_soon(admin, 7)
@@ -157,16 +130,16 @@ test "a canceled command's pass goes to the next in line" {
 test "a turn comes forward only as far as ten passes allow" {
   with_server(() => {
     admin = log_in("admin")
-    send(admin, "a", 1000, 3_600_000)
-    send(admin, "a", 6000, 60_000)
-    send(admin, "x", 6000, 60_000, count: 15)
+    queue_steady(admin, "a", 1000, 3_600_000)
+    queue_steady(admin, "a", 6000, 60_000)
+    queue_steady(admin, "x", 6000, 60_000, count: 15)
     was = List.filled_by(15, i => start_of(admin, i + 3))
     _ = cancel_soon(admin, 1)
     expect List.filled_by(15, i => start_of(admin, i + 3)) == was
     expect start_of(admin, 2) == end_of(admin, 17) and passed_over(admin, 2) == 10
 
-    send(admin, "y", 1000, 300_000)
-    send(admin, "y", 1000, 1000)
+    queue_steady(admin, "y", 1000, 300_000)
+    queue_steady(admin, "y", 1000, 1000)
     expect start_of(admin, 18) == time_of(admin, 18, "submitted_at")
     expect start_of(admin, 19) == start_of(admin, 2)
   })
@@ -175,8 +148,8 @@ test "a turn comes forward only as far as ten passes allow" {
 test "a request that cancels nothing moves nothing, even after the limit is raised" {
   with_server(() => {
     admin = log_in("admin")
-    send(admin, "a", 6000, 60_000, count: 2)
-    send(admin, "b", 6000, 60_000, count: 2)
+    queue_steady(admin, "a", 6000, 60_000, count: 2)
+    queue_steady(admin, "b", 6000, 60_000, count: 2)
     _ = cancel(admin, 2)
     start(["SUPPLY_LIMIT_MA=12000"])
     expect cancel(admin, 2).status() == 200
@@ -189,7 +162,7 @@ test "a request that cancels nothing moves nothing, even after the limit is rais
 test "a command whose end couldn't be saved has still finished" {
   with_server(() => {
     admin = log_in("admin")
-    send(admin, "a", 1000, 1000)
+    queue_steady(admin, "a", 1000, 1000)
     set_disk_fault(:full)
     wait(2s)
     expect cancel(admin, 1).text_at("error") == "already_finished"
@@ -199,11 +172,11 @@ test "a command whose end couldn't be saved has still finished" {
 test "a cancel that can't be saved is refused, and one that was saved can be repeated" {
   with_server(() => {
     admin = log_in("admin")
-    send(admin, "a", 1000, 60_000, count: 2)
+    queue_steady(admin, "a", 1000, 60_000, count: 2)
     canceled = cancel(admin, 2)
     set_disk_fault(:full)
     wait(1s)
-    expect cancel(admin, 1).status() == 507 and status(admin, 1) == "running"
+    expect cancel(admin, 1).status() == 507 and status_of(admin, 1) == "running"
     expect cancel(admin, 2).body == canceled.body
   })
 }
@@ -227,7 +200,7 @@ test "callers who cancel one command at the same time all get the same reply" {
   with_server(() => {
     _ = add_operator("ann")
     callers = [log_in("admin"), log_in("ann")]
-    send(callers[0], "a", 1000, 60_000)
+    queue_steady(callers[0], "a", 1000, 60_000)
     replies = simulate(only: [], () => tasks.map_index(2, i => cancel(callers[i], 1)))
     expect replies[0].status() == 200 and replies[0].body == replies[1].body
   })
@@ -237,13 +210,13 @@ test "a whole axis is canceled at one moment, and then everything" {
   with_server(() => {
     admin = log_in("admin")
     script = script_with(create_key(admin, "scan"))
-    send(admin, "x", 6000, 60_000, count: 3)
-    send(admin, "y", 6000, 60_000, count: 2)
+    queue_steady(admin, "x", 6000, 60_000, count: 3)
+    queue_steady(admin, "y", 6000, 60_000, count: 2)
     wait(3s)
 
     reply = script.post("/cancel", `{"axis": " X "}`)
     expect reply.status() == 200 and reply.body == `{"canceled":[1,2,3]}`
-    expect [1, 2, 3].map(id => status(admin, id)) == ["stopped", "canceled", "canceled"]
+    expect [1, 2, 3].map(id => status_of(admin, id)) == ["stopped", "canceled", "canceled"]
     moment = time_of(admin, 1, "canceled_at")
     expect [2, 3].all(id => time_of(admin, id, "canceled_at") == moment)
     expect [4, 5].map(id => start_of(admin, id)) == [moment, moment + 60s]
@@ -263,7 +236,7 @@ test "a whole axis is canceled at one moment, and then everything" {
 test "no other body cancels anything, and nor does a stranger" {
   with_server(() => {
     admin = log_in("admin")
-    send(admin, "y", 1000, 60_000)
+    queue_steady(admin, "y", 1000, 60_000)
     for body in [
       "",
       "all",
@@ -285,21 +258,21 @@ test "no other body cancels anything, and nor does a stranger" {
 
     expect admin.post("/cancel", "all=true", :form).status() == 400
     expect anonymous().post("/cancel", `{"all": true}`).status() == 401
-    expect status(admin, 1) == "running"
+    expect status_of(admin, 1) == "running"
   })
 }
 
 test "callers who cancel and submit at the same time leave no overlap, and no gap" {
   with_server(() => {
     admin = log_in("admin")
-    for axis in ["a", "b", "c"] { send(admin, axis, 6000, 3_600_000) }
+    for axis in ["a", "b", "c"] { queue_steady(admin, axis, 6000, 3_600_000) }
     _ = simulate(only: [], () => tasks.map_index(3, i => match i {
       0 => cancel(admin, 1)
       1 => admin.post("/cancel", `{"axis": "b"}`)
       else => post_command(admin, "d", (0, 0), (6000, 3_600_000))
     }))
 
-    expect listed(admin, "/commands") == [3, 4] and status(admin, 3) == "running"
+    expect listed(admin, "/commands") == [3, 4] and status_of(admin, 3) == "running"
     expect start_of(admin, 3) == max(end_of(admin, 1), time_of(admin, 2, "canceled_at"))
     expect start_of(admin, 4) == end_of(admin, 3)
   })
@@ -310,15 +283,16 @@ test "whatever fails, a cancel and its moves are saved together, and are kept on
   set_time_limit(120s)
   with_server(() => {
     admin = log_in("admin")
-    send(admin, "a", 6000, 3_600_000, count: 2)
-    send(admin, "b", 6000, 3_600_000, count: 2)
+    queue_steady(admin, "a", 6000, 3_600_000, count: 2)
+    queue_steady(admin, "b", 6000, 3_600_000, count: 2)
     before = admin.get("/commands").body
     reply = simulate(() => admin.post("/cancel", `{"axis": "a"}`))
     power_loss()
     start([])
 
     if reply.end is not :status(200) and admin.get("/commands").body == before { return }
-    expect [1, 2, 3, 4].map(id => status(admin, id)) == ["stopped", "canceled", "running", "queued"]
+    expect [1, 2, 3, 4].map(id => status_of(admin, id))
+      == ["stopped", "canceled", "running", "queued"]
     expect start_of(admin, 3) == end_of(admin, 1) and start_of(admin, 4) == end_of(admin, 3)
   })
 }
@@ -326,8 +300,8 @@ test "whatever fails, a cancel and its moves are saved together, and are kept on
 test "open pages are told of a start and an end at the times that they've moved to" {
   with_server(() => {
     admin = log_in("admin")
-    send(admin, "a", 6000, 3_600_000)
-    send(admin, "a", 6000, 5000, count: 2)
+    queue_steady(admin, "a", 6000, 3_600_000)
+    queue_steady(admin, "a", 6000, 5000, count: 2)
     _ = cancel(admin, 1)
     live = admin.stream("/plan/events")
     expect [4s, 2s, 3s, 2s].map(time => live.read_for(time).size) == [1, 1, 0, 1]
@@ -337,8 +311,8 @@ test "open pages are told of a start and an end at the times that they've moved 
 test "of many cancels at once, ten go through, the rest change nothing, and no stop is refused" {
   with_server(() => {
     admin = log_in("admin")
-    send(admin, "a", 1000, 3_600_000, count: 31)
-    send(admin, "b", 1000, 3_600_000)
+    queue_steady(admin, "a", 1000, 3_600_000, count: 31)
+    queue_steady(admin, "b", 1000, 3_600_000)
     set_disk_fault(:slow(300ms))
     from_page = each(false, true)
     (stop_path, stop_body) =
@@ -359,15 +333,15 @@ test "of many cancels at once, ten go through, the rest change nothing, and no s
       },
     )
 
-    expect status(admin, 32) == "stopped"
+    expect status_of(admin, 32) == "stopped"
     expect 10 <= replies.count(reply => reply.status() != 429) < 30
     for i, reply in replies {
       if reply.status() == 429 {
         expect reply.header("retry-after") == "1" and reply.contains("too many cancels")
-        expect status(admin, i + 2) == "queued" or stop_body.contains("all")
+        expect status_of(admin, i + 2) == "queued" or stop_body.contains("all")
       } else {
         expect reply.status() == (if from_page { 303 } else { 200 })
-        expect status(admin, i + 2) == "canceled"
+        expect status_of(admin, i + 2) == "canceled"
       }
     }
 
@@ -378,8 +352,8 @@ test "of many cancels at once, ten go through, the rest change nothing, and no s
 test "stops that are sent at once all go through, even of commands whose start isn't saved yet" {
   with_server(() => {
     admin = log_in("admin")
-    send(admin, "first", 10_000, 1000)
-    for i in 0..30 { send(admin, "axis {i}", 100, 3_600_000) }
+    queue_steady(admin, "first", 10_000, 1000)
+    for i in 0..30 { queue_steady(admin, "axis {i}", 100, 3_600_000) }
     set_disk_fault(:slow(300ms))
     wait(1s)
     replies = tasks.map_index(30, i => cancel(admin.with_timeout(1m), i + 2))

@@ -2,7 +2,9 @@ import tasks
 import server/scenarios {
   TestClient, anonymous, checkpoint, kill, move_clock, set_disk_fault, start, wait,
 }
-import ./scenes { command_json, log_in, post_command, time_at, with_server }
+import ./scenes {
+  command_json, keyed, log_in, passed_over, post_command, status_of, time_at, time_of, with_server,
+}
 
 with scenarios
 
@@ -121,7 +123,7 @@ fn starts_of(
 
 // `count` starts, `gap` apart, from the moment that command `id` was sent.
 fn back_to_back(client: TestClient, id: Int, count: Int, gap: Duration) -> List<Moment> {
-  sent = time_at(client.get("/commands/{id}"), "submitted_at")
+  sent = time_of(client, id, "submitted_at")
   List.filled_by(count, i => sent + gap * i)
 }
 
@@ -132,7 +134,7 @@ test "jogs aren't held up by a spindle run that only waits for the one before it
     jogs = starts_of(admin, 12, "x", (2000, 100), (500, 1000))
     expect jogs == back_to_back(admin, 3, 12, 1s)
     expect spindle[1] == spindle[0] + 1h
-    expect admin.get("/commands/2").int_at("passed_over") == 0
+    expect passed_over(admin, 2) == 0
   })
 }
 
@@ -144,7 +146,7 @@ test "a command that waits for current is passed only ten times" {
     x = starts_of(admin, 12, "x", (0, 0), (1000, 1000))
     expect b == a + 60s
     expect x[..10] == back_to_back(admin, 3, 10, 1s) and x[10..] == [b, b + 1s]
-    expect admin.get("/commands/2").int_at("passed_over") == 10
+    expect passed_over(admin, 2) == 10
   })
 }
 
@@ -162,19 +164,19 @@ test "only starts after a command's turn pass it, and an earlier one may run on 
     var x = List<Moment>()
     for sent in 1..=23 {
       x.append(starts_of(admin, 1, "x", (0, 0), (1000, 5000)))
-      expect admin.get("/commands/3").int_at("passed_over") == (sent - 12).clamp(0, 10)
+      expect passed_over(admin, 3) == (sent - 12).clamp(0, 10)
     }
 
     expect x[..22] == back_to_back(admin, 4, 22, 5s) and x[22] == b
     y = post_command(admin, "y", (0, 0), (1000, 90_000))
     expect y.text_at("starts_at") == y.text_at("submitted_at")
-    expect admin.get("/commands/3").int_at("passed_over") == 10
+    expect passed_over(admin, 3) == 10
     expect admin.get("/plan").body.count("<td>10</td><td>admin</td>") == 1
   })
 }
 
 fn statuses(client: TestClient, count: Int) -> List<Text> {
-  List.filled_by(count, i => client.get("/commands/{i + 1}").text_at("status"))
+  List.filled_by(count, i => status_of(client, i + 1))
 }
 
 test "commands start and finish on time" {
@@ -242,8 +244,7 @@ test "unfinished commands are listed in pages, and finished ones newest first" {
 
 // Each of these needs most of the supply, so no two may overlap.
 fn post_large(client: TestClient, i: Int) -> scenarios.Reply {
-  keyed = client.with_header("idempotency-key", "key-{i}")
-  post_command(keyed, "axis {i}", (0, 0), (6000, 3_600_000))
+  post_command(keyed(client, "key-{i}"), "axis {i}", (0, 0), (6000, 3_600_000))
 }
 
 fn run_back_to_back(replies: [scenarios.Reply]) -> Bool {

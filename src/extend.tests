@@ -4,19 +4,11 @@ import server/scenarios {
   Reply, TestClient, anonymous, kill, move_clock, power_loss, set_disk_fault, start, wait,
 }
 import ./scenes {
-  add_operator, create_key, log_in, post_command, script_with, time_at, with_server,
+  add_operator, cancel, create_key, end_of, extend, keyed, log_in, post_command, queue_steady,
+  script_with, start_of, time_at, with_server,
 }
 
 with scenarios
-
-// Queues a command that has no spike, and returns its start.
-fn send(client: TestClient, axis: Str, running_ma: Int, duration_ms: Int) -> Moment {
-  time_at(post_command(client, axis, (0, 0), (running_ma, duration_ms)), "starts_at")
-}
-
-fn extend(client: TestClient, id: Int, by_ms: Int) -> Reply {
-  client.post("/commands/{id}/extend", "\{\"by_ms\": {by_ms}}")
-}
 
 // A command's status, start, duration and end.
 fn timing(reply: Reply) -> (Text, Moment, Int, Moment) {
@@ -77,29 +69,29 @@ test "another operator extends a queued command twice" {
   with_server(() => {
     _ = add_operator("ann")
     (admin, ann) = (log_in("admin"), log_in("ann"))
-    s = send(admin, "a", 1000, 60_000)
-    _ = send(admin, "a", 1000, 60_000)
+    s = queue_steady(admin, "a", 1000, 60_000)
+    queue_steady(admin, "a", 1000, 60_000)
     expect extend(ann, 2, 5000).status() == 200
 
     reply = extend(ann, 2, 5000)
     expect timing(reply) == ("queued", s + 60s, 70_000, s + 130s)
     expect reply.json_at("submitted_by") == `{"operator":"admin"}`
-    expect send(admin, "a", 1000, 1000) == s + 130s
+    expect queue_steady(admin, "a", 1000, 1000) == s + 130s
   })
 }
 
 test "an extended command is waited for, and stopped, like any other" {
   with_server(() => {
     admin = log_in("admin")
-    s = send(admin, "a", 6000, 60_000)
+    s = queue_steady(admin, "a", 6000, 60_000)
     expect extend(admin, 1, 60_000).status() == 200
-    expect send(admin, "b", 6000, 1000) == s + 120s
+    expect queue_steady(admin, "b", 6000, 1000) == s + 120s
 
     wait_until(s + 70s)
-    stopped = admin.post("/commands/1/cancel", "")
+    stopped = cancel(admin, 1)
     moment = time_at(stopped, "canceled_at")
     expect timing(stopped) == ("stopped", s, 120_000, moment) and 70s <= moment - s < 71s
-    expect time_at(admin.get("/commands/2"), "starts_at") == moment
+    expect start_of(admin, 2) == moment
   })
 }
 
@@ -115,7 +107,7 @@ test "the end changes only once the duration outgrows the spike" {
 test "a command lasts at most 30 days in all" {
   with_server(() => {
     admin = log_in("admin")
-    _ = send(admin, "a", 1000, 2_591_999_000)
+    queue_steady(admin, "a", 1000, 2_591_999_000)
     expect refusal(admin, 1, each(1001, 2_592_000_000)).contains("more than 30 days")
     expect extend(admin, 1, 1000).int_at("command.duration_ms") == 2_592_000_000
   })
@@ -125,11 +117,11 @@ test "a command that's over, a bad body and a stranger are refused, and nothing 
   with_server(() => {
     admin = log_in("admin")
     for (axis, duration_ms) in [("a", 100), ("b", 60_000), ("b", 60_000), ("c", 60_000)] {
-      _ = send(admin, axis, 1000, duration_ms)
+      queue_steady(admin, axis, 1000, duration_ms)
     }
 
     wait(1s)
-    for id in [3, 2] { _ = admin.post("/commands/{id}/cancel", "") }
+    for id in [3, 2] { _ = cancel(admin, id) }
     before = every_command(admin)
     expect [1, 2, 3].map(id => refusal(admin, id, 1000))
       == ["has already finished", "was stopped", "was canceled"].map(why => "that command {why}")
@@ -159,13 +151,13 @@ test "a command that's over, a bad body and a stranger are refused, and nothing 
 test "a retry adds nothing, and an open page follows the command to its new end" {
   with_server(() => {
     admin = log_in("admin")
-    s = send(admin, "a", 1000, 60_000)
+    s = queue_steady(admin, "a", 1000, 60_000)
     live = admin.stream("/plan/events")
     expect live.read_for(1s).size == 1
 
-    keyed = admin.with_header("idempotency-key", "longer")
+    retrying = keyed(admin, "longer")
     for events in [1, 0] {
-      expect timing(extend(keyed, 1, 60_000)) == ("running", s, 120_000, s + 120s)
+      expect timing(extend(retrying, 1, 60_000)) == ("running", s, 120_000, s + 120s)
       expect live.read_for(1s).size == events
     }
 
@@ -181,7 +173,7 @@ test "a retry adds nothing, and an open page follows the command to its new end"
 test "open pages hear of each extension while the rig's time stands still, and of no refusal" {
   with_server(() => {
     admin = log_in("admin")
-    _ = send(admin, "a", 1000, 60_000)
+    queue_steady(admin, "a", 1000, 60_000)
     move_clock(-4m)
     live = admin.stream("/plan/events")
     expect live.read_for(1s).size == 1
@@ -195,9 +187,9 @@ test "open pages hear of each extension while the rig's time stands still, and o
 test "a command keeps its passed_over, and isn't extended into current that's promised to another" {
   with_server(() => {
     admin = log_in("admin")
-    s = send(admin, "a", 6000, 60_000)
-    _ = send(admin, "b", 6000, 60_000)
-    _ = send(admin, "c", 1000, 1000)
+    s = queue_steady(admin, "a", 6000, 60_000)
+    queue_steady(admin, "b", 6000, 60_000)
+    queue_steady(admin, "c", 1000, 1000)
     expect refusal(admin, 1, 1) == "the plan would then draw 12000 mA, and the limit is 10000 mA"
 
     reply = extend(admin, 2, 1000)
@@ -209,12 +201,12 @@ test "a command keeps its passed_over, and isn't extended into current that's pr
 test "a command can't be extended past the next one's turn, until that one is canceled" {
   with_server(() => {
     admin = log_in("admin")
-    _ = send(admin, "a", 1000, 60_000)
-    _ = send(admin, "b", each(1000, 6000), 120_000)  // Command 3 may have to wait for this too.
-    _ = send(admin, "a", 6000, 60_000)
+    queue_steady(admin, "a", 1000, 60_000)
+    queue_steady(admin, "b", each(1000, 6000), 120_000)  // Command 3 may have to wait for this too.
+    queue_steady(admin, "a", 6000, 60_000)
     expect refusal(admin, 1, 1) == "the axis is promised to command 3 before the new end"
 
-    _ = admin.post("/commands/3/cancel", "")
+    _ = cancel(admin, 3)
     expect extend(admin, 1, 1).status() == 200
   })
 }
@@ -223,7 +215,7 @@ test "a motor that has come to rest inside its spike isn't started again" {
   with_server(() => {
     admin = log_in("admin")
     _ = post_command(admin, "a", (0, 60_000), (6000, 1000))
-    _ = send(admin, "b", 6000, 1000)
+    queue_steady(admin, "b", 6000, 1000)
     wait(5s)
     expect refusal(admin, 1, 90_000).contains("running current has ended")
   })
@@ -232,7 +224,7 @@ test "a motor that has come to rest inside its spike isn't started again" {
 test "an extension that can't be saved is refused, and the command ends as planned" {
   with_server(() => {
     admin = log_in("admin")
-    s = send(admin, "a", 1000, 5000)
+    s = queue_steady(admin, "a", 1000, 5000)
     set_disk_fault(:full)
     expect extend(admin, 1, 60_000).status() == 507
     wait(6s)
@@ -244,7 +236,7 @@ test "an extension that can't be saved is refused, and the command ends as plann
 test "callers who extend one command at the same time each add their time" {
   with_server(() => {
     admin = log_in("admin")
-    s = send(admin, "a", 1000, 3_600_000)
+    s = queue_steady(admin, "a", 1000, 3_600_000)
     replies = simulate(only: [], () => tasks.map_index(3, _ => extend(admin, 1, 3_600_000)))
     expect replies.map(reply => time_at(reply, "ends_at")).sorted() == [s + 2h, s + 3h, s + 4h]
     expect timing(admin.get("/commands/1")) == ("running", s, 14_400_000, s + 4h)
@@ -254,12 +246,12 @@ test "callers who extend one command at the same time each add their time" {
 test "an extension and a new command that come at the same time aren't given the same current" {
   with_server(() => {
     admin = log_in("admin")
-    s = send(admin, "a", 6000, 3_600_000)
+    s = queue_steady(admin, "a", 6000, 3_600_000)
     replies = simulate(only: [], () => tasks.map_index(2, i => {
       if i == 0 { extend(admin, 1, 3_600_000) } else { post_command(admin, "b", (0, 0), (6000, 1)) }
     }))
 
-    end = time_at(admin.get("/commands/1"), "ends_at")
+    end = end_of(admin, 1)
     expect (replies[0].status(), end - s) == (200, 2h)
       or (replies[0].status(), end - s) == (409, 1h)
     expect time_at(replies[1], "starts_at") == end
@@ -269,9 +261,9 @@ test "an extension and a new command that come at the same time aren't given the
 test "an extension that comes at the same time as a stop doesn't keep the motor running" {
   with_server(() => {
     admin = log_in("admin")
-    _ = send(admin, "a", 1000, 3_600_000)
+    queue_steady(admin, "a", 1000, 3_600_000)
     replies = simulate(only: [], () => tasks.map_index(2, i => {
-      if i == 0 { extend(admin, 1, 3_600_000) } else { admin.post("/commands/1/cancel", "") }
+      if i == 0 { extend(admin, 1, 3_600_000) } else { cancel(admin, 1) }
     }))
 
     (status, _, duration_ms, _) = timing(replies[1])
@@ -285,15 +277,15 @@ test "whatever fails, an extension is kept once I'm told, and a retry doesn't ad
   set_time_limit(120s)
   with_server(() => {
     admin = log_in("admin")
-    s = send(admin, "a", 1000, 3_600_000)
-    keyed = admin.with_header("idempotency-key", "longer")
-    reply = simulate(() => extend(keyed, 1, 3_600_000))
+    s = queue_steady(admin, "a", 1000, 3_600_000)
+    retrying = keyed(admin, "longer")
+    reply = simulate(() => extend(retrying, 1, 3_600_000))
     power_loss()
     start([])
 
     extended = ("running", s, 7_200_000, s + 2h)
     if reply.end is :status(200) { expect timing(admin.get("/commands/1")) == extended }
-    expect timing(extend(keyed, 1, 3_600_000)) == extended
+    expect timing(extend(retrying, 1, 3_600_000)) == extended
     expect timing(admin.get("/commands/1")) == extended
   })
 }

@@ -1,13 +1,12 @@
 // Requests that have an Idempotency-Key, from a caller who may have used all of theirs.
 import runtime
-import server/scenarios { Reply, TestClient, kill, start }
-import ./scenes { few_keys, log_in, post_command, with_few_keys, with_server }
+import server/scenarios { Reply, kill, start }
+import ./scenes {
+  WayToStop, cancel, extend, few_keys, keyed, log_in, post_command, status_of, stop, with_few_keys,
+  with_server,
+}
 
 with scenarios
-
-fn keyed(client: TestClient, key: Str) -> TestClient { client.with_header("idempotency-key", key) }
-
-fn status(client: TestClient, id: Int) -> Text { client.get("/commands/{id}").text_at("status") }
 
 test "a stop that's repeated gets the first reply, and stops nothing more" {
   with_server(() => {
@@ -17,23 +16,8 @@ test "a stop that's repeated gets the first reply, and stops nothing more" {
       expect keyed(admin, "s").post("/cancel", `{"all": true}`).body == `{"canceled":[1]}`
     }
 
-    expect status(admin, 2) == "running"
+    expect status_of(admin, 2) == "running"
   })
-}
-
-type Way = one | axis | everything | press | press_axis | press_all
-type Step = stop(Way) | repeat(u8) | queue | extend | restart
-
-// Stops command `id`, which is on axis a.
-fn stop(client: TestClient, way: Way, id: Int) -> Reply {
-  match way {
-    :one => client.post("/commands/{id}/cancel", "")
-    :axis => client.post("/cancel", `{"axis": "a"}`)
-    :everything => client.post("/cancel", `{"all": true}`)
-    :press => client.post("/plan/cancel", "id={id}", :form)
-    :press_axis => client.post("/plan/cancel-axis", "axis=a", :form)
-    :press_all => client.post("/plan/cancel-all", "", :form)
-  }
 }
 
 test "once a caller's keys are used up, each kind of stop works, and nothing else does" {
@@ -43,12 +27,12 @@ test "once a caller's keys are used up, each kind of stop works, and nothing els
       _ = post_command(keyed(admin, "{i}"), "a", (0, 0), (3000, 3_600_000))
     }
 
-    expect stop(keyed(admin, "stop"), each(Way.all), 1).status() is 200 | 303
-    expect status(admin, 1) == "stopped"
+    expect stop(keyed(admin, "stop"), each(WayToStop.all), 1, "a").status() is 200 | 303
+    expect status_of(admin, 1) == "stopped"
 
     late = keyed(admin, "late")
-    expect late.post("/commands/99/cancel", "").status() == 404
-    expect late.post("/commands/3/cancel", "").text_at("status") == "canceled"
+    expect cancel(late, 99).status() == 404
+    expect cancel(late, 3).text_at("status") == "canceled"
     expect post_command(late, "b", (0, 0), (1, 1)).status() == 429
   })
 }
@@ -56,20 +40,21 @@ test "once a caller's keys are used up, each kind of stop works, and nothing els
 test "while memory is short, each kind of stop works, and an earlier one's repeat stops nothing" {
   with_server(() => {
     admin = log_in("admin")
-    expect stop(keyed(admin, "early"), :everything, 1).body == `{"canceled":[]}`
+    expect stop(keyed(admin, "early"), :everything, 1, "a").body == `{"canceled":[]}`
     _ = post_command(admin, "a", (0, 0), (3000, 3_600_000))
     runtime.simulate_memory_shortage(true)
     expect post_command(admin, "b", (0, 0), (1, 1)).status() == 507
     expect post_command(admin, "b", (0, 0), (10_001, 1)).status() == 422
 
-    expect stop(keyed(admin, "early"), :everything, 1).body == `{"canceled":[]}`
-    expect status(admin, 1) == "running"
-    expect stop(keyed(admin, "stop"), each(Way.all), 1).status() is 200 | 303
-    expect status(admin, 1) == "stopped"
+    expect stop(keyed(admin, "early"), :everything, 1, "a").body == `{"canceled":[]}`
+    expect status_of(admin, 1) == "running"
+    expect stop(keyed(admin, "stop"), each(WayToStop.all), 1, "a").status() is 200 | 303
+    expect status_of(admin, 1) == "stopped"
   })
 }
 
-data SentStop { key: Text, way: Way, id: Int, reply: Reply, is_remembered: Bool }
+type Step = stop(WayToStop) | repeat(u8) | queue | extend | restart
+data SentStop { key: Text, way: WayToStop, id: Int, reply: Reply, is_remembered: Bool }
 
 test "a stop works however many keys have been used, and is repeated only if its own didn't fit" (
   steps: [Step; 20],
@@ -79,31 +64,31 @@ test "a stop works however many keys have been used, and is repeated only if its
     admin = log_in("admin")
     var sent = List<SentStop>(), keys_left = few_keys, id = 0
     for i, step in steps {
-      if id == 0 or status(admin, id) != "running" {
+      if id == 0 or status_of(admin, id) != "running" {
         id = post_command(admin, "a", (0, 0), (1000, 3_600_000)).int_at("id")
       }
 
       (key, has_room) = ("key {i}", keys_left > 0)
       match step {
         :stop(way) => {
-          reply = stop(keyed(admin, key), way, id)
-          expect reply.status() is 200 | 303 and status(admin, id) == "stopped"
+          reply = stop(keyed(admin, key), way, id, "a")
+          expect reply.status() is 200 | 303 and status_of(admin, id) == "stopped"
           sent.push(SentStop { key, way, id, reply, is_remembered: has_room })
         }
         :repeat(which) => if not sent.is_empty() {
           first = sent[which % sent.size]
-          again = stop(keyed(admin, first.key), first.way, first.id)
+          again = stop(keyed(admin, first.key), first.way, first.id, "a")
           stops_more = not first.is_remembered and first.way is not :one | :press
           expect again.status() == first.reply.status()
           expect stops_more or again.body == first.reply.body
-          expect status(admin, id) == if stops_more { "stopped" } else { "running" }
+          expect status_of(admin, id) == if stops_more { "stopped" } else { "running" }
         }
         :queue => {
           reply = post_command(keyed(admin, key), "b", (0, 0), (1, 1))
           expect reply.status() == if has_room { 201 } else { 429 }
         }
         :extend => {
-          reply = keyed(admin, key).post("/commands/{id}/extend", `{"by_ms": 1}`)
+          reply = extend(keyed(admin, key), id, 1)
           expect reply.status() == if has_room { 200 } else { 429 }
         }
         :restart => {

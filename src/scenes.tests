@@ -43,8 +43,69 @@ pub fn post_command(
   client.post("/commands", command_json(axis, spike, running))
 }
 
+// Queues `count` commands that have no spike, and returns the start that the last is given.
+pub fn queue_steady(
+  client: TestClient,
+  axis: Str,
+  running_ma: Int,
+  duration_ms: Int,
+  count: Int = 1,
+) -> ignorable Moment {
+  replies =
+    List.filled_by(count, _ => post_command(client, axis, (0, 0), (running_ma, duration_ms)))
+  expect replies.all(reply => reply.status() == 201)
+  time_at(replies[count - 1], "starts_at")
+}
+
+pub fn extend(client: TestClient, id: Int, by_ms: Int) -> Reply {
+  client.post("/commands/{id}/extend", "\{\"by_ms\": {by_ms}}")
+}
+
+pub fn cancel(client: TestClient, id: Int) -> Reply { client.post("/commands/{id}/cancel", "") }
+
+// The three JSON requests that cancel or stop commands, and the page's three buttons.
+pub type WayToStop = one | axis | everything | press | press_axis | press_all
+
+// Cancels or stops command `id`, which is on `axis`.
+pub fn stop(client: TestClient, way: WayToStop, id: Int, axis: Str) -> Reply {
+  match way {
+    :one => cancel(client, id)
+    :axis => client.post("/cancel", json.object().put("axis", axis).finish())
+    :everything => client.post("/cancel", `{"all": true}`)
+    :press => client.post("/plan/cancel", "id={id}", :form)
+    :press_axis => client.post("/plan/cancel-axis", "axis={axis.percent_encode()}", :form)
+    :press_all => client.post("/plan/cancel-all", "", :form)
+  }
+}
+
+pub fn keyed(client: TestClient, key: Str) -> TestClient {
+  client.with_header("idempotency-key", key)
+}
+
 pub fn time_at(reply: Reply, path: Str) -> Moment {
   time.parse(reply.text_at(path)) else panic("that isn't a time")
+}
+
+pub fn status_of(client: TestClient, id: Int) -> Text {
+  client.get("/commands/{id}").text_at("status")
+}
+
+pub fn time_of(client: TestClient, id: Int, field: Str) -> Moment {
+  time_at(client.get("/commands/{id}"), field)
+}
+
+pub fn start_of(client: TestClient, id: Int) -> Moment { time_of(client, id, "starts_at") }
+
+pub fn end_of(client: TestClient, id: Int) -> Moment { time_of(client, id, "ends_at") }
+
+pub fn passed_over(client: TestClient, id: Int) -> Int {
+  client.get("/commands/{id}").int_at("passed_over")
+}
+
+// The ids of the commands that `path` lists.
+pub fn listed(client: TestClient, path: Str) -> List<Int> {
+  reply = client.get(path)
+  List.filled_by(reply.int_at("commands.size"), i => reply.int_at("commands.{i}.id"))
 }
 
 // Has the admin add an operator, and returns their id.

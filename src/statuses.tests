@@ -1,7 +1,7 @@
 // A status that a caller has been told is never taken back.
 import tasks
 import server/scenarios { DiskFault, Reply, TestClient, kill, set_disk_fault, start, wait }
-import ./scenes { log_in, post_command, with_server }
+import ./scenes { WayToStop, cancel, extend, log_in, post_command, status_of, stop, with_server }
 import ./state { Status }
 
 with scenarios
@@ -10,7 +10,7 @@ with scenarios
 fn poll(client: TestClient, id: Int) -> List<Text> {
   var told = List<Text>()
   for _ in 0..40 {
-    told.push(client.get("/commands/{id}").text_at("status"))
+    told.push(status_of(client, id))
     wait(50ms)
   }
 
@@ -100,22 +100,14 @@ fn watch(client: TestClient, path: Str) -> List<Told> {
 
 type Id = Int where 1 <= it <= command_count
 type Tenths = Int where 0 <= it <= 12
-type Action = extend | cancel | cancel_axis | cancel_all | press | press_axis | press_all
-data Change { action: Action, id: Id, after: Tenths }
 
-fn send(client: TestClient, change: Change) -> Reply {
-  Change { action, id, after } = change
-  wait(100ms * after)
-  axis = if id == 3 { "b" } else { "a" }
-  match action {
-    :extend => client.post("/commands/{id}/extend", `{"by_ms": 700}`)
-    :cancel => client.post("/commands/{id}/cancel", "")
-    :cancel_axis => client.post("/cancel", "\{\"axis\": \"{axis}\"}")
-    :cancel_all => client.post("/cancel", `{"all": true}`)
-    :press => client.post("/plan/cancel", "id={id}", :form)
-    :press_axis => client.post("/plan/cancel-axis", "axis={axis}", :form)
-    :press_all => client.post("/plan/cancel-all", "", :form)
-  }
+// With no way to stop its command, it's an extension.
+data Change { way: WayToStop?, id: Id, after: Tenths }
+
+fn make_change(client: TestClient, change: Change) -> Reply {
+  wait(100ms * change.after)
+  way = change.way else return extend(client, change.id, 700)
+  stop(client, way, change.id, if change.id == 3 { "b" } else { "a" })
 }
 
 type Saving = slow | failing | full
@@ -140,7 +132,7 @@ test "no reply takes back what another has said, whatever changes are under way"
     set_disk_fault(fault)
     (watched, replies) = tasks.all(
       () => tasks.map(views, path => watch(admin, path)),
-      () => tasks.map(changes, change => told_by(() => send(admin, change))),
+      () => tasks.map(changes, change => told_by(() => make_change(admin, change))),
     )
 
     kill()
@@ -165,19 +157,19 @@ test "after a stop that may have been saved, its command's end isn't shown until
     admin = log_in("admin")
     _ = post_command(admin, "a", (0, 0), (1000, 2000))
     set_disk_fault(:error)
-    expect admin.post("/commands/1/cancel", "").text_at("error") == "unsure"
-    expect admin.get("/commands/1").text_at("status") == "running"
+    expect cancel(admin, 1).text_at("error") == "unsure"
+    expect status_of(admin, 1) == "running"
     wait(2s)
     expect admin.with_timeout(1m).get("/commands/1").status() == 504
 
     // The store drops the stop once the disk works.
     set_disk_fault(:ok)
-    expect admin.with_timeout(1m).get("/commands/1").text_at("status") == "finished"
+    expect status_of(admin.with_timeout(1m), 1) == "finished"
 
     // The rig follows the clock again, even if nothing can be saved.
     _ = post_command(admin, "a", (0, 0), (1000, 2000))
     set_disk_fault(:full)
     wait(2s)
-    expect admin.get("/commands/2").text_at("status") == "finished"
+    expect status_of(admin, 2) == "finished"
   })
 }
