@@ -1,21 +1,7 @@
-import ./command { Command }
-import ./state { Submitter }
-
-fn run_at(axis: Str, start: Int, spike: (Int, Int), running: (Int, Int)) -> Run {
-  command = Command {
-    axis,
-    spike_ma: spike.0,
-    spike_ms: spike.1,
-    running_ma: running.0,
-    duration_ms: running.1,
-  }
-
-  Run(command, start)
-}
+import ./samples { ann, run_at }
 
 fn queued(run: Run) -> (Int, Entry) {
-  submitted_by = Submitter { operator: "ann", script: none }
-  (1, Entry { run, status: :queued, submitted_at: Moment.epoch(), submitted_by })
+  (1, Entry { run, status: :queued, submitted_at: Moment.epoch(), submitted_by: ann })
 }
 
 test "a spike of a millisecond shows at its full height in a day's plan" {

@@ -1,14 +1,11 @@
 import ./blanks { invisible, spaces }
 import ./plan
+import ./samples { motor, steady }
 
 // Whether a command on `later` waits for one on `earlier`, with current to spare.
 fn share_a_motor(earlier: AxisName, later: AxisName) -> Bool {
   var runs = List<Run>()
-  for axis in [earlier, later] {
-    command = Command { axis, spike_ma: 0, spike_ms: 0, running_ma: 1, duration_ms: 5 }
-    plan.add(edit runs, command, 0, 10)
-  }
-
+  for axis in [earlier, later] { plan.add(edit runs, steady(axis, 1, 5), 0, 10) }
   runs[1].start == 5
 }
 
@@ -59,7 +56,7 @@ test "two names are one motor just when they read the same, however each was typ
 }
 
 test "a run that an earlier release saved gets today's axis key, and keeps the rest" {
-  command = Command { axis: "Stage  x", spike_ma: 4, spike_ms: 3, running_ma: 2, duration_ms: 5 }
+  command = motor("Stage  x", (4, 3), (2, 5))
   saved = RunV1 { command, axis_key: "stage  x", start: 70, passed_over: 9 }
   expect Run.upgrade(saved) == Run { command, axis_key: "stage x", start: 70, passed_over: 9 }
 }

@@ -1,17 +1,15 @@
-import ./command { Command, max_length_ms }
+import ./command { max_length_ms }
+import ./samples { ann, at, motor, steady }
 import ./state { Submitter }
 
 fn State.queue_many(edit self, count: Int, duration_ms: Int) {
-  command = Command { axis: "x", spike_ma: 0, spike_ms: 0, running_ma: 1, duration_ms }
-  for _ in 0..count {
-    _ = @submit(command, Submitter { operator: "ann", script: none }, Moment.epoch())
-  }
+  for _ in 0..count { _ = @submit(steady("x", 1, duration_ms), ann, at(0)) }
 }
 
 test "a long plan says how much it leaves out, and doesn't draw a past that it hasn't read" {
   var state = State(10)
   state.queue_many(760, 1)
-  state.advance(Moment.from_ms(250))
+  state.advance(at(250))
   page = render(state, none).into_text()
   expect page.contains("here: 10 later commands") and page.contains("here: 410 later commands")
 
@@ -28,39 +26,33 @@ test "an empty plan and a plan of years can both be drawn" {
 }
 
 test "the notice begins at a millisecond over 5 s" {
-  expect clock_notice(6000, Moment.from_ms(1000)).text() == ""
-  expect clock_notice(6000, Moment.from_ms(999))
-    .text()
-    .contains("until 1970-01-01 00:00:06.000 UTC")
+  expect clock_notice(6000, at(1000)).text() == ""
+  expect clock_notice(6000, at(999)).text().contains("until 1970-01-01 00:00:06.000 UTC")
 }
 
 test "a saved command whose axis has no visible name still runs, and is drawn" {
-  command = Command { axis: "\u{200b}", spike_ma: 0, spike_ms: 0, running_ma: 1, duration_ms: 5 }
   var state = State(10)
-  _ = state.submit(command, Submitter { operator: "ann", script: none }, Moment.epoch())
+  _ = state.submit(steady("\u{200b}", 1, 5), ann, at(0))
   expect render(state, none).text().contains("<rect class='running'")
-  state.advance(Moment.from_ms(5))
+  state.advance(at(5))
   expect render(state, none).text().contains("<rect class='finished'")
 }
 
-const ann = Submitter { operator: "ann", script: none }
-
 // The window is 900 ms, from 180 ms before `now`, so each pixel is a millisecond.
 fn State.page_at(edit self, now: Int) -> Text {
-  @advance(Moment.from_ms(now))
+  @advance(at(now))
   render(self, 720).into_text()
 }
 
 test "a stopped command is drawn up to its stop, even in its spike, and a canceled one isn't" {
   var state = State(10)
   for axis in ["x", "never run"] {
-    command = Command { axis, spike_ma: 10, spike_ms: 50, running_ma: 5, duration_ms: 500 }
-    _ = state.submit(command, ann, Moment.epoch())
+    _ = state.submit(motor(axis, (10, 50), (5, 500)), ann, at(0))
   }
 
-  _ = state.cancel(:one(2), Submitter { operator: "bo", script: "<i>scan" }, Moment.epoch())
+  _ = state.cancel(:one(2), Submitter { operator: "bo", script: "<i>scan" }, at(0))
   stop = each(30, 100)
-  _ = state.cancel(:one(1), ann, Moment.from_ms(stop))
+  _ = state.cancel(:one(1), ann, at(stop))
   page = state.page_at(180)
   expect page.count("<rect") == 2 and page.count(`class="lane"`) == 1
   expect page.contains("class='stopped' x='110' y='41' width='{stop - 2}'")
@@ -75,7 +67,7 @@ test "a stopped command is drawn up to its stop, even in its spike, and a cancel
 test "a command that's stopped as it starts has no bar, and draws nothing" {
   var state = State(10)
   state.queue_many(1, 500)
-  _ = state.cancel(:all, ann, Moment.epoch())
+  _ = state.cancel(:all, ann, at(0))
   page = state.page_at(100)
   expect page.contains("<td>stopped</td>") and not page.contains("<rect")
   expect page.contains("M110 212H110V212H1010V212Z")
@@ -84,7 +76,7 @@ test "a command that's stopped as it starts has no bar, and draws nothing" {
 test "canceling a long queue doesn't push what ran out of the pictures" {
   var state = State(10)
   state.queue_many(300, 40)
-  _ = state.cancel(:all, ann, Moment.from_ms(100))
+  _ = state.cancel(:all, ann, at(100))
   page = state.page_at(180)
   expect page.count("<rect class='finished'") == 2 and page.count("<rect class='stopped'") == 1
   expect page.count("<td>canceled</td>") == 20
@@ -94,7 +86,7 @@ test "the pictures look back to the stop of the last command that they have room
   var state = State(10)
   for stop in 1..=201 {
     state.queue_many(1, max_length_ms)
-    _ = state.cancel(:all, ann, Moment.from_ms(stop))
+    _ = state.cancel(:all, ann, at(stop))
   }
 
   expect render(state, none).text().count("<rect") == 199

@@ -1,8 +1,7 @@
-import ./command { Command }
+import ./samples { steady }
 
 fn queued(axis: Str, running_ma: Int, duration_ms: Int, turn: Int, start: Int) -> Run {
-  command = Command { axis, spike_ma: 0, spike_ms: 0, running_ma, duration_ms }
-  Run { ..Run(command, start), turn }
+  Run { ..Run(steady(axis, running_ma, duration_ms), start), turn }
 }
 
 // Each run's turn, start and count once they've moved up at time 10, under a limit of 10. `gone`

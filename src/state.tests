@@ -1,12 +1,5 @@
 import random
-
-fn steady(axis: Str, running_ma: Int, duration_ms: Int) -> Command {
-  Command { axis, spike_ma: 0, spike_ms: 0, running_ma, duration_ms }
-}
-
-fn at(ms: Int) -> Moment { Moment.from_ms(ms) }
-
-const ann = Submitter { operator: "ann", script: none }
+import ./samples { ann, at, motor, steady }
 
 fn rig() -> State { State { limit_ma: 10 } }
 
@@ -372,7 +365,7 @@ test "a command can be extended until the millisecond that it ends, and to 30 da
 }
 
 test "an extension may fill the supply, up to a spike that's planned later" {
-  spike = Command { ..steady("y", 1, 50), spike_ma: 5, spike_ms: 1 }
+  spike = motor("y", (5, 1), (1, 50))
   state = rig_with([steady("x", 6, 100), steady("y", 4, 200), spike])
   expect state.refusal(1, 100, 50) is none
   expect state.refusal(1, 101, 50) == :overloads(11)
@@ -384,7 +377,7 @@ test "an extension doesn't run into the next command on its axis, even with no c
 }
 
 test "a duration may grow inside its spike, if the supply has room for its current" {
-  first = Command { ..steady("x", 5, 10), spike_ma: 2, spike_ms: 100 }
+  first = motor("x", (2, 100), (5, 10))
   expect rig_with([first, steady("x", 9, 5)]).refusal(1, 90, 0) is none
   expect rig_with([first, steady("x", 9, 5)]).refusal(1, 91, 0) == :axis_needed(2)
   expect rig_with([first, steady("y", 8, 5)]).refusal(1, 1, 0) == :overloads(13)
@@ -392,7 +385,7 @@ test "a duration may grow inside its spike, if the supply has room for its curre
 
 test "a running current that has dropped to a lower spike's isn't taken up again" {
   spike_ma = each(0, 4, 5, 6)
-  state = rig_with([Command { ..steady("x", 5, 10), spike_ma, spike_ms: 100 }])
+  state = rig_with([motor("x", (spike_ma, 100), (5, 10))])
   expect state.refusal(1, 200, 10) is none
   expect state.refusal(1, 200, 11) == if spike_ma < 5 { :current_has_dropped } else { none }
 }
@@ -430,7 +423,7 @@ fn State.force_extension(edit self, id: Int, by_ms: Int) {
 }
 
 test "the safeguards refuse an extension that's unsafe, unfair or too late" {
-  dropped = Command { ..steady("x", 5, 10), spike_ma: 4, spike_ms: 100 }
+  dropped = motor("x", (4, 100), (5, 10))
   for (before, now, rule) in [
     (rig_with([steady("x", 6, 100), steady("y", 5, 1)]), 0, "the supply is never overloaded"),
     (rig_with([steady("x", 1, 100), steady("x", 1, 1)]), 0, "an axis runs its commands in order"),
@@ -589,13 +582,7 @@ fn draws_of(asked: Command) -> List<Int> {
 }
 
 fn Burst.command(self) -> Command {
-  Command {
-    axis: "axis {@axis}",
-    spike_ma: @spike_ma,
-    spike_ms: @spike_ms else 0,
-    running_ma: @running_ma,
-    duration_ms: @duration_ms,
-  }
+  motor("axis {@axis}", (@spike_ma, @spike_ms else 0), (@running_ma, @duration_ms))
 }
 
 // The rig beside its model. Each step is also put to the safeguards.
