@@ -242,6 +242,14 @@ test "unfinished commands are listed in pages, and finished ones newest first" {
   })
 }
 
+test "a list's limit is 1 to 1,000" {
+  with_server(() => {
+    admin = log_in("admin")
+    expect [0, 1, 1000, 1001].map(limit => admin.get("/commands?limit={limit}").status())
+      == [400, 200, 200, 400]
+  })
+}
+
 // Each of these needs most of the supply, so no two may overlap.
 fn post_large(client: TestClient, i: Int) -> scenarios.Reply {
   post_command(keyed(client, "key-{i}"), "axis {i}", (0, 0), (6000, 3_600_000))

@@ -4,8 +4,8 @@ import server/scenarios {
   Reply, TestClient, anonymous, kill, move_clock, power_loss, set_disk_fault, start, wait,
 }
 import ./scenes {
-  add_operator, cancel, create_key, end_of, extend, keyed, log_in, post_command, queue_steady,
-  script_with, start_of, time_at, with_server,
+  add_operator, cancel, create_key, end_of, extend, keyed, log_in, passed_over, post_command,
+  queue_steady, script_with, start_of, time_at, with_server,
 }
 
 with scenarios
@@ -195,6 +195,21 @@ test "a command keeps its passed_over, and isn't extended into current that's pr
     reply = extend(admin, 2, 1000)
     expect timing(reply) == ("queued", s + 60s, 61_000, s + 121s)
     expect reply.int_at("passed_over") == 1
+  })
+}
+
+test "a higher limit makes room for an extension and a new command, and moves no start" {
+  with_server(() => {
+    admin = log_in("admin")
+    s = queue_steady(admin, "a", 6000, 600_000)
+    queue_steady(admin, "b", 6000, 600_000)
+    expect extend(admin, 1, 1000).status() == 409
+
+    start(["SUPPLY_LIMIT_MA=12000"])
+    expect extend(admin, 1, 1000).status() == 200
+    expect start_of(admin, 1) == s and start_of(admin, 2) == s + 600s
+    expect post_command(admin, "c", (0, 0), (6000, 60_000)).text_at("status") == "running"
+    expect passed_over(admin, 2) == 1
   })
 }
 

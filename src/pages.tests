@@ -2,7 +2,10 @@ import server/scenarios {
   BrowserClient, DiskFault, TestClient, anonymous, kill, move_clock, set_disk_fault, start, wait,
 }
 import ./blanks { invisible, spaces }
-import ./scenes { create_key, log_in, post_command, script_with, time_at, with_server }
+import ./scenes {
+  cancel, create_key, end_of, listed, log_in, post_command, queue_steady, script_with, start_of,
+  status_of, stop, time_at, with_server,
+}
 import ./units
 
 with scenarios
@@ -53,6 +56,17 @@ test "each lane of the timeline is labeled with its axis's whole name" {
     body = admin.get("/").body
     expect body.count("<rect") == 4
     for axis in axes { expect body.count(">{axis}</text>") == 1 }
+  })
+}
+
+test "the page looks 1 to 1,000,000,000 seconds ahead, or at the whole plan" {
+  with_server(() => {
+    admin = log_in("admin")
+    for query in ["?ahead=1", "?ahead=1000000000", "?ahead=", ""] {
+      expect admin.get("/{query}").status() == 200
+    }
+
+    for ahead in [0, 1_000_000_001] { expect admin.get("/?ahead={ahead}").status() == 400 }
   })
 }
 
@@ -130,8 +144,9 @@ test "whichever field is refused, and why, each form comes back as it was typed"
     for typing in typings {
       typed: List<Text> = typing.map(one => "{one.text}")
       fields = List.filled_by(5, i => "{names[i]}={typed[i].percent_encode()}")
-      stop = admin.post("/plan/cancel-axis", fields[0], :form)
-      expect stop.status() == 303 or field_values(stop.body) == ["", "", "", "", "", typed[0]]
+      stopping = admin.post("/plan/cancel-axis", fields[0], :form)
+      expect stopping.status() == 303
+        or field_values(stopping.body) == ["", "", "", "", "", typed[0]]
 
       queue = admin.post("/", fields.join("&"), :form)
       expect queue.status() == 303 or field_values(queue.body) == typed + [""]
@@ -144,6 +159,24 @@ fn action_of(body: Str, inside: Str) -> Text {
   form = body.cut_text(inside).0.split_text("<form").last() else panic("there's no such form")
   action = form.cut_text(`action="`).1 else panic("the form has no action")
   action.cut('"').0
+}
+
+test "a form that's refused for a full axis comes back as typed, and works once there's room" {
+  set_time_limit(5m)
+  with_server(() => {
+    admin = log_in("admin")
+    queue_steady(admin, "m", 1, 600_000, count: 2000)
+    typed = "axis=+M&spike_ma=5&spike_ms=10&running_ma=1&duration_ms=1000"
+    full = admin.post(action_of(admin.get("/?ahead=60").body, "Queue command"), typed, :form)
+    expect full.status() == 409
+    expect full.contains("Not queued: that axis has too many commands waiting.")
+    expect field_values(full.body) == [" M", "5", "10", "1", "1000", ""]
+
+    expect cancel(admin, 2000).status() == 200
+    again = admin.post(action_of(full.body, "Queue command"), typed, :form)
+    expect again.status() == 303 and again.header("location") == "/?ahead=60"
+    expect start_of(admin, 2001) == end_of(admin, 1999)
+  })
 }
 
 // Sends what a browser would for a row's button.
@@ -208,6 +241,41 @@ test "a press that comes too late is told so, on a page whose forms still work" 
     expect late.status() == 409 and late.contains("Not canceled: that command has already finished")
     expect browser.post(action_of(late.body, "Queue command"), form(1)).contains("1 running")
     expect browser.path == "/?ahead=10"
+  })
+}
+
+test "a press for an unknown command is told so, and one for a stopped command changes nothing" {
+  with_server(() => {
+    admin = log_in("admin")
+    queue_steady(admin, "a", 1000, 600_000)
+    unknown = stop(admin, :press, 99, "a")
+    expect unknown.status() == 404 and unknown.contains("Timeline")
+    expect unknown.contains("Not canceled: it wasn't found.")
+    expect status_of(admin, 1) == "running"
+
+    stopped = cancel(script_with(create_key(admin, "scan")), 1)
+    expect stopped.text_at("canceled_by.script") == "scan"
+    wait(1s)
+    again = stop(admin, :press, 1, "a")
+    expect again.status() == 303 and again.header("location") == "/"
+    expect admin.get("/commands/1").body == stopped.body
+  })
+}
+
+test "the page lists finished commands by when they ended, and the JSON route by their ids" {
+  with_server(() => {
+    admin = log_in("admin")
+    for axis in ["a", "b", "c"] { queue_steady(admin, axis, 1000, 600_000) }
+    for id in [2, 3, 1] {
+      _ = cancel(admin, id)
+      wait(50ms)
+    }
+
+    expect listed(admin, "/commands?finished=true") == [3, 2, 1]
+    body = admin.get("/").body
+    finished = body.cut_text("Recently finished").1 else panic("there's no such table")
+    rows = finished.split_text(`<tr class="stopped"><td>`).list()
+    expect rows[1..].map(row => row.cut('<').0) == ["1", "3", "2"]
   })
 }
 

@@ -2,11 +2,27 @@
 import runtime
 import server/scenarios { Reply, kill, start }
 import ./scenes {
-  WayToStop, cancel, extend, few_keys, keyed, log_in, post_command, status_of, stop, with_few_keys,
-  with_server,
+  WayToStop, cancel, create_key, extend, few_keys, keyed, listed, log_in, post_command, script_with,
+  status_of, stop, with_few_keys, with_server,
 }
 
 with scenarios
+
+test "an Idempotency-Key belongs to one script's key, and to one request" {
+  with_server(() => {
+    admin = log_in("admin")
+    first = script_with(create_key(admin, "scan"))
+    second = script_with(create_key(admin, "homing"))
+    for (script, id) in [(first, 1), (second, 2), (first, 1)] {
+      reply = post_command(keyed(script, "k"), "a", (0, 0), (1000, 600_000))
+      expect reply.status() == 201 and reply.int_at("id") == id
+    }
+
+    other = post_command(keyed(first, "k"), "b", (0, 0), (1000, 600_000))
+    expect other.status() == 409 and other.text_at("error") == "key_reused"
+    expect listed(admin, "/commands") == [1, 2]
+  })
+}
 
 test "a stop that's repeated gets the first reply, and stops nothing more" {
   with_server(() => {
