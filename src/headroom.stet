@@ -1,6 +1,5 @@
 // A stop works on a copy of the whole queue, and is cut off if the memory for that isn't there. So
 // what a caller stores mustn't take it.
-import error
 import runtime
 
 // Stopping everything takes about 6 KB for each command, if they have the longest names.
@@ -17,9 +16,7 @@ pub fn measure() -> Headroom {
   Headroom { bytes: runtime.read(:memory_long_lived).map(used => limit / 4 * 3 - used) }
 }
 
-// Fails unless a stop would have room to work on a queue of this size.
-pub fn Headroom.check(self, queue_size: Int) {
-  if @bytes is some(left) and left < queue_size * stop_bytes_per_command {
-    fail error.new(507, "the memory that's left is kept for stopping motors", code: "memory")
-  }
+// Whether storing more could leave a stop no room to work on a queue of this size.
+pub fn Headroom.is_short(self, queue_size: Int) -> Bool {
+  @bytes is some(left) and left < queue_size * stop_bytes_per_command
 }

@@ -7,13 +7,11 @@ import server/page
 import server/rules
 import server/updates
 import server/verbs { Verbs }
+import ./changes
 import ./command {
   Milliamps, NewCommand, RunLength, SpikeLength, VisibleAxisName, key_of_axis, max_length_ms,
   max_milliamps,
 }
-import ./commands
-import ./headroom
-import ./lines
 import ./plan_view
 import ./state { database, read_rig, revision }
 
@@ -24,7 +22,7 @@ pub fn add_routes(edit router: http.Router<Text>) {
   router.read("GET /", home)
   router.write("POST /", queue_command)
   router.read("GET /plan", plan_alone)
-  router.with(commands.time_to_move_up, group => {
+  router.with(changes.time_to_move_up, group => {
     group.write("POST /plan/cancel", cancel_command)
     group.write("POST /plan/cancel-axis", cancel_axis)
     group.write("POST /plan/cancel-all", cancel_all)
@@ -113,12 +111,7 @@ fn queue_command(
   sent: http.Later<CommandForm>,
 ) -> Response {
   command = sent.read().command() catch e { return refusal(request, zoom, as_typed(typed), e) }
-  room = headroom.measure()
-  lines.join(:commands, () => database.write(request, caller, (state, tx) => {
-    _ = commands.accept(edit state, tx, caller, command)
-    room.check(state.queue.size())
-    zoom.back_to_plan()
-  })) catch e {
+  changes.submit(request, caller, command, (_, _) => zoom.back_to_plan()) catch e {
     refusal(request, zoom, as_typed(typed), e)
   }
 }
@@ -138,10 +131,7 @@ fn cancel_command(
   zoom: Zoom,
   sent: CancelForm,
 ) -> Response {
-  commands.write_cancel(request, caller, :one(sent.id), (state, _) => {
-    _ = commands.canceled_entry(state, sent.id)
-    zoom.back_to_plan()
-  }) catch e {
+  changes.cancel_one(request, caller, sent.id, _ => zoom.back_to_plan()) catch e {
     not_canceled(request, zoom, e)
   }
 }
@@ -155,7 +145,7 @@ fn cancel_axis(
   sent: http.Later<AxisForm>,
 ) -> Response {
   axis = sent.read().axis catch e { return not_canceled(request, zoom, e, as_typed(typed).axis) }
-  commands.write_cancel(request, caller, :axis(key_of_axis(axis)), (_, ids) => {
+  changes.cancel(request, caller, :axis(key_of_axis(axis)), (_, ids) => {
     if ids.is_empty() {
       fail error.conflict("nothing is queued or running on an axis of that name")
     }
@@ -167,7 +157,7 @@ fn cancel_axis(
 }
 
 fn cancel_all(caller: SignedIn<Text>, request: Request, zoom: Zoom) -> Response {
-  commands.write_cancel(request, caller, :all, (_, _) => zoom.back_to_plan())
+  changes.cancel(request, caller, :all, (_, _) => zoom.back_to_plan())
 }
 
 fn not_canceled(
