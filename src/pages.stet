@@ -13,7 +13,7 @@ import ./command {
   max_milliamps,
 }
 import ./plan_view
-import ./state { database, read_rig, revision }
+import ./state { database, read_rig, saved_version }
 
 const style: Html = embed "style.html"
 const script: Literal = embed "plan.js"
@@ -70,7 +70,7 @@ fn watch(caller: SignedIn<Text>, edit out: http.Stream, request: Request) {
     // The library signs a stream's caller in again only every 30 s.
     sessions = database.members().list_sessions(rules.caller(caller))
     if not sessions.any(session => session.is_current) { return none }
-    some(revision())
+    some(saved_version())
   })
 }
 

@@ -132,7 +132,7 @@ pub fn saved_limit_ma() -> Milliamps { database.state().limit_ma }
 
 // Changes whenever a new command, an extension, a start, a finish or a cancel is saved. A cancel
 // may leave the rig's time as it was, but it shortens the queue.
-pub fn revision() -> (Int, Int, Int, Int) {
+pub fn saved_version() -> (Int, Int, Int, Int) {
   saved = database.state()
   (saved.submitted, saved.extensions, saved.rig_time, saved.queue.size())
 }
