@@ -55,7 +55,7 @@ fn home(visitor: IfSignedIn<Text>, request: Request, zoom: Zoom) -> Response {
     if visitor.caller is none {
       sign_in_page(none)
     } else {
-      plan_page(request, zoom, command_form(zoom, Typed {}, none))
+      plan_page(request, zoom, Forms {}, none)
     },
   )
 }
@@ -74,6 +74,41 @@ fn watch(caller: SignedIn<Text>, edit out: http.Stream, request: Request) {
   })
 }
 
+// Two forms' fields as they were typed, whether or not they're valid.
+data TypedAxis is http.Form { axis: Text = "" }
+
+data TypedCommand is http.Form {
+  axis: Text = "",
+  spike_ma: Text = "",
+  spike_ms: Text = "",
+  running_ma: Text = "",
+  duration_ms: Text = "",
+}
+
+// What the page's forms are filled in with.
+data Forms { command: TypedCommand = TypedCommand {}, stop: TypedAxis = TypedAxis {} }
+
+// What a form asks for, and the statuses of the refusals that the page explains.
+table Action | refused: Str   | explained: [Int] {
+  queue      | "Not queued"   | [400, 409, 422]
+  cancel     | "Not canceled" | [400, 404, 409, 429]
+}
+
+// Shows the page again, with the reason and what was typed. Any other failure is passed on.
+fn refusal(
+  request: Request,
+  zoom: Zoom,
+  action: Action,
+  forms: Forms,
+  failure: error.Error,
+) -> Response {
+  if not action.explained.has(failure.status) { fail failure }
+  problem = "{action.refused}: {failure.public_message()}."
+  refused = page.html(failure.status, plan_page(request, zoom, forms, problem))
+  seconds = failure.retry_after() else return refused
+  refused.header("retry-after", "{seconds}")
+}
+
 // A type can be read as JSON or as a form, but not as both.
 data CommandForm is http.Form {
   axis: VisibleAxisName,
@@ -88,38 +123,18 @@ fn CommandForm.command(self) -> NewCommand {
   NewCommand { axis, spike_ma, spike_ms, running_ma, duration_ms }
 }
 
-// A form's fields as they were typed, whether or not they're valid.
-data Typed is http.Form {
-  axis: Text = "",
-  spike_ma: Text = "",
-  spike_ms: Text = "",
-  running_ma: Text = "",
-  duration_ms: Text = "",
-}
-
-// A body that isn't a form at all has nothing to show again.
-fn as_typed(form: http.Later<Typed>) -> Typed {
-  form.read() catch _ { Typed {} }
-}
-
-// A refusal shows the page again, with the reason beside the form.
 fn queue_command(
   caller: SignedIn<Text>,
   request: Request,
   zoom: Zoom,
-  typed: http.Later<Typed>,
+  typed: http.Later<TypedCommand>,
   sent: http.Later<CommandForm>,
 ) -> Response {
-  command = sent.read().command() catch e { return refusal(request, zoom, as_typed(typed), e) }
-  changes.submit(request, caller, command, (_, _) => zoom.back_to_plan()) catch e {
-    refusal(request, zoom, as_typed(typed), e)
+  changes.submit(request, caller, sent.read().command(), (_, _) => zoom.back_to_plan()) catch e {
+    // A body that can't even be read as text fields has nothing to show again.
+    command = typed.read() catch _ { TypedCommand {} }
+    refusal(request, zoom, :queue, Forms { command }, e)
   }
-}
-
-fn refusal(request: Request, zoom: Zoom, typed: Typed, failure: error.Error) -> Response {
-  if failure.status is not 400 | 409 | 422 { fail failure }
-  form = command_form(zoom, typed, "Not queued: {failure.public_message()}.")
-  page.html(failure.status, plan_page(request, zoom, form))
 }
 
 data CancelForm is http.Form { id: Int }
@@ -132,7 +147,7 @@ fn cancel_command(
   sent: CancelForm,
 ) -> Response {
   changes.cancel_one(request, caller, sent.id, _ => zoom.back_to_plan()) catch e {
-    not_canceled(request, zoom, e)
+    refusal(request, zoom, :cancel, Forms {}, e)
   }
 }
 
@@ -141,36 +156,23 @@ fn cancel_axis(
   caller: SignedIn<Text>,
   request: Request,
   zoom: Zoom,
-  typed: http.Later<Typed>,
+  typed: http.Later<TypedAxis>,
   sent: http.Later<AxisForm>,
 ) -> Response {
-  axis = sent.read().axis catch e { return not_canceled(request, zoom, e, as_typed(typed).axis) }
-  changes.cancel(request, caller, :axis(key_of_axis(axis)), (_, ids) => {
+  changes.cancel(request, caller, :axis(key_of_axis(sent.read().axis)), (_, ids) => {
     if ids.is_empty() {
       fail error.conflict("nothing is queued or running on an axis of that name")
     }
 
     zoom.back_to_plan()
   }) catch e {
-    not_canceled(request, zoom, e, as_typed(typed).axis)
+    stop = typed.read() catch _ { TypedAxis {} }
+    refusal(request, zoom, :cancel, Forms { stop }, e)
   }
 }
 
 fn cancel_all(caller: SignedIn<Text>, request: Request, zoom: Zoom) -> Response {
   changes.cancel(request, caller, :all, (_, _) => zoom.back_to_plan())
-}
-
-fn not_canceled(
-  request: Request,
-  zoom: Zoom,
-  failure: error.Error,
-  axis_to_stop: Str = "",
-) -> Response {
-  if failure.status is not 400 | 404 | 409 | 429 { fail failure }
-  form = command_form(zoom, Typed {}, "Not canceled: {failure.public_message()}.")
-  refused = page.html(failure.status, plan_page(request, zoom, form, axis_to_stop))
-  seconds = failure.retry_after() else return refused
-  refused.header("retry-after", "{seconds}")
 }
 
 // server/members limits guessing itself.
@@ -215,7 +217,7 @@ fn sign_in_page(problem: Str?) -> Html {
     """)
 }
 
-fn command_form(zoom: Zoom, typed: Typed, problem: Str?) -> Html {
+fn command_form(zoom: Zoom, typed: TypedCommand) -> Html {
   """
     <form class="fields" method="post" action="/?ahead={zoom.text()}">
     <label>Axis <input name="axis" value="{typed.axis}" maxlength="64" required></label>
@@ -225,7 +227,6 @@ fn command_form(zoom: Zoom, typed: Typed, problem: Str?) -> Html {
     {number_field("Duration (ms)", "duration_ms", typed.duration_ms, 1, max_length_ms)}
     <button id="queue">Queue command</button>
     </form>
-    {problem_line(problem)}
     """
 }
 
@@ -235,11 +236,11 @@ fn number_field(label: Str, name: Literal, value: Str, low: Int, high: Int) -> H
     """
 }
 
-fn stop_forms(zoom: Zoom, axis: Str) -> Html {
+fn stop_forms(zoom: Zoom, typed: TypedAxis) -> Html {
   """
     <div class="fields stops">
     <form class="fields" method="post" action="/plan/cancel-axis?ahead={zoom.text()}">
-    <label>Axis to stop <input name="axis" value="{axis}" required></label>
+    <label>Axis to stop <input name="axis" value="{typed.axis}" required></label>
     <button>Stop axis</button>
     </form>
     <form method="post" action="/plan/cancel-all?ahead={zoom.text()}"><button>Stop everything</button></form>
@@ -255,14 +256,15 @@ fn current_plan(request: Request, zoom: Zoom) -> Html {
   "{plan_view.clock_notice(rig_time, Clock.now())}{plan}"
 }
 
-fn plan_page(request: Request, zoom: Zoom, form: Html, axis_to_stop: Str = "") -> Html {
+fn plan_page(request: Request, zoom: Zoom, forms: Forms, problem: Str?) -> Html {
   document("""
     <header>
     <h1>Motor current plan</h1>
     <form method="post" action="/sign-out"><button>Sign out</button></form>
     </header>
-    {form}
-    {stop_forms(zoom, axis_to_stop)}
+    {command_form(zoom, forms.command)}
+    {problem_line(problem)}
+    {stop_forms(zoom, forms.stop)}
     <nav class="note">Show the next <a href="/?ahead=2">2 s</a> · <a href="/?ahead=10">10 s</a> ·
     <a href="/?ahead=60">minute</a> · <a href="/?ahead=3600">hour</a>, or <a href="/">the whole plan</a></nav>
     <p id="offline" class="problem" role="alert" hidden>The server isn't answering, so this plan may be out of date.</p>
