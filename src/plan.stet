@@ -28,6 +28,17 @@ pub spec fn is_within_limit(runs: [Run], from: Int, limit_ma: Int) -> Bool {
 // Whether a later command that starts at `start` passes `run` over.
 pub spec fn passes(start: Int, run: Run) -> Bool { run.turn <= start and start < run.start }
 
+// Whether `run` is what `was` becomes once another command is given `start`. It stays where it is,
+// and its count goes up if that's a pass.
+pub spec fn is_after_start(run: Run, was: Run, start: Int, is_of_later_command: Bool) -> Bool {
+  run.command == was.command
+    and run.axis_key == was.axis_key
+    and run.start == was.start
+    and run.turn == was.turn
+    and run.passed_over
+      == was.passed_over + (if is_of_later_command and passes(start, was) { 1 } else { 0 })
+}
+
 // Whether `turn` is the later of `now` and the end of the last run on the command's axis.
 spec fn is_turn(runs: [Run], command: Command, now: Int, turn: Int) -> Bool {
   turn >= now

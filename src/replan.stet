@@ -5,7 +5,7 @@
 // no more than it would have. Nor can it pass one of them that it wasn't passing already.
 import ./command { Milliamps, Run, max_passes }
 import ./guarantees { has_moved_up, over_at }
-import ./plan { Closed, fits, is_in, is_in_order, is_within_limit, passes }
+import ./plan { Closed, fits, is_after_start, is_in, is_in_order, is_within_limit, passes }
 import ./supply { Span, drawn, is_profile, total_drawn }
 
 // When command `id` starts, or did.
@@ -253,7 +253,7 @@ fn Draft.move_up(edit self, id: Int, run: Run, passed_earlier: Int) {
 
   // No other command moves, and each time that one is passed is counted.
   claim every i in 0..size {
-    is_after_start(@runs[i], (old @runs)[i], (old @ids)[i] < id, @runs[size].start)
+    is_after_start(@runs[i], (old @runs)[i], @runs[size].start, (old @ids)[i] < id)
   }
 
   claim if is_within_limit(old @runs, @now, @limit_ma) { is_within_limit(@runs, @now, @limit_ma) }
@@ -329,20 +329,11 @@ fn Draft.closed_to(self, id: Int) -> List<Closed> {
   stretches
 }
 
-spec fn is_after_start(run: Run, was: Run, is_of_later_command: Bool, start: Int) -> Bool {
-  run.command == was.command
-    and run.axis_key == was.axis_key
-    and run.start == was.start
-    and run.turn == was.turn
-    and run.passed_over
-      == was.passed_over + (if is_of_later_command and passes(start, was) { 1 } else { 0 })
-}
-
 fn Draft.count_passes(edit self, id: Int, start: Int) {
   proved require @ids.size == @runs.size and not @is_closed_to(id, start)
   claim identical(self, Draft { ..old self, runs: @runs }) and @runs.size == (old @runs).size
   claim every i in 0..@runs.size {
-    is_after_start(@runs[i], (old @runs)[i], @ids[i] < id, start)
+    is_after_start(@runs[i], (old @runs)[i], start, @ids[i] < id)
   }
 
   claim every at: Int { total_drawn(@runs, at) == total_drawn(old @runs, at) }

@@ -12,7 +12,7 @@ import ./guarantees {
   is_too_soon, is_valid, is_within_limit, keeps_axes_in_order, load, over_at, is_extension,
   may_extend, is_clear_of, added_draw,
 }
-import ./plan { passes }
+import ./plan { is_after_start }
 import ./replan { Start }
 import ./revisions
 import ./safeguards

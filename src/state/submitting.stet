@@ -106,7 +106,7 @@ fn State.enqueue(edit self, command: Command, by: Submitter, now: Moment) -> (In
 fn State.save_passes(edit self, runs: [Run], start: Int) {
   proved require runs.size == @queue.entries().size
   proved require every i, (_, entry) in @queue.entries() {
-    is_after_pass(runs[i], entry.run, start)
+    is_after_start(runs[i], entry.run, start, is_of_later_command: true)
   }
 
   claim identical(self, State { ..old self, queue: @queue })
@@ -130,18 +130,10 @@ fn State.save_passes(edit self, runs: [Run], start: Int) {
   }
 }
 
-spec fn is_after_pass(run: Run, was: Run, start: Int) -> Bool {
-  run.command == was.command
-    and run.axis_key == was.axis_key
-    and run.start == was.start
-    and run.turn == was.turn
-    and run.passed_over == was.passed_over + (if passes(start, was) { 1 } else { 0 })
-}
-
 spec fn has_pass(row: Entry?, old_row: Entry?, start: Int) -> Bool {
   was = old_row else return row is none
   row is some(entry)
     and is_as_promised(entry, was)
-    and is_after_pass(entry.run, was.run, start)
+    and is_after_start(entry.run, was.run, start, is_of_later_command: true)
     and entry.status == was.status
 }
