@@ -1,7 +1,6 @@
-import random
 import ./samples { ann, at, motor, steady }
 
-fn rig() -> State { State { limit_ma: 10 } }
+pub fn rig() -> State { State { limit_ma: 10 } }
 
 test "only the commands that finished last are kept" {
   var state = rig()
@@ -22,7 +21,7 @@ test "a pass still counts once the command that passed has finished" {
 }
 
 // The rule that a change from `before` breaks, if `caller` makes it when the clock says `now`.
-fn rule_broken_from(before: State, now: Int, caller: Str, make_edit: fn(edit State)) -> Text? {
+pub fn rule_broken_from(before: State, now: Int, caller: Str, make_edit: fn(edit State)) -> Text? {
   var after = copy before, tx = saved_state.fake_tx(caller, at(now))
   make_edit(edit after)
   saved_state.run_rules(before, after, edit tx)
@@ -340,54 +339,56 @@ fn State.rows(self) -> List<(Int, Entry)> { @queue.all().to_list() + @finished.a
 
 // Why an extension is refused, if it is. Either way, nothing else may change. The safeguards have
 // to allow one that isn't.
-fn State.refusal(self, id: Int, by_ms: RunLength, now: Int) -> CannotExtend? {
-  var after = copy self
+pub fn why_not_extended(state: State, id: Int, by_ms: RunLength, now: Int) -> CannotExtend? {
+  var after = copy state
   _ = after.extend(id, by_ms, at(now)) catch e {
-    expect after.rows() == @rows() and after.rig_time == @rig_time
+    expect after.rows() == state.rows() and after.rig_time == state.rig_time
     return e
   }
 
-  var expected = @as_of(at(now))
+  var expected = state.as_of(at(now))
   _ = expected.queue.update(id, entry => { entry.run.command.duration_ms += by_ms })
   expect after.rows() == expected.rows()
-  expect rule_broken_from(self, now, "ann", state => { _ = state.extend(id, by_ms, at(now)) })
+  expect rule_broken_from(state, now, "ann", trial => { _ = trial.extend(id, by_ms, at(now)) })
     is none
   none
 }
 
 test "a command can be extended until the millisecond that it ends, and to 30 days" {
   state = rig_with([steady("x", 1, 100)])
-  expect state.refusal(1, 1, 99) is none
-  expect state.refusal(1, 1, 100) == :has_left(:finished)
-  expect state.refusal(2, 1, 0) == :unknown
-  expect state.refusal(1, 2_591_999_900, 0) is none
-  expect state.refusal(1, each(2_591_999_901, 2_592_000_000), 0) == :too_long
+  expect why_not_extended(state, 1, 1, 99) is none
+  expect why_not_extended(state, 1, 1, 100) == :has_left(:finished)
+  expect why_not_extended(state, 2, 1, 0) == :unknown
+  expect why_not_extended(state, 1, 2_591_999_900, 0) is none
+  expect why_not_extended(state, 1, each(2_591_999_901, 2_592_000_000), 0) == :too_long
 }
 
 test "an extension may fill the supply, up to a spike that's planned later" {
   spike = motor("y", (5, 1), (1, 50))
   state = rig_with([steady("x", 6, 100), steady("y", 4, 200), spike])
-  expect state.refusal(1, 100, 50) is none
-  expect state.refusal(1, 101, 50) == :overloads(11)
+  expect why_not_extended(state, 1, 100, 50) is none
+  expect why_not_extended(state, 1, 101, 50) == :overloads(11)
 }
 
 test "an extension doesn't run into the next command on its axis, even with no current" {
   state = rig_with([steady("x", 0, 100), steady(" X", 0, 100), steady("x", 0, 100)])
-  expect [1, 2, 3].map(id => state.refusal(id, 1, 0)) == [:axis_needed(2), :axis_needed(3), none]
+  expect [1, 2, 3].map(id => why_not_extended(state, id, 1, 0))
+    == [:axis_needed(2), :axis_needed(3), none]
 }
 
 test "a duration may grow inside its spike, if the supply has room for its current" {
   first = motor("x", (2, 100), (5, 10))
-  expect rig_with([first, steady("x", 9, 5)]).refusal(1, 90, 0) is none
-  expect rig_with([first, steady("x", 9, 5)]).refusal(1, 91, 0) == :axis_needed(2)
-  expect rig_with([first, steady("y", 8, 5)]).refusal(1, 1, 0) == :overloads(13)
+  expect why_not_extended(rig_with([first, steady("x", 9, 5)]), 1, 90, 0) is none
+  expect why_not_extended(rig_with([first, steady("x", 9, 5)]), 1, 91, 0) == :axis_needed(2)
+  expect why_not_extended(rig_with([first, steady("y", 8, 5)]), 1, 1, 0) == :overloads(13)
 }
 
 test "a running current that has dropped to a lower spike's isn't taken up again" {
   spike_ma = each(0, 4, 5, 6)
   state = rig_with([motor("x", (spike_ma, 100), (5, 10))])
-  expect state.refusal(1, 200, 10) is none
-  expect state.refusal(1, 200, 11) == if spike_ma < 5 { :current_has_dropped } else { none }
+  expect why_not_extended(state, 1, 200, 10) is none
+  expect why_not_extended(state, 1, 200, 11)
+    == if spike_ma < 5 { :current_has_dropped } else { none }
 }
 
 // Command 3 has its turn at 100, and waits for current until 200.
@@ -397,24 +398,26 @@ fn rig_with_gap() -> State {
 
 test "an extension may reach the next command's turn, but not pass it" {
   var state = rig_with_gap()
-  expect state.refusal(1, 1, 0) == :axis_needed(3)
+  expect why_not_extended(state, 1, 1, 0) == :axis_needed(3)
 
   _ = state.queue.update(3, entry => { entry.run.turn = 150 })  // A cancel can leave it so.
-  expect state.refusal(1, 50, 0) is none and state.refusal(1, 51, 0) == :axis_needed(3)
+  expect why_not_extended(state, 1, 50, 0) is none
+  expect why_not_extended(state, 1, 51, 0) == :axis_needed(3)
 }
 
 test "an extension may reach the start of a command that was saved without a turn" {
   var state = rig_with_gap()
   _ = state.queue.update(3, entry => { entry.run.turn = 0 })
-  expect state.refusal(1, 100, 0) is none and state.refusal(1, 101, 0) == :axis_needed(3)
+  expect why_not_extended(state, 1, 100, 0) is none
+    and why_not_extended(state, 1, 101, 0) == :axis_needed(3)
 }
 
 test "saved commands that overlap on one axis can't be made to overlap more" {
   var state = rig_with([steady("x", 1, each(50, 150)), steady("y", 1, 100)])
   _ = state.queue.update(2, entry => { entry.run.axis_key = "x" })
   (shorter, longer) = if state.find(1)?.end() == 50 { (1, 2) } else { (2, 1) }
-  expect state.refusal(shorter, 1, 0) == :axis_needed(longer)
-  expect state.refusal(longer, 1, 0) is none
+  expect why_not_extended(state, shorter, 1, 0) == :axis_needed(longer)
+  expect why_not_extended(state, longer, 1, 0) is none
 }
 
 fn State.force_extension(edit self, id: Int, by_ms: Int) {
@@ -450,264 +453,4 @@ test "the safeguards refuse any other change to what was asked, and an extension
     state.force_extension(2, 1)
     state.extensions -= 1
   }) == rule
-}
-
-// A slow model of the spec, which steps through time a millisecond at a time. It calls none of the
-// code, and forgets no command. One that's cut short has only the draws that it made.
-data Planned {
-  asked: Command,
-  axis: Int,
-  draws: List<Int>,
-  turn: Int,
-  start: Int,
-  canceled_at: Int? = none,
-  passed_by_then: Int = 0,
-}
-
-fn Planned.never_runs(self) -> Bool { @canceled_at is some(time) and time < @start }
-
-fn Planned.end(self) -> Int { @canceled_at else (@start + @draws.size) }
-
-fn Planned.status(self, now: Int) -> Status {
-  if @canceled_at is not none {
-    return if @never_runs() { :canceled } else { :stopped }
-  }
-
-  if now < @start { :queued } else if now < @end() { :running } else { :finished }
-}
-
-fn times_passed(history: [Planned], i: Int) -> Int {
-  one = history[i]
-  if one.canceled_at is not none { return one.passed_by_then }
-  history[i + 1..].count(later => one.turn <= later.start < one.start and not later.never_runs())
-}
-
-// When the last of `earlier` on this axis ends, or `now` if that's later.
-fn axis_free(earlier: [Planned], axis: Int, now: Int) -> Int {
-  max(
-    now,
-    earlier.last_where(other => other.axis == axis and not other.never_runs())?.end() else now,
-  )
-}
-
-// Whether the rules are kept, now that command `placed` has been given a start.
-fn is_legal(history: [Planned], placed: Int, limit_ma: Int) -> Bool {
-  new = history[placed]
-  for i, other in history {
-    if other.axis != new.axis or other.never_runs() { continue }
-    if i < placed and new.start < other.end() { return false }
-    if i > placed and other.start < new.end() { return false }
-  }
-
-  for time in new.start..new.end() {
-    if history.sum(one => one.draws.get(time - one.start) else 0) > limit_ma { return false }
-  }
-
-  every i in 0..history.size { times_passed(history, i) <= 10 }
-}
-
-fn give_first_start(edit history: List<Planned>, i: Int, now: Int) {
-  history[i].start = now
-  while not is_legal(history, i, 10) { history[i].start += 1 }
-}
-
-// Returns the numbers of the commands that it cancels or stops.
-fn cancel_where(
-  edit history: List<Planned>,
-  now: Int,
-  is_meant: fn(Int, Planned) -> Bool,
-) -> List<Int> {
-  all = List.filled_by(history.size, i => i)
-  gone =
-    all.filter(i => history[i].status(now) is :queued | :running and is_meant(i + 1, history[i]))
-  for i in gone { history[i].passed_by_then = times_passed(history, i) }
-  for i in gone {
-    history[i].canceled_at = now
-    history[i].draws.truncate(max(now - history[i].start, 0))
-  }
-
-  if gone.is_empty() { return [] }
-  queued = all.filter(i => history[i].status(now) is :queued)
-  for i in queued.sorted_by(i => (history[i].start, i)) {
-    give_first_start(edit history, i, now)
-    history[i].turn = min(history[i].turn, axis_free(history[..i], history[i].axis, now))
-    while times_passed(history, i) > 10 { history[i].turn += 1 }
-  }
-
-  gone.map(i => i + 1)
-}
-
-// Returns whether the command, which is `by_ms` longer if so, still keeps every rule.
-fn extend_if_legal(edit history: List<Planned>, i: Int, by_ms: Int, now: Int) -> Bool {
-  var trial = copy history
-  trial[i].asked.duration_ms += by_ms
-  trial[i].draws = draws_of(trial[i].asked)
-  (was, longer) = (history[i], trial[i])
-  elapsed = max(now - was.start, 0)
-  is_allowed = was.status(now) is :queued | :running
-    and longer.draws.first_items(elapsed) == was.draws.first_items(elapsed)
-    and is_legal(trial, i, 10)
-    and trial[i + 1..].all(later => {
-      later.axis != was.axis or later.never_runs() or longer.end() <= later.turn
-    })
-
-  if is_allowed { history = trial }
-  is_allowed
-}
-
-type Axis = Int where 0 <= it <= 3
-type Current = Int where 0 <= it <= 11
-type Length = Int where 1 <= it <= 24
-type Pause = Int where -3 <= it <= 12   // A negative one sets the clock back.
-type Repeats = Int where 1 <= it <= 12  // Enough to reach the bound on passing.
-
-data Burst {
-  pause: Pause,
-  repeats: Repeats,
-  axis: Axis,
-  spike_ma: Current,
-  spike_ms: Length?,
-  running_ma: Current,
-  duration_ms: Length,
-}
-
-fn draws_of(asked: Command) -> List<Int> {
-  var draws = List.filled(asked.duration_ms, Int(asked.running_ma))
-  for i in 0..asked.spike_ms {
-    if i == draws.size { draws.push(0) }
-    draws[i] = max(draws[i], asked.spike_ma)
-  }
-
-  draws
-}
-
-fn Burst.command(self) -> Command {
-  motor("axis {@axis}", (@spike_ma, @spike_ms else 0), (@running_ma, @duration_ms))
-}
-
-// The rig beside its model. Each step is also put to the safeguards.
-type Pair { state: State = rig(), history: List<Planned> = [], clock: Int = 0, now: Int = 0 }
-
-fn Pair.pause(edit self, pause: Int) {
-  @clock += pause
-  @now = max(@now, @clock)
-  expect rule_broken_from(@state, @clock, "", after => after.advance(at(@clock))) is none
-  @state.advance(at(@clock))
-}
-
-fn Pair.submit(edit self, burst: Burst) {
-  @pause(burst.pause)
-  asked = burst.command()
-  if draws_of(asked).any(draw => draw > 10) {
-    expect @state.submit(burst.command(), ann, at(@clock)) fails plan.OverLimit { .. }
-    return
-  }
-
-  for _ in 0..burst.repeats {
-    turn = axis_free(@history, burst.axis, @now)
-    @history.push(Planned { asked, axis: burst.axis, draws: draws_of(asked), turn, start: @now })
-    give_first_start(edit @history, @history.size - 1, @now)
-    expect rule_broken_from(@state, @clock, "ann", after => {
-      _ = after.submit(burst.command(), ann, at(@clock))
-    }) is none
-
-    expect @state.submit(burst.command(), ann, at(@clock)).0 == @history.size
-  }
-
-  @compare()
-}
-
-fn Pair.cancel(edit self, target: Target) {
-  ids = cancel_where(edit @history, @now, (id, planned) => match target {
-    :one(meant) => id == meant
-    :axis(key) => key == "axis {planned.axis}"
-    :all => true
-  })
-
-  before = copy @state
-  expect rule_broken_from(before, @clock, "ann", after => {
-    _ = after.cancel(target, ann, at(@clock))
-  }) is none
-
-  expect @state.cancel(target, ann, at(@clock)) == ids
-  @compare()
-}
-
-fn Pair.extend(edit self, id: Int, by_ms: RunLength) {
-  is_allowed = extend_if_legal(edit @history, id - 1, by_ms, @now)
-  expect (@state.refusal(id, by_ms, @clock) is none) == is_allowed
-  if is_allowed { _ = @state.extend(id, by_ms, at(@clock)) }
-  @compare()
-}
-
-fn Pair.compare(self) {
-  for i, planned in @history {
-    entry = @state.find(i + 1) else panic("a command is lost")
-    expect (entry.run.turn, entry.run.start, entry.end())
-      == (planned.turn, planned.start, planned.end())
-    expect entry.run.passed_over == times_passed(@history, i)
-    expect entry.status == planned.status(@now) and entry.run.command == planned.asked
-  }
-}
-
-test "each command gets the first start at which a slow model finds every rule kept" (
-  bursts: [Burst; 6],
-) {
-  set_time_limit(120s)
-  var pair = Pair {}
-  for burst in bursts { pair.submit(burst) }
-}
-
-// Bursts of short, small commands among a few long or large ones, so that passes reach their bound.
-fn crowded_burst(edit rng: random.Rng) -> Burst {
-  is_small = rng.below(3) == 0
-  Burst {
-    pause: max(rng.below(7) - 4, 0),
-    repeats: if is_small { 4 + rng.below(9) } else { 1 },
-    axis: rng.below(4),
-    spike_ma: rng.below(if is_small { 4 } else { 11 }),
-    spike_ms: if rng.below(2) == 0 { 1 + rng.below(3) } else { none },
-    running_ma: rng.below(if is_small { 7 } else { 11 }),
-    duration_ms: 1 + rng.below(if is_small { 2 } else { 24 }),
-  }
-}
-
-test "whatever is canceled, the rest move up as in a slow model" (seed: u64) {
-  set_time_limit(120s)
-  var pair = Pair {}, rng = random.new(seed)
-  for _ in 0..5 {
-    for _ in 0..4 { pair.submit(crowded_burst(edit rng)) }
-    for _ in 0..3 {
-      pair.pause(rng.below(7) - 3)
-      pair.cancel(match rng.below(20) {
-        0 => :all
-        1 | 2 => :axis("axis {rng.below(4)}")
-        3..=9 => :one(1 + rng.below(pair.history.size))
-        else => :one(rng.choice(pair.state.queue.all().limit(4).keys()) else 0)
-      })
-    }
-  }
-}
-
-test "an extension is allowed just when a slow model finds every rule kept" (seed: u64) {
-  set_time_limit(120s)
-  var pair = Pair {}, rng = random.new(seed)
-  for _ in 0..8 {
-    for _ in 0..2 {
-      var burst = crowded_burst(edit rng)
-      if rng.below(3) == 0 {
-        burst = Burst { ..burst, repeats: 1, spike_ms: 24, duration_ms: 1 + rng.below(6) }
-      }
-
-      pair.submit(burst)
-    }
-
-    for _ in 0..4 {
-      pair.pause(rng.below(9) - 3)
-      any_id = 1 + rng.below(pair.history.size)
-      oldest = pair.state.queue.all().limit(if rng.below(2) == 0 { 3 } else { 99 }).keys()
-      id = rng.choice(oldest + [any_id]) else any_id
-      if rng.below(6) == 0 { pair.cancel(:one(id)) } else { pair.extend(id, 1 + rng.below(8)) }
-    }
-  }
 }
