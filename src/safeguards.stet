@@ -1,7 +1,8 @@
 // The rules that every saved change has to pass as the server runs. Most are also proved, as
 // guarantees.stet words them. These are written apart from that, and don't assume a valid start.
+// Their tests are in state/rules.tests.
 import server/saved_state { Tx }
-import ./command { Command }
+import ./command { Command, Run }
 import ./state { Entry, State, max_finished }
 import ./supply
 
@@ -23,12 +24,20 @@ pub fn enforce(before: State, after: State, edit tx: Tx) {
   tx.guard_rule("only a caller who is signed in cancels a command", not cancels or tx.user_id != "")
   extends = after.extensions > before.extensions
   tx.guard_rule("only a caller who is signed in extends a command", not extends or tx.user_id != "")
-  tx.guard_rule(
-    "a command keeps its start until it has finished",
-    keeps_promises(before, after, cancels, extends),
-  )
+
+  edits = enforce_promises(before, after, edit tx)
+  tx.guard_rule("only a cancel moves a command or takes a pass back", cancels or not edits.has_move)
+  tx.guard_rule("each extension is counted", extends or not edits.has_extension)
   tx.guard_rule("a finished command is kept as it was", keeps_history(before, after))
-  enforce_plan(before, after, edit tx)
+
+  // The passing of time can't overload the supply, and this check reads the whole queue.
+  added = after.queue.all().after(before.submitted).to_list()
+  if not added.is_empty() or cancels or extends or after.limit_ma != before.limit_ma {
+    peak_ma = supply.peak_ma(after.unfinished_runs(), after.rig_time)
+    tx.guard_rule("the supply is never overloaded", peak_ma <= after.limit_ma)
+  }
+
+  if not added.is_empty() { enforce_additions(before, after, added, edit tx) }
   if cancels { enforce_moves(before, after, edit tx) }
   if extends { enforce_extensions(before, after, edit tx) }
   tx.guard_rule("a command's status is what the rig is doing", has_true_statuses(before, after))
@@ -42,13 +51,84 @@ fn has_new_cancel(before: State, after: State) -> Bool {
   )
 }
 
-fn enforce_plan(before: State, after: State, edit tx: Tx) {
-  added = after.queue.all().after(before.submitted).to_list()
-  if added.is_empty() and after.limit_ma == before.limit_ma { return }
+// What a change did to the commands that are still in the queue.
+data Edits { has_move: Bool = false, has_extension: Bool = false }
 
-  peak_ma = supply.peak_ma(after.unfinished_runs(), after.rig_time)
-  tx.guard_rule("the supply is never overloaded", peak_ma <= after.limit_ma)
+// Checks each command that joins the queue, is edited in it or leaves it. That can be all of them,
+// so it goes through them only once.
+fn enforce_promises(before: State, after: State, edit tx: Tx) -> Edits {
+  var edits = Edits {}
+  _ = after.queue.all_changes(before.queue, (id, old_entry, new_entry) => {
+    was = old_entry else {
+      // It has to come after all the others, or `enforce_additions` wouldn't see it.
+      is_new = before.submitted < id <= after.submitted
+      tx.guard_rule("a command joins the queue only with a new number", is_new)
+      return true
+    }
 
+    if new_entry is some(entry) {
+      enforce_edit(entry, was, after.rig_time, edit tx)
+      if not keeps_place(entry.run, was.run) { edits.has_move = true }
+      if entry.run.command != was.run.command { edits.has_extension = true }
+    } else {
+      enforce_leaving(after.finished.get(id), was, after.rig_time, edit tx)
+    }
+
+    true
+  })
+
+  edits
+}
+
+fn enforce_edit(entry: Entry, was: Entry, now: Int, edit tx: Tx) {
+  enforce_identity(entry, was, edit tx)
+  tx.guard_rule(
+    "what was asked changes only by a longer duration",
+    entry.run.command == was.run.command or is_extension_of(entry.run.command, was.run.command),
+  )
+  tx.guard_rule(
+    "a command moves only while it's queued, only earlier, and not into the past",
+    keeps_place(entry.run, was.run) or is_move_up(entry.run, was.run, now),
+  )
+}
+
+// `kept` is the command's row among the finished ones.
+fn enforce_leaving(kept: Entry?, was: Entry, now: Int, edit tx: Tx) {
+  tx.guard_rule("no command is lost", kept is not none)
+  entry = kept else return
+  enforce_identity(entry, was, edit tx)
+  tx.guard_rule(
+    "a command leaves the queue as it was last planned",
+    entry.run.command == was.run.command and keeps_place(entry.run, was.run),
+  )
+  tx.guard_rule(
+    "a command leaves the queue early only by a cancel at the rig's time",
+    was.run.end() <= now or entry.cancellation?.at == now,
+  )
+}
+
+fn enforce_identity(entry: Entry, was: Entry, edit tx: Tx) {
+  tx.guard_rule("a command keeps its axis", entry.run.axis_key == was.run.axis_key)
+  tx.guard_rule(
+    "a command keeps who submitted it, and when",
+    entry.submitted_by == was.submitted_by and entry.submitted_at == was.submitted_at,
+  )
+}
+
+fn keeps_place(run: Run, was: Run) -> Bool {
+  run.start == was.start and run.turn == was.turn and run.passed_over >= was.passed_over
+}
+
+fn is_move_up(run: Run, was: Run, now: Int) -> Bool {
+  now < was.start and now <= run.start <= was.start and min(now, was.turn) <= run.turn <= was.turn
+}
+
+fn is_extension_of(command: Command, was: Command) -> Bool {
+  command.duration_ms > was.duration_ms
+    and command == Command { ..was, duration_ms: command.duration_ms }
+}
+
+fn enforce_additions(before: State, after: State, added: [(Int, Entry)], edit tx: Tx) {
   now = max(after.rig_time, tx.now.ms())
   for (id, entry) in added {
     tx.guard_rule("no command starts in the past", entry.run.start >= now)
@@ -63,8 +143,6 @@ fn enforce_plan(before: State, after: State, edit tx: Tx) {
 fn enforce_moves(before: State, after: State, edit tx: Tx) {
   now = after.rig_time
   tx.guard_rule("no cancel is made in the past", now >= tx.now.ms())
-  peak_ma = supply.peak_ma(after.unfinished_runs(), now)
-  tx.guard_rule("the supply is never overloaded", peak_ma <= after.limit_ma)
   keeps_order = out_of_order(before).has_all(out_of_order(after))
   tx.guard_rule("an axis runs its commands in order", keeps_order)
 
@@ -75,9 +153,6 @@ fn enforce_moves(before: State, after: State, edit tx: Tx) {
 }
 
 fn enforce_extensions(before: State, after: State, edit tx: Tx) {
-  peak_ma = supply.peak_ma(after.unfinished_runs(), after.rig_time)
-  tx.guard_rule("the supply is never overloaded", peak_ma <= after.limit_ma)
-
   now = max(after.rig_time, tx.now.ms())
   for (id, entry) in after.queue.all().to_list() {
     was = before.queue.get(id)?.run else continue
@@ -97,39 +172,6 @@ fn enforce_extensions(before: State, after: State, edit tx: Tx) {
       tx.guard_rule("a turn comes once the axis is free", not (from <= other.run.turn < to))
     }
   }
-}
-
-fn is_extension_of(command: Command, was: Command) -> Bool {
-  command.duration_ms > was.duration_ms
-    and command == Command { ..was, duration_ms: command.duration_ms }
-}
-
-fn keeps_promises(before: State, after: State, cancels: Bool, extends: Bool) -> Bool {
-  after.queue.all_changes(before.queue, (id, old_entry, new_entry) => {
-    // A new command has to come after all the others, or `enforce_plan` wouldn't see it.
-    was = old_entry else return before.submitted < id <= after.submitted
-    kept = after.find(id) else return false
-    has_its_place = if cancels and new_entry is not none and was.run.start > after.rig_time {
-      after.rig_time <= kept.run.start <= was.run.start
-        and min(after.rig_time, was.run.turn) <= kept.run.turn <= was.run.turn
-    } else {
-      kept.run.start == was.run.start
-        and kept.run.turn == was.run.turn
-        and kept.run.passed_over >= was.run.passed_over
-    }
-
-    has_its_place
-      and (kept.run.command == was.run.command
-        or (extends
-          and new_entry is not none
-          and is_extension_of(kept.run.command, was.run.command)))
-      and kept.run.axis_key == was.run.axis_key
-      and kept.submitted_at == was.submitted_at
-      and kept.submitted_by == was.submitted_by
-      and (new_entry is not none
-        or was.run.end() <= after.rig_time
-        or kept.cancellation?.at == after.rig_time)
-  })
 }
 
 // A command gets there from the queue, and is dropped only once enough others have finished since.

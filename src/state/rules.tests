@@ -17,6 +17,14 @@ fn State.force_extension(edit self, id: Int, by_ms: Int) {
   @extensions += 1
 }
 
+// Cancels command 2 of `busy_rig()`, and changes the row that's kept for it.
+fn rule_broken_by_canceling(change: fn(edit Entry)) -> Text? {
+  broken_rule(state => {
+    _ = state.cancel(:one(2), ann, at(50))
+    _ = state.finished.update(2, entry => change(edit entry))
+  })
+}
+
 // At time 50, 1 is running on x, and 2 on y. Once 1 is stopped, 3 starts at 50, 4 at 150, and 5 and
 // 6 at 70 and 80. Those two pass 4.
 fn rule_broken_by_moving(id: Int, change: fn(edit Run)) -> Text? {
@@ -55,6 +63,11 @@ test "the safeguards hold the rig to the clock" {
     == "no command starts in the past"
 }
 
+test "the safeguards refuse a cancel behind the clock" {
+  expect broken_rule(state => { _ = state.cancel(:one(1), ann, at(50)) }, now: 51)
+    == "no cancel is made in the past"
+}
+
 test "the safeguards refuse a command from a public route or a job" {
   expect rule_broken_from(busy_rig(), 50, "", state => {
     _ = state.submit(steady("y", 1, 1), ann, at(50))
@@ -77,32 +90,17 @@ test "the safeguards refuse to put a canceled command back in the queue" {
   expect rule_broken_from(before, 50, "ann", state => {
     state.finished.remove(2)
     state.queue.insert(2, queued)
-  }) == "a command keeps its start until it has finished"
+  }) == "a command joins the queue only with a new number"
 }
 
-test "the safeguards refuse to drop, move or cut short a command" {
-  rule = "a command keeps its start until it has finished"
-  expect broken_rule(state => state.queue.remove(2)) == rule
-  expect broken_rule(state => {
-    _ = state.queue.update(2, entry => { entry.run.start += 1 })
-  }) == rule
-
-  expect broken_rule(state => {
-    _ = state.queue.update(2, entry => { entry.run.turn += 1 })
-  }) == rule
-
-  expect broken_rule(state => {
-    state.finished.insert(1, state.queue.get(1) else panic("it's running"))
-    state.queue.remove(1)
-  }) == rule
+test "the safeguards refuse to give a number again" {
+  expect broken_rule(state => { state.submitted = 1 }) == "no number is used twice"
 }
 
-test "the safeguards refuse to change who submitted a command, or to give its number again" {
+test "the safeguards refuse to change who submitted a command" {
   expect broken_rule(state => {
     _ = state.queue.update(2, entry => { entry.submitted_by.operator = "bo" })
-  }) == "a command keeps its start until it has finished"
-
-  expect broken_rule(state => { state.submitted = 1 }) == "no number is used twice"
+  }) == "a command keeps who submitted it, and when"
 }
 
 test "the safeguards refuse an axis key that isn't the command's" {
@@ -113,30 +111,56 @@ test "the safeguards refuse an axis key that isn't the command's" {
 
   expect broken_rule(state => {
     _ = state.queue.update(2, entry => { entry.run.axis_key = "y" })
-  }) == "a command keeps its start until it has finished"
+  }) == "a command keeps its axis"
 }
 
-test "the safeguards refuse any other change to what was asked, and an extension that isn't counted" {
-  rule = "a command keeps its start until it has finished"
+test "the safeguards refuse any change to what was asked, but a longer duration" {
+  rule = "what was asked changes only by a longer duration"
   expect broken_rule(state => state.force_extension(2, -1)) == rule
   expect broken_rule(state => {
     state.force_extension(2, 1)
     _ = state.queue.update(2, entry => { entry.run.command.spike_ms += 1 })
   }) == rule
+}
 
+test "the safeguards refuse an extension that isn't counted" {
   expect broken_rule(state => {
     state.force_extension(2, 1)
     state.extensions -= 1
+  }) == "each extension is counted"
+}
+
+test "the safeguards refuse to put off a start or a turn" {
+  rule = "a command moves only while it's queued, only earlier, and not into the past"
+  expect broken_rule(state => {
+    _ = state.queue.update(2, entry => { entry.run.start += 1 })
+  }) == rule
+
+  expect broken_rule(state => {
+    _ = state.queue.update(2, entry => { entry.run.turn += 1 })
   }) == rule
 }
 
-test "the safeguards refuse a move without a cancel, and a cancel behind the clock" {
+test "the safeguards refuse a move without a cancel" {
   expect broken_rule(state => {
     _ = state.queue.update(2, entry => { entry.run.start -= 1 })
-  }) == "a command keeps its start until it has finished"
+  }) == "only a cancel moves a command or takes a pass back"
+}
 
-  expect broken_rule(state => { _ = state.cancel(:one(1), ann, at(50)) }, now: 51)
-    == "no cancel is made in the past"
+test "the safeguards refuse to drop or cut short a command" {
+  expect broken_rule(state => state.queue.remove(2)) == "no command is lost"
+  expect broken_rule(state => {
+    state.finished.insert(1, state.queue.get(1) else panic("it's running"))
+    state.queue.remove(1)
+  }) == "a command leaves the queue early only by a cancel at the rig's time"
+}
+
+test "the safeguards refuse to edit a command as it leaves the queue" {
+  rule = "a command leaves the queue as it was last planned"
+  expect rule_broken_by_canceling(entry => { entry.run.start -= 1 }) == rule
+  expect rule_broken_by_canceling(entry => { entry.run.command.duration_ms += 1 }) == rule
+  expect rule_broken_by_canceling(entry => { entry.submitted_at = at(1) })
+    == "a command keeps who submitted it, and when"
 }
 
 test "the safeguards refuse a cancel at another time, or with the wrong status" {
@@ -147,7 +171,7 @@ test "the safeguards refuse a cancel at another time, or with the wrong status" 
       _ = state.finished.update(id, entry => {
         entry.cancellation = Cancellation { at: time, by: ann }
       })
-    }) == "a command keeps its start until it has finished"
+    }) == "a command leaves the queue early only by a cancel at the rig's time"
   }
 
   for status in [Status.finished, if id == 1 { :canceled } else { :stopped }] {
@@ -198,7 +222,7 @@ test "the safeguards refuse a move that's late, unsafe or unfair" {
   expect rule_broken_by_moving(6, run => { run.start = 79 }) == "an axis runs its commands in order"
   expect rule_broken_by_moving(4, run => { run.passed_over = each(1, 3) }) == "each pass is counted"
 
-  rule = "a command keeps its start until it has finished"
+  rule = "a command moves only while it's queued, only earlier, and not into the past"
   expect rule_broken_by_moving(6, run => { run.start = 81 }) == rule
   expect rule_broken_by_moving(6, run => { run.turn = 81 }) == rule
   expect rule_broken_by_moving(3, run => { run.start = 49 }) == rule
