@@ -4,6 +4,8 @@
 None.
 
 ## Rules that must always hold
+README.md says what a turn, a pass and the rig's time are.
+
 1. **The supply is never overloaded.** At every instant, the total current is at or under the limit,
    with each start spike counted for its whole length. A command that's over the limit on its own is
    refused with 422 `over_limit`, however full the queue is, and nothing is queued.
@@ -52,9 +54,8 @@ None.
   annotation marks U+FFF9 to U+FFFB count as invisible for that alone.
 
 ### Turns and passing
-- A command is passed over by each later command that starts at or after its turn, and before its own
-  start. Once 10 have, no new command starts in that stretch, but one may start before the stretch
-  and run on into it.
+- A later command that starts at the very moment of another's turn passes it, if that one has to wait.
+  One that starts before that turn doesn't, and may run on into the wait even after ten passes.
 - A command may start at the very millisecond that another ends. Two that start together don't pass
   each other.
 - A command that was saved before turns were recorded counts as having had its turn all along. So it
@@ -73,7 +74,6 @@ None.
 - A cancel counts toward the ten that may be under way if its command is queued as it arrives. The
   page's buttons count too, and the page says so if one is refused. A stop may go ahead of changes
   that were sent before it.
-- If the disk can't take a cancel, it gets 507, and the command runs on.
 
 ### Reads and retries
 - A read that would show a start or an end that isn't saved yet first waits for the cancels and
@@ -109,8 +109,7 @@ None.
 
 ### The page's buttons and forms
 - While a row's button is pressed, the page holds its refresh, for 10 s at most. A refresh keeps the
-  row that's under the pointer in place, and leaves a gap if that row has gone. The second half of a
-  double click is ignored.
+  row that's under the pointer in place, and leaves a gap if that row has gone.
 - A tap or a click on a row's button does nothing if it begins less than half a second after a
   refresh brought the button to its place, and the page says so until the next click in the plan.
 - The page stops an axis by its typed name, and says so if nothing is queued or running on it. No

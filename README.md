@@ -1,31 +1,89 @@
 # Motor current budget scheduler
 
-An HTTP service that queues motor commands for a simulated rig whose motors share one power supply.
-It gives each command the earliest start that keeps the supply within its limit and is fair to the
-commands before it. A live page shows the timeline and the current drawn.
+This is an HTTP service for a lab whose motors share one power supply. A motor draws a spike of
+current as it starts, and then a steady current while it runs. Operators and their scripts queue
+commands for the motors, and the service gives each command the earliest start that keeps the supply
+within its limit and is fair to the commands before it. A live page shows the timeline and the current
+drawn. The rig is simulated, so the service drives no real motor.
 
-## Running it
+## Trying it
 
-    stet build
-    SUPPLY_LIMIT_MA=10000 ADMIN_NAME=admin ADMIN_PASSWORD='a long password' tmp/main
+Run these in one shell, from the project's folder. They need curl 7.82 or later.
 
-Open http://127.0.0.1:8080 and sign in, to watch the plan, and to queue and cancel commands.
-`SUPPLY_LIMIT_MA` is always needed, and the admin's two settings only to add an admin. `HOST`, `PORT`
-and `DATA` (a folder, `data` by default) are optional.
+Start a server for a 10 A supply, with its data in a scratch folder. Then log in, and make a key for a
+script. The key is shown only once, so this keeps it in `KEY`, and `rig` sends it with each request.
 
-To give a script a key, log in and ask for one. It's shown only once.
+```sh
+stet build
+DATA=$(mktemp -d) SUPPLY_LIMIT_MA=10000 ADMIN_NAME=admin ADMIN_PASSWORD='a long password' \
+  tmp/main > tmp/server.log 2>&1 &
 
-    curl -c /tmp/rig-cookies 127.0.0.1:8080/login --json '{"name": "admin", "password": "a long password"}'
-    curl -b /tmp/rig-cookies 127.0.0.1:8080/keys --json '{"label": "scan", "password": "a long password"}'
+curl -s -w '\n' --retry 5 --retry-connrefused -c tmp/cookies 127.0.0.1:8080/login \
+  --json '{"name": "admin", "password": "a long password"}'
+KEY=$(curl -s -b tmp/cookies 127.0.0.1:8080/keys \
+  --json '{"label": "scan", "password": "a long password"}' | sed 's/.*"key":"\([^"]*\)".*/\1/')
+rig() { curl -s -w '\n' -H "Authorization: Bearer $KEY" "$@"; }
+```
 
-With the reply's `key` in `KEY`, this runs x for 5 s at 2 A, drawing 8 A for the first 200 ms:
+Queue a command on axis x, and then one on axis y. Each draws 8 A for its first 200 ms, and 6 A for
+the rest of an hour.
 
-    curl -H "Authorization: Bearer $KEY" 127.0.0.1:8080/commands --json \
-      '{"axis": "x", "spike_ma": 8000, "spike_ms": 200, "running_ma": 2000, "duration_ms": 5000}'
+```sh
+rig 127.0.0.1:8080/commands --json \
+  '{"axis": "x", "spike_ma": 8000, "spike_ms": 200, "running_ma": 6000, "duration_ms": 3600000}'
+rig 127.0.0.1:8080/commands --json \
+  '{"axis": "y", "spike_ma": 8000, "spike_ms": 200, "running_ma": 6000, "duration_ms": 3600000}'
+```
 
-The reply has the command's `id`, `status` (`queued`, `running` or `finished`), `starts_at` and
-`ends_at`. A command that's over the limit on its own gets 422 `over_limit`. Send an
-`Idempotency-Key` header to make a retry safe.
+The first reply begins `{"id":1,"status":"running"`, and the second `{"id":2,"status":"queued"`. The
+supply can't carry both, so y waits for x's current: its `starts_at` is x's `ends_at`. To see the plan,
+open http://127.0.0.1:8080 and sign in as `admin`. You can queue and cancel commands there too.
+
+Now give y another 30 s, stop x, and look at y again.
+
+```sh
+rig 127.0.0.1:8080/commands/2/extend --json '{"by_ms": 30000}'
+rig 127.0.0.1:8080/commands/1/cancel -X POST
+rig 127.0.0.1:8080/commands/2
+```
+
+The replies show that y's `duration_ms` is 3630000, that x is `stopped`, and that y has moved up and
+is `running`. When you've finished, stop the server.
+
+```sh
+kill $!
+```
+
+For real use, leave `DATA` out, and the data is kept in the folder `data`. `SUPPLY_LIMIT_MA` is always
+needed, and the admin's two settings are only needed to add an admin. `HOST` and `PORT` are optional.
+
+## How commands are planned
+
+An *axis* is one motor, and it runs its commands one at a time, in the order they were submitted. A
+command's *turn* is the moment from which its own axis no longer holds it back. That's when it's
+submitted, or when the command before it on its axis ends, if that's later.
+
+After its turn has come, a command may still have to wait for current. If one that was submitted later
+starts during that wait, it *passes* the waiting command, whose `passed_over` counts such passes. No
+command is passed more than ten times.
+
+The plan runs on the *rig's time*, which follows the server's clock, but waits if that's set back.
+
+## Before you rely on it
+
+- **One long wait can hold up the whole rig.** Once a waiting command has been passed ten times, every
+  new command waits until that one starts, however little current it needs.
+- **A stop has to be saved.** If nothing can be saved, it gets 507, and the command runs on.
+- **An `Idempotency-Key` belongs to one script's key.** A retry that's sent with another script's key
+  is carried out again.
+- **A data file that was cut short still opens,** without its last changes. If one of them was a stop,
+  that command is running again.
+- **After "Stop everything", the page may not list what was stopped.** It lists the last 20 commands to
+  finish, and the canceled ones can crowd the stopped one out.
+- **The page hasn't been tried in a real browser or on a touch screen.** It ignores the second half of
+  a double click only inside the plan, and "Stop axis" and "Stop everything" are outside it.
+
+## Routes
 
 | Route | Who | Does |
 |-|-|-|
@@ -40,13 +98,17 @@ The reply has the command's `id`, `status` (`queued`, `running` or `finished`), 
 | `POST /password` | operator | Takes `password` and `new_password` |
 | `POST /operators`, `GET /operators`, `DELETE /operators/:id` | admin | Manages operators, and removes earlier admins. A new operator has a `name` and a `password` |
 
+### Queuing
+
+The reply is the command, with its `id`, `status` (`queued`, `running` or `finished`), `starts_at` and
+`ends_at`. A command that's over the limit on its own gets 422 `over_limit`. Send an `Idempotency-Key`
+header to make a retry safe.
+
 ### Extending
 
-    curl -H "Authorization: Bearer $KEY" 127.0.0.1:8080/commands/1/extend --json '{"by_ms": 30000}'
-
-This adds 1 ms to 30 days to a queued or running command, with no second spike, and replies with the
-command. The duration still counts from the start, so `ends_at` changes only once it outgrows the
-spike. Send an `Idempotency-Key`, or a retry adds the time again.
+An extension adds 1 ms to 30 days to a queued or running command, with no second spike, and the reply
+is the command. The duration still counts from the start, so `ends_at` changes only once it outgrows
+the spike. Send an `Idempotency-Key`, or a retry adds the time again.
 
 No other command is put off to make room. You get 409 `cannot_extend`, and nothing changes, if:
 
@@ -58,14 +120,13 @@ No other command is put off to make room. You get 409 `cannot_extend`, and nothi
 
 ### Canceling
 
-    curl -H "Authorization: Bearer $KEY" -X POST 127.0.0.1:8080/commands/1/cancel
-    curl -H "Authorization: Bearer $KEY" 127.0.0.1:8080/cancel --json '{"axis": "x"}'
+A cancel makes a queued command `canceled`, with null for `starts_at` and `ends_at`. It makes a
+running one `stopped`, and ends it at once. Either gains `canceled_at` and `canceled_by`, and is listed
+with the finished ones.
 
-The first replies with the command. A queued one becomes `canceled`, with null for `starts_at` and
-`ends_at`, and a running one becomes `stopped` and ends at once. Either gains `canceled_at` and
-`canceled_by`, and is listed with the finished ones. A repeat gets the same reply, and a command that
-has finished gets 409 `already_finished`. The second replies with `{"canceled": [ids]}`, which may be
-empty. On the page, each row has a button, and two more stop an axis or everything.
+`POST /commands/:id/cancel` replies with the command. A repeat gets the same reply, and a command that
+has finished gets 409 `already_finished`. `POST /cancel` replies with `{"canceled": [ids]}`, which may
+be empty. On the page, each row has a button, and two more stop an axis or everything.
 
 If you write scripts:
 
@@ -107,68 +168,52 @@ An admin can remove any admin who was added before them, and gets 403 for themse
 Admins from releases that couldn't remove one count as equally old, so it takes a new one to remove
 any of them.
 
-NOTES.md has the rules, and the choices made where the spec is silent.
+## What's proved, and what's only tested
 
-## What's proved, and what isn't
+### Proved
 
-A command's *turn* comes when it's submitted, or when the one before it on its axis ends, if that's
-later. Its `passed_over` counts the later commands that start between its turn and its own start.
-The *rig's time* follows the clock, but waits if the clock is set back.
+`stet prove` shows that these hold for every input. The first five hold for any change to the stored
+plan, even by a route that's added later (src/guarantees.stet).
 
-**Proved of the stored plan,** for every route and job, including any that's added later
-(src/guarantees.stet):
+- **The supply is never overloaded.** From the rig's time on, the total current is within the limit at
+  every instant, with each spike counted for its whole length. No command is planned in the rig's past.
+- **An axis runs its commands in order,** and never two at once.
+- **A new command is planned fairly.** It's given its true turn, it's counted by each command that it
+  passes, and no `passed_over` goes over 10.
+- **An accepted command stays in the queue until it ends or is canceled.** It keeps its submitter and
+  what was asked, except that its duration may grow. Its start and its turn move only at a cancel,
+  only while it's queued, and only earlier. Once it's running, its current never rises.
+- **A command's stored status is true** at the rig's time, which never goes back and is never moved
+  past the clock. A command that has left the queue never comes back, and its cancel isn't undone.
 
-- From the rig's time on, the total current is within the limit at every instant, with each spike
-  counted for its whole length. No command is added in the rig's past.
-- A command starts only after the earlier ones on its axis have ended, so no motor is driven by two.
-- A new command is given its true turn, and each new command that passes it is counted. No
-  `passed_over` goes over 10. That the counts are still true after a cancel is only checked.
-- A command keeps its submitter and what was asked, except that its duration may grow. It stays in the
-  queue until it ends or is canceled. Once it has left, it never comes back, and its cancel isn't
-  undone.
-- An extension changes one unfinished command's duration, and no start, turn or `passed_over`. It
-  doesn't change what that command has already drawn, or run past another's turn on its axis.
-- No change makes a running motor's current rise again.
-- A command's turn and start move only while it's queued, and only when something is canceled. They
-  only get earlier, and aren't moved into the rig's past.
-- Its stored status is `queued` before its start, `running` until its end and `finished` from then on,
-  by the rig's time. If it's canceled first, it's `canceled` or `stopped`, by whether it had started.
-- The rig's time never goes back, and is never moved past the clock.
+The rest are about the functions that the server calls for each job, most of which are in src/state/.
 
-**Proved of the functions that the server calls** (src/state.stet, on top of src/plan.stet,
-src/replan.stet and src/supply.stet):
+- **Queuing** refuses a command only if it's over the limit on its own, or the queue or its axis is
+  full. The reason is true, and is always the limit if that applies. An accepted command is stored as
+  it was asked for, with the earliest start that the rules above allow. So one that only waits for
+  its own axis delays other axes only by the current that it draws.
+- **Extending** adds just the time that was asked for, and moves nothing. It's refused, and nothing
+  changes, exactly when the command isn't queued or running, or would last over 30 days, overload the
+  supply, change what it has already drawn, or run past another's turn or start on its axis.
+- **Canceling** takes just the unfinished commands that it's for out of the queue, all at one moment,
+  and records who did it. If there are none, it changes nothing. The step that then moves one command
+  up finds its earliest start and turn, given the commands that were planned ahead of it.
+- **Reading** brings a copy of the plan up to the clock's time, and that copy keeps the rules above.
+  The home page never draws the plan for a stranger.
+- **A new limit** is refused exactly when the plan would exceed it. It's set only as the server starts.
 
-- A command that's over the limit on its own is refused for that reason, however full the queue is,
-  and isn't queued. Any other is accepted, unless the queue or its axis is full, and is then refused
-  for a reason that's true.
-- An accepted command is stored as it was asked for, with the first start that the rules above allow.
-  So a command that only waits for its own axis delays other axes only by the current that it draws.
-- An extension adds just the time that was asked for. It's refused exactly when the command isn't
-  queued or running, would last over 30 days, or would break one of the rules above, and then nothing
-  changes. Which reason is given is only tested.
-- A cancel takes just the unfinished commands that it's for out of the queue, all at one moment, and
-  records who did it. If there are none, it changes nothing.
-- The step that moves one command up after a cancel finds its earliest start and turn, given the
-  commands that were planned ahead of it. That a cancel does this for every queued command, and
-  stores the new times, is only tested.
-- A new limit is refused exactly when the plan would exceed it. The limit is set only as the server
-  starts.
-- Bringing a copy of the stored plan up to the clock's time, as each read does, keeps the rules above.
-- The home page never draws the plan for a stranger.
+The proofs stop here:
 
-**Where the proofs stop.**
-
-- They don't say that one reply agrees with the next. That rests on reads waiting for the cancels
-  and extensions that are under way, which is only tested.
 - They don't cover reading a request, finding who sent it, or writing its reply.
-- They begin from an empty store, so they don't cover a plan that an earlier release saved.
-- They take the store's word for what it saves and finds.
+- They begin from an empty store, so they don't cover a plan that an earlier release saved. They take
+  the store's word for what it saves and finds.
 - They don't say that a call ends, or how soon. A change that panics saves nothing.
-- They take "the limit" to be the saved one, and "the same axis" to be whatever `Command.axis_key`
-  says.
+- They take "the limit" to be the saved one, and "the same axis" to be what `Command.axis_key` says.
 
-**Checked on every saved change** (src/safeguards.stet), which is refused if a check fails: most of
-the first list again, and these, which aren't proved:
+### Checked as the server runs
+
+Every change is checked before it's saved, and is refused if a check fails (src/safeguards.stet). The
+checks repeat most of the first five rules, and add these, which aren't proved:
 
 - Only a caller who is signed in queues, extends or cancels a command.
 - No new start, extension or cancel is before the clock's time.
@@ -176,22 +221,24 @@ the first list again, and these, which aren't proved:
   command's own count over 10.
 - A finished command is kept until 100,000 others have finished.
 
-**Only tested:**
+### Only tested
 
-- Who may do what, that a removed admin is shut out, and that no reply gives away the plan or another
-  operator's keys.
-- Surviving crashes, retries and a full disk, and callers who submit, extend or cancel at once.
-- That a cancel goes through, and the limits and times that are given above for a busy script.
-- That no reply or page takes back a status that another gave.
-- That the saved limit is `SUPPLY_LIMIT_MA`, and that the queue stops at its size.
-- Which names are accepted, and which name the same axis.
-- How commands that were saved without a turn are counted.
-- The JSON replies, that they show starts and finishes on time, and the page's HTML and pictures, with
-  its notice about the clock.
-- That the stored plan agrees with a slow model of the spec, extensions and cancels included.
+`stet test --scripts` tests the following, and also compares the stored plan with a slow model of the
+spec.
 
-The page's script, src/plan.js, is tested against the built server in a stand-in for a browser
-(test/plan_page.sh, which is skipped without Node). That includes keeping a button under the pointer,
-and ignoring a tap on one that has just moved, in a rough model of the layout. The timeline's labels
-are tested to fit and to cover nothing, for characters up to the width of an emoji. Nothing else
-tests the page's layout.
+- **Planning.** A cancel goes through, moves every queued command up, and stores the new times. A
+  refused extension gives the right reason. The queue stops at its size, and the saved limit is
+  `SUPPLY_LIMIT_MA`. Axis names, and commands that were saved without a turn, follow NOTES.md.
+- **Access.** Each route admits only those who may use it, and a removed admin is shut out. No reply
+  gives away the plan to an outsider, or one operator's keys to another.
+- **Failures and load.** The plan survives crashes, retries, a full disk and callers who act at once.
+  The limits and times for a busy script hold. The largest runs are in slow/, and are run by hand.
+- **Replies.** The JSON and the page show the plan as it is, with starts and finishes on time. None
+  takes back a status that another gave. The timeline's labels fit and cover nothing, for characters
+  up to the width of an emoji.
+- **The page's script** refreshes the plan, keeps a button under the pointer, and ignores a tap on one
+  that has just moved. That's tested in a stand-in for a browser, with a rough model of the layout
+  (test/plan_page.sh, which is skipped without Node). Nothing else tests the page's layout.
+
+NOTES.md has the rules that must always hold, and the choices made where SPEC.md is silent. AGENTS.md
+says how to find your way round the code.
